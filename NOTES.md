@@ -1,0 +1,14 @@
+# Notes
+
+## Open questions
+- **Who may share attachments?** The spec doesn't say. Whoever can name a held fingerprint can get its content, so content is shared within one company and never between two. A company has one token, for whoever runs its move, and that token reaches all of its mailboxes.
+- **What if a mailbox changes between two tries?** It may grow at its end. Any other change is refused, and the mailbox has to be sent under a new name.
+- **Is anything ever deleted?** The spec has no deletion, so nothing is. That includes pieces whose message was never confirmed, since they're what a later try resumes from.
+
+## Rules that must always hold
+1. The message that I download is the one that I sent, byte for byte, with its line endings and padding.
+2. My message is confirmed only once everything that it relies on is stored, so a crash can't lose it afterward.
+3. A confirmed message never changes or goes away.
+4. I don't send an attachment that the server holds, however it's wrapped, and a broken transfer carries on from the pieces that were stored.
+5. An attachment that its recipe doesn't reproduce is asked for literally, and is never restored wrongly.
+6. No other company can read my mail, or find out what I hold.
