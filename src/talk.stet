@@ -1,0 +1,70 @@
+// Handles one connection. A write gets its reply only once it's safely on disk, and a read sees
+// only what's on disk.
+import error
+import net
+import server/auth_throttle
+import server/config
+import server/listener
+import server/rules
+import /share/limits { max_line_size }
+import ./protocol { Request }
+import ./refusal { Refusal }
+import ./state { Company, Piece, database }
+
+pub const options: listener.Options = listener.Options {
+  idle_timeout: 5m,
+  read_timeout: 60s,
+  request_read_timeout: 10m,
+  shutdown_timeout: 8s,
+  files_per_connection: 0,
+  memory_per_connection: 4 * limits.max_piece_size,
+}
+
+pub fn handle_connection(edit connection: listener.Connection, tokens: config.Tokens) {
+  company = log_in(edit connection, tokens) else return connection.send("ERR denied\n")
+  connection.send("OK\n")
+  loop {
+    connection.mark_idle()  // A shutdown doesn't wait for a connection that is between requests.
+
+    // After a line that isn't a request, there's no telling where the next one begins.
+    line = connection.read_line(max_line_size)
+    request = protocol.parse(line) else return connection.send("ERR syntax\n")
+    respond(edit connection, company, request) catch e {
+      match e {
+        Refusal(reason) => connection.send("ERR {reason.name}\n")
+        listener.EndReason(reason) => fail reason
+        error.Error(failure) => {
+          Log.line("the store failed: {failure}")
+          return connection.send("ERR down\n")
+        }
+      }
+    }
+  }
+}
+
+fn log_in(edit connection: listener.Connection, tokens: config.Tokens) -> Company? {
+  line = connection.read_line(max_line_size)
+  match auth_throttle.verify_token_text(connection.socket, try protocol.parse_login(line), tokens) {
+    :valid(company) => company
+    :invalid | :try_later => none
+  }
+}
+
+fn respond(edit connection: listener.Connection, company: Company, request: Request) {
+  match request {
+    :piece(name, size) => {
+      piece = Piece(name, connection.read_exact(size))
+      database.change(rules.no_caller(), (state, _) => state.add_piece(company, piece))
+      connection.send("STORED\n")
+    }
+  }
+}
+
+// The listener calls this whenever a connection ends, unless handle_connection returned normally.
+pub fn send_goodbye(socket: net.Conn, reason: listener.EndReason) {
+  match reason {
+    :full => _ = Net.write(socket, "ERR busy\n")
+    :too_long => _ = Net.write(socket, "ERR syntax\n")
+    :draining | :idle | :stopped(_) | :closed | :aborted => {}
+  }
+}
