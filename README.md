@@ -9,3 +9,4 @@ A request is a line of words, which some bytes may follow, and gets one reply. A
 |-|-|
 | `LOGIN token`, which has to come first | `OK` |
 | `PIECE fingerprint size`, and then the bytes | `STORED`, once they're on disk |
+| `OFFER mailbox number size`, and then an outline of that size | `CONFIRMED`, or `NEED count` and a line with each missing piece's fingerprint. Send those, and offer it again |

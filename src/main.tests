@@ -1,5 +1,6 @@
 // These tests run the real main on a simulated network, disk and clock.
-import server/scenarios { checkpoint, send_sigterm, write_bytes }
+import tasks
+import server/scenarios { power_loss, start, checkpoint, send_sigterm, write_bytes }
 import /share/fingerprint
 
 with scenarios
@@ -22,6 +23,23 @@ fn name_of(content: [u8]) -> Text { fingerprint.to_hex(fingerprint.of(content)) 
 
 fn send_piece(connection: Str, content: [u8]) -> Text {
   send(connection, concat(["PIECE {name_of(content)} {content.size}\n", content]))
+}
+
+// The outline of a message that's made of these literal parts.
+fn outline_of(parts: [Str]) -> Text {
+  "{name_of(parts.join(""))}\n" + parts.map(part => "{part.size} {name_of(part)}\n").join("")
+}
+
+fn offer(connection: Str, number: Int, outline: Str, mailbox: Str = "ann") -> Text {
+  send(connection, "OFFER {mailbox} {number} {outline.size}\n{outline}")
+}
+
+fn need(contents: [Str]) -> Text {
+  "NEED {contents.size}\n" + contents.map(content => "{name_of(content)}\n").join("")
+}
+
+fn store_pieces(connection: Str, contents: [Str]) {
+  for content in contents { expect send_piece(connection, content) == "STORED\n" }
 }
 
 test "nothing is done without a token" {
@@ -58,5 +76,58 @@ test "a shutdown doesn't wait for an idle client" {
     send_sigterm()
     expect since.exit_codes() == [0]
     expect checkpoint().at - since.at < 1_000
+  })
+}
+
+test "a message is confirmed once its last piece is stored, and a restart keeps the earlier ones" {
+  with_server(() => {
+    outline = outline_of(["head", "deck", "tail", "deck"])
+    log_in("a")
+    expect offer("a", 1, outline) == need(["head", "deck", "tail"])
+    store_pieces("a", ["deck"])
+
+    power_loss()
+    start([])
+    log_in("b")
+    expect offer("b", 1, outline) == need(["head", "tail"])
+    store_pieces("b", ["head"])
+    expect offer("b", 1, outline) == need(["tail"])
+    store_pieces("b", ["tail"])
+    for _ in 0..2 { expect offer("b", 1, outline) == "CONFIRMED\n" }
+
+    expect offer("b", 1, outline_of(["deck", "note"]), mailbox: "bo") == need(["note"])
+  })
+}
+
+test "an outline that doesn't add up to its message is refused" {
+  with_server(() => {
+    log_in("a")
+    store_pieces("a", ["tea"])
+    expect offer("a", 1, "{name_of("sea")}\n3 {name_of("tea")}\n") == "ERR mismatch\n"
+    expect offer("a", 1, "{name_of("tea")}\n{each(2, 4)} {name_of("tea")}\n") == "ERR mismatch\n"
+    expect offer("a", 1, "tea\n") == "ERR outline\n"
+    expect offer("a", 1, outline_of(["tea"])) == "CONFIRMED\n"
+  })
+}
+
+test "messages are confirmed in order, and never replaced" {
+  with_server(() => {
+    log_in("a")
+    store_pieces("a", ["one", "two"])
+    expect offer("a", 2, outline_of(["two"])) == "ERR gap\n"
+    expect offer("a", 1, outline_of(["one"])) == "CONFIRMED\n"
+    expect offer("a", 1, outline_of(["two"])) == "ERR conflict\n"
+    expect offer("a", 2, outline_of(["two"])) == "CONFIRMED\n"
+  })
+}
+
+test "of the clients that offer different messages under one number at once, just one is confirmed" {
+  with_server(() => {
+    names: [Str] = ["a", "b", "c"]
+    for name in names { log_in(name) }
+
+    store_pieces("a", names)
+    replies = simulate(only: [], () => tasks.map(names, name => offer(name, 1, outline_of([name]))))
+    expect replies.sorted() == ["CONFIRMED\n", "ERR conflict\n", "ERR conflict\n"]
   })
 }

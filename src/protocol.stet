@@ -1,8 +1,9 @@
 // Parses the line that begins each request. README.md describes the protocol.
 import /share/fingerprint { Fingerprint }
-import /share/limits { PieceSize }
+import /share/limits { MailboxName, OutlineSize, PieceSize }
+import ./state { MessageNumber }
 
-pub type Request = piece(Fingerprint, PieceSize)
+pub type Request = piece(Fingerprint, PieceSize) | offer(MailboxName, MessageNumber, OutlineSize)
 
 // Returns the token of the line that has to begin a connection.
 pub fn parse_login(line: [u8]) -> Str? { (try line.utf8()).strip_prefix("LOGIN ") }
@@ -11,6 +12,11 @@ pub fn parse(line: [u8]) -> Request? {
   match (try line.utf8()).words().list() {
     ["PIECE", name, size] =>
       :piece(try fingerprint.parse(name), try PieceSize.of(try size.parse_digits(10)))
+    ["OFFER", mailbox, number, size] => :offer(
+      try MailboxName.of(mailbox),
+      try MessageNumber.of(try number.parse_digits(10)),
+      try OutlineSize.of(try size.parse_digits(10)),
+    )
     else => none
   }
 }

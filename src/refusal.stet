@@ -1,3 +1,6 @@
 // Why a request was refused. The reply is `ERR` and the case's name, and nothing was changed.
 pub type Refusal =
   | mismatch  // The bytes don't have the fingerprint that the client gave.
+  | outline   // The outline is malformed, or describes more than the limits allow.
+  | conflict  // The mailbox has another message under that number.
+  | gap       // The message before that one hasn't been confirmed.

@@ -2,7 +2,9 @@
 import server/saved_state
 import server/store
 import /share/fingerprint { Fingerprint }
-import /share/limits { PieceSize }
+import /share/limits { MailboxName, PieceSize }
+import /share/outline { Outline, Part }
+import ./offers { Verified }
 import ./refusal { Refusal }
 
 // The owner of a token. Every key begins with one, so companies share nothing.
@@ -14,10 +16,17 @@ pub type Company = Text
 data Entry { place: Int, size: PieceSize }
 data Content { bytes: List<u8> }
 
+// A mailbox's messages are numbered from 1, with no gaps.
+pub type MessageNumber = Int where it >= 1
+pub type MessageKey = (Company, MailboxName, MessageNumber)
+pub data Mailbox { count: Int = 0 }
+
 pub type State {
   catalog: store.Table<(Company, Fingerprint), Entry, store.OnDisk> = store.Table(),
   contents: store.Table<Int, Content, store.OnDisk> = store.Table(),
   next_place: Int = 0,
+  mailboxes: store.Table<(Company, MailboxName), Mailbox, store.OnDisk> = store.Table(),
+  messages: store.Table<MessageKey, Outline, store.OnDisk> = store.Table(),
 }
 
 pub State is store.Tables
@@ -30,6 +39,16 @@ pub State is saved_state.Stored {
     pieces_are_fixed = after.catalog.all_old_rows(before.catalog, _ => false)
       and after.contents.all_old_rows(before.contents, _ => false)
     tx.guard_rule("a stored piece is never changed or removed", pieces_are_fixed)
+
+    messages_are_fixed = after.messages.all_old_rows(before.messages, _ => false)
+    tx.guard_rule("a confirmed message is never changed or removed", messages_are_fixed)
+
+    pieces_come_first = after.messages.all_changes(before.messages, (key, _, saved) => {
+      message = saved else return true
+      message.parts.all(part => after.catalog.has((key.0, part.piece())))
+    })
+
+    tx.guard_rule("a message is saved only if its company holds all its pieces", pieces_come_first)
   }
 }
 
@@ -45,8 +64,43 @@ pub fn Piece.new(name: Fingerprint, take bytes: List<u8>) -> Piece {
 
 // Does nothing if the company already holds the piece.
 pub fn State.add_piece(edit self, company: Company, piece: Piece) {
-  if @catalog.has((company, piece.name)) { return }
+  if @holds(company, piece.name) { return }
   @catalog.insert((company, piece.name), Entry { place: @next_place, size: piece.bytes.size })
   @contents.insert(@next_place, Content { bytes: piece.bytes })
   @next_place += 1
+}
+
+pub fn State.holds(self, company: Company, name: Fingerprint) -> Bool {
+  @catalog.has((company, name))
+}
+
+// Returns a part's bytes as they were written, or none if the company's pieces don't give them.
+pub fn State.restore_part(self, company: Company, part: Part) -> List<u8>? {
+  entry = try @catalog.get((company, part.piece()))
+  if entry.size != part.size { return none }
+  content = @contents.get(entry.place) else panic("an entry is saved along with its content")
+  if fingerprint.of(content.bytes) != part.written { return none }
+  content.bytes
+}
+
+// ## Messages
+
+// Returns false if this very message is already confirmed, and fails unless it's that or the next.
+pub fn State.is_new_message(self, key: MessageKey, message: Fingerprint) -> Bool {
+  if @messages.get(key) is some(confirmed) {
+    if confirmed.message != message { fail Refusal.conflict }
+    return false
+  }
+
+  (company, name, number) = key
+  if number - 1 != (@mailboxes.get((company, name))?.count else 0) { fail Refusal.gap }
+  true
+}
+
+pub fn State.confirm(edit self, verified: Verified) {
+  // Another client may have taken the number since the review.
+  if not @is_new_message(verified.key, verified.outline.message) { return }
+  (company, name, number) = verified.key
+  @messages.insert(verified.key, verified.outline)
+  @mailboxes.put((company, name), Mailbox { count: number })
 }

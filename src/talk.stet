@@ -6,10 +6,14 @@ import server/auth_throttle
 import server/config
 import server/listener
 import server/rules
+import server/store
+import /share/fingerprint
 import /share/limits { max_line_size }
+import /share/outline { Outline }
+import ./offers
 import ./protocol { Request }
 import ./refusal { Refusal }
-import ./state { Company, Piece, database }
+import ./state { Company, MessageKey, Piece, database }
 
 pub const options: listener.Options = listener.Options {
   idle_timeout: 5m,
@@ -57,7 +61,24 @@ fn respond(edit connection: listener.Connection, company: Company, request: Requ
       database.change(rules.no_caller(), (state, _) => state.add_piece(company, piece))
       connection.send("STORED\n")
     }
+    :offer(mailbox, number, size) => {
+      offered = outline.parse(connection.read_exact(size)) else fail Refusal.outline
+      connection.send(answer_offer((company, mailbox, number), offered))
+    }
   }
+}
+
+fn answer_offer(key: MessageKey, offered: Outline) -> Text {
+  match store.read_state(database.state(), state => offers.review(state, key, offered)) {
+    :needs(names) => {
+      lines = names.map(name => "{fingerprint.to_hex(name)}\n")
+      return "NEED {names.size}\n" + lines.join("")
+    }
+    :complete(verified) => database.change(rules.no_caller(), (state, _) => state.confirm(verified))
+    :already_confirmed => {}
+  }
+
+  "CONFIRMED\n"
 }
 
 // The listener calls this whenever a connection ends, unless handle_connection returned normally.
