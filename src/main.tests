@@ -42,6 +42,8 @@ fn store_pieces(connection: Str, contents: [Str]) {
   for content in contents { expect send_piece(connection, content) == "STORED\n" }
 }
 
+fn download_of(message: Str) -> Text { "MESSAGE {message.size} {name_of(message)}\n{message}" }
+
 test "nothing is done without a token" {
   with_server(() => {
     line = each("LOGIN wrong", "LOGIN ", "PIECE {name_of("a")} 1")
@@ -129,5 +131,65 @@ test "of the clients that offer different messages under one number at once, jus
     store_pieces("a", names)
     replies = simulate(only: [], () => tasks.map(names, name => offer(name, 1, outline_of([name]))))
     expect replies.sorted() == ["CONFIRMED\n", "ERR conflict\n", "ERR conflict\n"]
+  })
+}
+
+test "a message can be downloaded once it's confirmed, and not before" {
+  with_server(() => {
+    parts: [Str] = ["Subject: x\r\n\n", "body\r", "Subject: x\r\n\n"]
+    log_in("a")
+    store_pieces("a", parts)
+    expect send("a", "GET ann 1\n") == "ERR missing\n"
+    expect offer("a", 1, outline_of(parts)) == "CONFIRMED\n"
+    expect offer("a", 2, outline_of([])) == "CONFIRMED\n"
+    expect send("a", "GET ann 1\nGET ann 2\n") == download_of(parts.join("")) + download_of("")
+  })
+}
+
+test "a mailbox is whole from when it's ended with the right count until it grows" {
+  with_server(() => {
+    log_in("a")
+    expect send("a", "STATUS ann\nEND ann 1\n") == "ERR missing\nERR conflict\n"
+    expect send("a", "END ann 0\nSTATUS ann\n") == "OK\nWHOLE 0\n"
+    expect offer("a", 1, outline_of([])) == "CONFIRMED\n"
+    expect send("a", "END ann {each(0, 2)}\nSTATUS ann\n") == "ERR conflict\nPARTIAL 1\n"
+    expect send("a", "END ann 1\n") == "OK\n"
+    expect offer("a", 1, outline_of([])) == "CONFIRMED\n"
+    expect send("a", "STATUS ann\n") == "WHOLE 1\n"
+  })
+}
+
+test "another company can't read a message, use its pieces or tell that they're held" {
+  with_server(() => {
+    log_in("a")
+    store_pieces("a", ["plan"])
+    expect offer("a", 1, outline_of(["plan"])) == "CONFIRMED\n"
+
+    log_in("r", company: "rival")
+    expect send("r", "GET ann 1\nSTATUS ann\n") == "ERR missing\nERR missing\n"
+    expect offer("r", 1, outline_of(["plan"])) == need(["plan"])
+    expect offer("r", 1, outline_of([])) == "CONFIRMED\n"
+    expect send("a", "GET ann 1\n") == download_of("plan")
+  })
+}
+
+// This runs many times, with a crash, a power loss, a full disk or a failed sync at each step.
+test "whatever fails, a stored piece is kept, and a confirmed message comes back whole" {
+  with_server(() => {
+    outline = outline_of(["head", "deck"])
+    log_in("writer")
+    store_pieces("writer", ["head"])
+    (stored, offered) = simulate(() => (send_piece("writer", "deck"), offer("writer", 1, outline)))
+
+    power_loss()
+    start([])
+    log_in("reader")
+    download = send("reader", "GET ann 1\n")
+    was_dropped = download == "ERR missing\n" and offered != "CONFIRMED\n"
+    expect download == download_of("headdeck") or was_dropped
+
+    if stored != "STORED\n" { store_pieces("reader", ["deck"]) }
+    expect offer("reader", 1, outline) == "CONFIRMED\n"
+    expect send("reader", "GET ann 1\n") == download_of("headdeck")
   })
 }

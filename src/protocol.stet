@@ -3,7 +3,12 @@ import /share/fingerprint { Fingerprint }
 import /share/limits { MailboxName, OutlineSize, PieceSize }
 import ./state { MessageNumber }
 
-pub type Request = piece(Fingerprint, PieceSize) | offer(MailboxName, MessageNumber, OutlineSize)
+pub type Request =
+  | piece(Fingerprint, PieceSize)
+  | offer(MailboxName, MessageNumber, OutlineSize)
+  | end(MailboxName, Size)
+  | status(MailboxName)
+  | get(MailboxName, MessageNumber)
 
 // Returns the token of the line that has to begin a connection.
 pub fn parse_login(line: [u8]) -> Str? { (try line.utf8()).strip_prefix("LOGIN ") }
@@ -17,6 +22,11 @@ pub fn parse(line: [u8]) -> Request? {
       try MessageNumber.of(try number.parse_digits(10)),
       try OutlineSize.of(try size.parse_digits(10)),
     )
+    ["END", mailbox, count] =>
+      :end(try MailboxName.of(mailbox), try Size.of(try count.parse_digits(10)))
+    ["STATUS", mailbox] => :status(try MailboxName.of(mailbox))
+    ["GET", mailbox, number] =>
+      :get(try MailboxName.of(mailbox), try MessageNumber.of(try number.parse_digits(10)))
     else => none
   }
 }

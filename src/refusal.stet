@@ -2,5 +2,6 @@
 pub type Refusal =
   | mismatch  // The bytes don't have the fingerprint that the client gave.
   | outline   // The outline is malformed, or describes more than the limits allow.
-  | conflict  // The mailbox has another message under that number.
+  | conflict  // The mailbox has another message under that number, or another count of them.
   | gap       // The message before that one hasn't been confirmed.
+  | missing   // There's no such mailbox or message.

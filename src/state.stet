@@ -19,7 +19,9 @@ data Content { bytes: List<u8> }
 // A mailbox's messages are numbered from 1, with no gaps.
 pub type MessageNumber = Int where it >= 1
 pub type MessageKey = (Company, MailboxName, MessageNumber)
-pub data Mailbox { count: Int = 0 }
+
+// A mailbox is whole if its client has said that it ends with the last of these messages.
+pub data Mailbox { count: Int, is_whole: Bool }
 
 pub type State {
   catalog: store.Table<(Company, Fingerprint), Entry, store.OnDisk> = store.Table(),
@@ -85,6 +87,10 @@ pub fn State.restore_part(self, company: Company, part: Part) -> List<u8>? {
 
 // ## Messages
 
+pub fn State.message(self, key: MessageKey) -> Outline {
+  @messages.get(key) else fail Refusal.missing
+}
+
 // Returns false if this very message is already confirmed, and fails unless it's that or the next.
 pub fn State.is_new_message(self, key: MessageKey, message: Fingerprint) -> Bool {
   if @messages.get(key) is some(confirmed) {
@@ -93,7 +99,7 @@ pub fn State.is_new_message(self, key: MessageKey, message: Fingerprint) -> Bool
   }
 
   (company, name, number) = key
-  if number - 1 != (@mailboxes.get((company, name))?.count else 0) { fail Refusal.gap }
+  if number - 1 != @message_count(company, name) { fail Refusal.gap }
   true
 }
 
@@ -102,5 +108,21 @@ pub fn State.confirm(edit self, verified: Verified) {
   if not @is_new_message(verified.key, verified.outline.message) { return }
   (company, name, number) = verified.key
   @messages.insert(verified.key, verified.outline)
-  @mailboxes.put((company, name), Mailbox { count: number })
+  @mailboxes.put((company, name), Mailbox { count: number, is_whole: false })
+}
+
+// ## Mailboxes
+
+pub fn State.mailbox(self, company: Company, name: MailboxName) -> Mailbox {
+  @mailboxes.get((company, name)) else fail Refusal.missing
+}
+
+fn State.message_count(self, company: Company, name: MailboxName) -> Int {
+  @mailboxes.get((company, name))?.count else 0
+}
+
+// Marks a mailbox as whole, if it has just as many messages as its client counted.
+pub fn State.end_mailbox(edit self, company: Company, name: MailboxName, count: Int) {
+  if count != @message_count(company, name) { fail Refusal.conflict }
+  @mailboxes.put((company, name), Mailbox { count, is_whole: true })
 }

@@ -65,6 +65,15 @@ fn respond(edit connection: listener.Connection, company: Company, request: Requ
       offered = outline.parse(connection.read_exact(size)) else fail Refusal.outline
       connection.send(answer_offer((company, mailbox, number), offered))
     }
+    :end(mailbox, count) => {
+      database.change(rules.no_caller(), (state, _) => state.end_mailbox(company, mailbox, count))
+      connection.send("OK\n")
+    }
+    :status(mailbox) => {
+      found = store.read_state(database.state(), state => state.mailbox(company, mailbox))
+      connection.send("{if found.is_whole { "WHOLE" } else { "PARTIAL" }} {found.count}\n")
+    }
+    :get(mailbox, number) => send_message(edit connection, (company, mailbox, number))
   }
 }
 
@@ -79,6 +88,21 @@ fn answer_offer(key: MessageKey, offered: Outline) -> Text {
   }
 
   "CONFIRMED\n"
+}
+
+// Restores one part at a time, so a large message takes no more memory than a small one. Once the
+// bytes have begun, a failure can only close the connection, since a reply would pass for mail.
+fn send_message(edit connection: listener.Connection, key: MessageKey) {
+  message = store.read_state(database.state(), state => state.message(key))
+  connection.send("MESSAGE {message.size()} {fingerprint.to_hex(message.message)}\n")
+  for part in message.parts {
+    bytes = store.read_state(database.state(), state => state.restore_part(key.0, part)) catch e {
+      Log.line("the store failed: {e}")
+      fail listener.EndReason.aborted
+    }
+
+    connection.send(bytes else panic("a confirmed message's parts can be restored"))
+  }
 }
 
 // The listener calls this whenever a connection ends, unless handle_connection returned normally.
