@@ -1,0 +1,122 @@
+// A recipe says how to turn decoded content back into the text that a message had for it. The
+// content is encoded as one unbroken line, which is called its plain form. Runs then put back what
+// the mail program added: line breaks, padding and any oddities.
+import codec
+import ./fingerprint { Fingerprint }
+import ./limits { PieceSize, max_piece_size }
+
+const unpadded = codec.Base64Options { url: false, padded: false }
+
+pub type Encoding = base64 | base64_url
+
+pub type Length = Int where 0 <= it <= max_piece_size
+pub type Count = Int where 1 <= it <= max_piece_size
+
+// Does this `count` times: copies `keep` bytes of the plain form, passes over the next `drop`, and
+// writes `insert`. So one run describes any number of lines that are wrapped alike.
+pub data Run { count: Count, keep: Length, drop: Length, insert: List<u8> }
+
+// `content` is the fingerprint of the decoded bytes, which is the same however they were written.
+pub data Recipe { encoding: Encoding, content: Fingerprint, runs: List<Run> }
+
+pub fn Encoding.plain_form(self, content: [u8]) -> List<u8> {
+  match self {
+    :base64 => codec.base64_with(content, unpadded).into_bytes()
+    :base64_url => codec.base64_url(content).into_bytes()
+  }
+}
+
+// ## Following a recipe
+
+// Returns none unless the runs use up the plain form and write exactly `size` bytes. Each run is
+// measured before it's followed, so a hostile one can't make more work than that.
+pub fn apply(runs: [Run], plain: [u8], size: PieceSize) -> List<u8>? {
+  var written = List<u8>(), at = 0
+  written.reserve(size)
+  for run in runs {
+    step = run.keep + run.insert.size
+    if step == 0 or step > (size - written.size) / run.count { return none }
+    if run.count * (run.keep + run.drop) > plain.size - at { return none }
+    for _ in 0..run.count {
+      written.extend(plain[at..at + run.keep])
+      written.extend(run.insert)
+      at += run.keep + run.drop
+    }
+  }
+
+  if at != plain.size or written.size != size { return none }
+  written
+}
+
+// ## Making a recipe
+
+// Returns runs that turn `plain` into `written`. They're few if `written` is `plain` with a regular
+// pattern of other characters among it, as wrapped base64 is.
+pub fn runs_between(plain: [u8], written: [u8]) -> List<Run> {
+  require plain.size <= max_piece_size, 1 <= written.size <= max_piece_size
+
+  var runs = List<Run>(), used = 0, at = 0
+  while at < written.size {
+    start = at
+    while at < written.size and used < plain.size and written[at] == plain[used] {
+      at += 1
+      used += 1
+    }
+
+    kept_end = at
+    while at < written.size and (used == plain.size or written[at] != plain[used]) { at += 1 }
+
+    drop = if at == written.size { plain.size - used } else { 0 }
+    add_step(edit runs, kept_end - start, drop, written[kept_end..at])
+  }
+
+  runs
+}
+
+// Adds one step, as a repeat of the last run if it can be.
+pub fn add_step(edit runs: List<Run>, keep: Length, drop: Length, insert: [u8]) {
+  if runs.last() is some(last)
+      and last.keep == keep
+      and last.drop == drop
+      and last.insert == insert {
+    runs[runs.size - 1].count += 1
+  } else {
+    runs.push(Run { count: 1, keep, drop, insert: copy insert })
+  }
+}
+
+// ## As text
+
+// The encoding, the content's fingerprint, and a word for each run, with what it inserts in hex:
+//     base64 9f86…0a08 52,76,0,0d0a 1,30,0,3d3d
+pub fn Recipe.text(self) -> Text {
+  var text = "{@encoding.name} {fingerprint.to_hex(@content)}"
+  for run in @runs {
+    text.add(" {run.count},{run.keep},{run.drop},{codec.hex(run.insert)}")
+  }
+
+  text
+}
+
+pub fn parse(text: Str) -> Recipe? {
+  var words = text.split(' ')
+  encoding = try Encoding.from_name(try words.next())
+  content = try fingerprint.parse(try words.next())
+  var runs = List<Run>()
+  while words.next() is some(word) { runs.push(try parse_run(word)) }
+
+  Recipe { encoding, content, runs }
+}
+
+fn parse_run(word: Str) -> Run? {
+  var fields = word.split(',')
+  run = Run {
+    count: try Count.of(try (try fields.next()).parse_digits(10)),
+    keep: try Length.of(try (try fields.next()).parse_digits(10)),
+    drop: try Length.of(try (try fields.next()).parse_digits(10)),
+    insert: try codec.from_hex(try fields.next()),
+  }
+
+  if fields.next() is not none { return none }
+  run
+}
