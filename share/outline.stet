@@ -1,22 +1,44 @@
 // An outline describes a message without its content. As text, it's a line with the message's
-// fingerprint, and then a line for each part: its size and its fingerprint.
+// fingerprint, and then a line for each part: its size, its fingerprint and its recipe if it has
+// one.
 import ./fingerprint { Fingerprint }
 import ./limits { PieceSize, max_message_size, max_parts }
+import ./recipe { Recipe }
 
 // One stretch of a message. `size` and `written` describe its bytes as they stand in the message.
-pub data Part { size: PieceSize, written: Fingerprint }
+// A part with no recipe is literal, which means that those very bytes are stored.
+pub data Part { size: PieceSize, written: Fingerprint, recipe: Recipe? = none }
 
 // The message is its parts, one after another.
 pub data Outline { message: Fingerprint, parts: List<Part> }
 
 // The piece that the server has to hold to restore this part.
-pub fn Part.piece(self) -> Fingerprint { @written }
+pub fn Part.piece(self) -> Fingerprint { @recipe?.content else @written }
+
+pub fn Part.as_literal(self) -> Part { Part { size: @size, written: @written } }
+
+// Returns the part's bytes as they were written, or none if this piece doesn't give them.
+pub fn Part.restore(self, take piece: List<u8>) -> List<u8>? {
+  claim if result is some(bytes) { bytes.size == @size and fingerprint.of(bytes) == @written }
+
+  bytes = match @recipe {
+    some(steps) => try recipe.apply(steps.runs, steps.encoding.plain_form(piece), @size)
+    none => piece
+  }
+
+  if bytes.size != @size or fingerprint.of(bytes) != @written { return none }
+  bytes
+}
 
 pub fn Outline.size(self) -> Int { @parts.sum(part => part.size) }
 
 pub fn Outline.text(self) -> Text {
   var text = "{fingerprint.to_hex(@message)}\n"
-  for part in @parts { text.add("{part.size} {fingerprint.to_hex(part.written)}\n") }
+  for part in @parts {
+    text.add("{part.size} {fingerprint.to_hex(part.written)}")
+    if part.recipe is some(steps) { text.add(" {steps.text()}") }
+    text.add("\n")
+  }
 
   text
 }
@@ -37,9 +59,13 @@ pub fn parse(bytes: [u8]) -> Outline? {
 }
 
 fn parse_part(line: Str) -> Part? {
-  var words = line.split(' ')
-  size = try PieceSize.of(try (try words.next()).parse_digits(10))
-  written = try fingerprint.parse(try words.next())
-  if words.next() is not none { return none }
-  Part { size, written }
+  (size, after_size) = line.cut(' ')
+  (written, recipe_text) = (try after_size).cut(' ')
+  var part = Part {
+    size: try PieceSize.of(try size.parse_digits(10)),
+    written: try fingerprint.parse(written),
+  }
+
+  if recipe_text is some(text) { part.recipe = try recipe.parse(text) }
+  part
 }

@@ -193,3 +193,37 @@ test "whatever fails, a stored piece is kept, and a confirmed message comes back
     expect send("reader", "GET ann 1\n") == download_of("headdeck")
   })
 }
+
+// "slides!" is c2xpZGVzIQ== in base64.
+fn outline_of_slides(written: Str, runs: Str) -> Text {
+  name = name_of(written)
+  "{name}\n{written.size} {name} base64 {name_of("slides!")} {runs}\n"
+}
+
+test "an attachment is sent once, however it's wrapped" {
+  with_server(() => {
+    narrow = outline_of_slides("c2xp\nZGVz\nIQ==\n", "2,4,0,0a 1,2,0,3d3d0a")
+    log_in("a")
+    expect offer("a", 1, narrow) == need(["slides!"])
+    store_pieces("a", ["slides!"])
+    expect offer("a", 1, narrow) == "CONFIRMED\n"
+    expect offer("a", 2, outline_of_slides("c2xpZGVzIQ\r\n", "1,10,0,0d0a")) == "CONFIRMED\n"
+    expect send("a", "GET ann 1\n") == download_of("c2xp\nZGVz\nIQ==\n")
+    expect send("a", "GET ann 2\n") == download_of("c2xpZGVzIQ\r\n")
+  })
+}
+
+test "an attachment that its recipe doesn't reproduce is asked for literally" {
+  with_server(() => {
+    written = "c2xpZGVzIQ==\r\n"
+    outline = outline_of_slides(written, each("1,10,0,3d3d0a0d", "1,10,0,3d3d0a", "9,99,0,"))
+    log_in("a")
+    store_pieces("a", ["slides!"])
+    for _ in 0..2 { expect offer("a", 1, outline) == need([written]) }
+
+    expect send("a", "GET ann 1\n") == "ERR missing\n"
+    store_pieces("a", [written])
+    expect offer("a", 1, outline) == "CONFIRMED\n"
+    expect send("a", "GET ann 1\n") == download_of(written)
+  })
+}

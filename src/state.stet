@@ -79,10 +79,11 @@ pub fn State.holds(self, company: Company, name: Fingerprint) -> Bool {
 // Returns a part's bytes as they were written, or none if the company's pieces don't give them.
 pub fn State.restore_part(self, company: Company, part: Part) -> List<u8>? {
   entry = try @catalog.get((company, part.piece()))
-  if entry.size != part.size { return none }
+
+  // No encoding is shorter than its content. So a tiny part can't make us read a large piece.
+  if entry.size > part.size { return none }
   content = @contents.get(entry.place) else panic("an entry is saved along with its content")
-  if fingerprint.of(content.bytes) != part.written { return none }
-  content.bytes
+  part.restore(content.bytes)
 }
 
 // ## Messages

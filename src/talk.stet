@@ -15,6 +15,9 @@ import ./protocol { Request }
 import ./refusal { Refusal }
 import ./state { Company, MessageKey, Piece, database }
 
+// How many times its own size an outline may take in memory, by the time that it's saved.
+const outline_growth = 40
+
 pub const options: listener.Options = listener.Options {
   idle_timeout: 5m,
   read_timeout: 60s,
@@ -62,7 +65,9 @@ fn respond(edit connection: listener.Connection, company: Company, request: Requ
       connection.send("STORED\n")
     }
     :offer(mailbox, number, size) => {
-      offered = outline.parse(connection.read_exact(size)) else fail Refusal.outline
+      text = connection.read_exact(size)
+      connection.reserve_memory(size * outline_growth)
+      offered = outline.parse(text) else fail Refusal.outline
       connection.send(answer_offer((company, mailbox, number), offered))
     }
     :end(mailbox, count) => {
