@@ -1,0 +1,105 @@
+// Works out a message's outline. Any bytes have one, since whatever isn't understood is literal.
+import extra/mime
+import /share/fingerprint { Fingerprint }
+import /share/limits { PieceSize }
+import /share/outline { Outline, Part }
+import /share/recipe { Encoding, Recipe }
+import ./decoding { Stretch, piece_size }
+
+// A smaller body stays in the text around it, since its own part would cost about as much.
+const min_body_size = 512
+
+// The room for all of a message's recipes. It leaves enough of an outline for the most parts that a
+// message can have.
+const max_recipes_size = limits.max_outline_size / 2
+
+type Source = written(start: Size, end: Size) | decoded(List<u8>)
+
+// A message's outline, with every piece that the server might ask for.
+pub type Outlined {
+  message: [u8],
+  pub readonly outline: Outline,
+  sources: Map<Fingerprint, Source> = Map(),
+  done: Size = 0,  // how much of the message the parts cover so far
+  recipes_size: Int = 0,
+}
+
+pub fn Outlined.new(message: [u8]) -> Outlined {
+  var outlined = Outlined {
+    message,
+    outline: Outline { message: fingerprint.of(message), parts: [] },
+  }
+
+  // An mbox file's separator line isn't a header. Malformed MIME can only hide attachments, which
+  // are then sent literally, so its problems don't matter here.
+  start = if message.starts_with("From ") {
+    min(message.find_or_end('\n') + 1, message.size)
+  } else {
+    0
+  }
+
+  (root, _) = mime.parse(message[start..], mime.Limits {})
+  outlined.add_bodies(root, start)
+  outlined.add_literal_to(message.size)
+  outlined
+}
+
+pub fn Outlined.piece(self, name: Fingerprint) -> List<u8>? {
+  match try @sources.get(name) {
+    :written(start, end) => copy @message[start..end]
+    :decoded(content) => content
+  }
+}
+
+// The MIME part's positions count from `offset`.
+fn Outlined.add_bodies(edit self, part: mime.Part, offset: Size) {
+  for inner in part.parts { @add_bodies(inner, offset) }
+
+  if not part.parts.is_empty() or part.body.size < min_body_size { return }
+  @add_literal_to(offset + part.body_start)
+  match part.headers.transfer_encoding() {
+    :base64 => {
+      body = decoding.through_padding(part.body)
+      @add_encoded(decoding.base64_alphabet(body), body)
+    }
+    :identity | :quoted_printable | :uuencode | :unknown => @add_literal_to(offset + part.end)
+  }
+}
+
+fn Outlined.add_encoded(edit self, encoding: Encoding, body: [u8]) {
+  var at = 0
+  while at < body.size {
+    stretch = decoding.first_stretch(encoding, body[at..])
+    at += stretch.size
+    @add_stretch(encoding, stretch)
+  }
+}
+
+fn Outlined.add_stretch(edit self, encoding: Encoding, stretch: Stretch) {
+  end = @done + stretch.size
+  runs = stretch.runs else return @add_literal_to(end)
+  steps = Recipe { encoding, content: fingerprint.of(stretch.content), runs }
+
+  // A recipe is sent and stored for every copy, so a long one would save too little.
+  recipe_size = steps.text().size
+  if recipe_size > min(max(stretch.size / 2, min_body_size), max_recipes_size - @recipes_size) {
+    return @add_literal_to(end)
+  }
+
+  @recipes_size += recipe_size
+  @sources[steps.content] = :decoded(stretch.content)
+  @add_part(stretch.size, steps)
+}
+
+// Cuts where decoded content is cut, so that an unencoded attachment shares an encoded one's
+// pieces.
+fn Outlined.add_literal_to(edit self, end: Size) {
+  while @done < end { @add_part(min(end - @done, piece_size), none) }
+}
+
+fn Outlined.add_part(edit self, size: PieceSize, take steps: Recipe?) {
+  written = fingerprint.of(@message[@done..@done + size])
+  @sources[written] = :written(@done, @done + size)
+  @outline.parts.push(Part { size, written, recipe: steps })
+  @done += size
+}

@@ -1,0 +1,98 @@
+import codec
+import /share/samples { base64_lines, in_mbox, mail_with, noise, wrapped }
+
+// Returns the pieces that a server would store, after checking that they restore the message with
+// no recipe going wrong, and that each part could also be sent literally.
+fn pieces_of(message: [u8]) -> List<List<u8>> {
+  outlined = Outlined(message)
+  received = outline.parse(outlined.outline.text()) else panic("the outline is refused")
+  var pieces = List<List<u8>>(), restored = List<u8>()
+  for part in received.parts {
+    piece = outlined.piece(part.piece()) else panic("a piece is missing")
+    expect fingerprint.of(piece) == part.piece() and piece.size <= part.size
+    bytes = part.restore(piece) else panic("a recipe is wrong")
+    expect outlined.piece(part.written) == bytes
+    restored.extend(bytes)
+    pieces.push(piece)
+  }
+
+  expect restored == message and received.message == fingerprint.of(message)
+  pieces
+}
+
+test "any width and line ending gives the same piece" {
+  deck = noise(each(900, 901, 902))
+  body = base64_lines(deck, each(1, 64, 73, 76, 5_000), each("\n", "\r\n", " \r\n", "\r\r\n"))
+  expect pieces_of(mail_with(body)).has(deck)
+}
+
+test "oddities give the same piece" {
+  deck = noise(900) + ['A']
+  stem = codec.base64(deck[..900])
+  body = each(
+    concat([stem, "QQ"]),                            // no padding
+    concat([stem, "QQ=\n=\n\n\n"]),                  // padding over two lines
+    concat([stem, "QQ====="]),                       // too much padding
+    concat([stem, "QR=="]),                          // spare bits that are set
+    concat([stem, "QQ==\n-- \nThe slides list\n"]),  // a footer
+    concat(["\n\n", stem[..7], "\n", stem[7..99], "!*\r\n\t", stem[99..], "QQ=="]),
+    wrapped(codec.base64_url(deck), 60, "\n"),
+  )
+  expect pieces_of(mail_with(body)).has(deck)
+}
+
+test "an attachment is found wherever it stands" {
+  deck = noise(900)
+  mail = mail_with(base64_lines(deck))
+  message = each(
+    in_mbox(mail),
+    concat(["Content-Type: message/rfc822\n\n", mail]),
+    concat(["Content-Transfer-Encoding: BASE64\n\n", base64_lines(deck)]),
+    mail_with(deck, encoding: "binary"),
+  )
+  expect pieces_of(message).has(deck)
+}
+
+test "a long attachment is cut at the same places however it's written" {
+  deck = noise(piece_size + each(0, 1, 1_000))
+  message = each(
+    mail_with(base64_lines(deck)),
+    mail_with(base64_lines(deck, 64, "\n")),
+    mail_with(deck, encoding: "binary"),
+  )
+  pieces = pieces_of(message)
+  for chunk in deck.chunks(piece_size) { expect pieces.has(copy chunk) }
+}
+
+test "a body that no short recipe describes is literal" {
+  body = each(
+    noise(3_000).filter(c => c != '='),
+    List.filled(600, u8('!')),
+    concat(["QUJD", " ".repeat(1 << 20)]),
+  )
+  message = mail_with(body)
+  expect pieces_of(message).join([]) == message
+}
+
+type Scrap = group | letter | padding | line_break | junk(u8) | boundary | long_line
+
+test "any mix of scraps is restored" (scraps: List<Scrap>) {
+  var body = base64_lines(noise(402))
+  for scrap in scraps {
+    match scrap {
+      :group => body.extend("QUJD")
+      :letter => body.push('z')
+      :padding => body.push('=')
+      :line_break => body.push('\n')
+      :junk(byte) => body.push(byte)
+      :boundary => body.extend("\n--cut\nContent-Transfer-Encoding: base64\n\n")
+      :long_line => body.extend("ab-_".repeat(150))
+    }
+  }
+
+  _ = pieces_of(mail_with(body))
+}
+
+test "bytes that aren't mail are restored" (bytes: List<u8>) {
+  _ = pieces_of(concat([each("", "From "), bytes]))
+}
