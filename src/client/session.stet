@@ -1,0 +1,98 @@
+// The client's side of the protocol.
+import error
+import net
+import settings
+import server/listener
+import /share/fingerprint { Fingerprint }
+import /share/limits { MailboxName, max_line_size }
+import ./outliner { Outlined }
+
+const patience = 2m  // how long the server may be silent
+
+// How many pieces go out before their replies are read. That keeps a slow link busy, and the
+// replies are too small to block the server.
+const pieces_in_flight = 64
+
+pub unique type Session {
+  _socket: net.Conn,  // The connection closes when this is dropped.
+  connection: listener.Connection,
+  pub readonly bytes_sent: Int = 0,
+}
+
+pub fn open(server: settings.Peer, token: settings.Secret) -> Session {
+  socket = net.connect(server.host, server.port)
+  connection = listener.wrap_outgoing(socket.id(), patience)
+  var session = Session { _socket: socket, connection }
+  session.connection.send("LOGIN {token.expose()}\n")
+  session.read_exactly("OK")
+  session
+}
+
+// Returns once the server has confirmed the message.
+pub fn Session.push(edit self, mailbox: MailboxName, number: Int, message: [u8]) {
+  outlined = Outlined(message)
+  text = outlined.outline.text()
+  var sent = Set<Fingerprint>()
+  loop {
+    @send("OFFER {mailbox} {number} {text.size}", text)
+    needed = @read_needs() else return
+    for batch in needed.chunks(pieces_in_flight) {
+      for name in batch {
+        // A server that asked again for what it had stored would keep us here forever.
+        if not sent.add(name) { fail bad_reply() }
+        piece = outlined.piece(name) else fail bad_reply()
+        @send("PIECE {fingerprint.to_hex(name)} {piece.size}", piece)
+      }
+
+      for _ in batch { @read_exactly("STORED") }
+    }
+  }
+}
+
+// Returns the pieces that the server needs, or none if it confirms the message.
+fn Session.read_needs(edit self) -> List<Fingerprint>? {
+  reply = @read_reply()
+  if reply == "CONFIRMED" { return none }
+  count = reply.strip_prefix("NEED ")?.parse_digits(10) else fail bad_reply()
+  if not 1 <= count <= limits.max_parts { fail bad_reply() }
+  var needed = List<Fingerprint>()
+  for _ in 0..count {
+    needed.push(fingerprint.parse(@read_reply()) else fail bad_reply())
+  }
+
+  needed
+}
+
+pub fn Session.end_mailbox(edit self, mailbox: MailboxName, count: Int) {
+  @send("END {mailbox} {count}")
+  @read_exactly("OK")
+}
+
+fn Session.send(edit self, line: Str, payload: [u8] = []) {
+  request = concat([line, "\n", payload])
+  @connection.send(request)
+  @bytes_sent += request.size
+}
+
+fn Session.read_reply(edit self) -> Text {
+  reply = @connection.read_line(max_line_size).utf8_lossy()
+  if reply.strip_prefix("ERR ") is some(reason) { fail error.other(explanation_of(reason)) }
+  reply
+}
+
+fn Session.read_exactly(edit self, expected: Str) {
+  if @read_reply() != expected { fail bad_reply() }
+}
+
+fn bad_reply() -> error.Error {
+  error.other("the server's reply doesn't follow the protocol")
+}
+
+fn explanation_of(reason: Str) -> LogLine {
+  match reason {
+    "denied" => "the server doesn't accept this token"
+    "conflict" => "the server has other mail in that mailbox, so use a new name"
+    "busy" | "down" => "the server can't do that now, so try again later"
+    else => "the server refused: {reason}"
+  }
+}
