@@ -1,6 +1,9 @@
 // These tests run the real client against the real server, on two simulated machines.
 import tasks
-import server/scenarios { CommandResult, host, write_bytes }
+import server/scenarios {
+  CommandResult, host, kill, listen_at, set_disk_fault, start, wait, write_bytes,
+}
+import /share/fingerprint
 import /share/samples { base64_lines, in_mbox, mail_with, noise }
 import ./main as server
 import ./client/main as client
@@ -21,6 +24,15 @@ fn run_client(arguments: Str) -> CommandResult {
 fn push(mailbox: Str, file: [u8]) -> CommandResult {
   host("desk").write_file("{mailbox}.mbox", file)
   run_client("push {mailbox} {mailbox}.mbox")
+}
+
+// Returns none if the client fails, and then it mustn't have made the file.
+fn pull(mailbox: Str, options: Str = "") -> List<u8>? {
+  name = "restored-{Random.below(1 << 40)}"
+  pulled = run_client("pull {mailbox} --out {name} {options}")
+  file = host("desk").read_file_bytes(name)
+  expect (pulled.exit_code == 0) == (file is not none)
+  file
 }
 
 fn bytes_sent(pushed: CommandResult) -> Int {
@@ -45,6 +57,7 @@ test "a colleague's copy of an attachment isn't sent again" {
     expect 20_000 < bytes_sent(push("ann", mailbox_with(deck))) < 22_500
     expect bytes_sent(push("bo", mailbox_with(deck, 61, "\n"))) < 1_000
     expect status("ann") == "WHOLE 2" and status("bo") == "WHOLE 2"
+    expect pull("ann") == mailbox_with(deck) and pull("bo") == mailbox_with(deck, 61, "\n")
   })
 }
 
@@ -69,5 +82,97 @@ test "the client says what's wrong with its token or its file" {
     absent = run_client("push ann absent.mbox")
     expect absent.exit_code == 1 and absent.stderr.contains("absent.mbox")
     expect status("ann") == "ERR missing"
+  })
+}
+
+test "any file comes back exactly" {
+  with_server(() => {
+    files: List<List<u8>> = [
+      [],
+      concat(["From "]),
+      noise(3_000),
+      mail_with(base64_lines(noise(900))),
+      concat(["\n", in_mbox("Subject: after a blank line\n")]),
+      concat([in_mbox("A: b\r\n\r\n>>From x\nFrom here\r"), "\n\n", in_mbox(""), "no ending"]),
+      concat([in_mbox("Content-Length: 7\n\nFrom -\n"), "From -"]),
+    ]
+    for i, file in files {
+      expect push("box-{i}", file).exit_code == 0
+      expect pull("box-{i}") == file
+    }
+  })
+}
+
+test "one message can be pulled by its number" {
+  with_server(() => {
+    expect push("ann", mailbox_with(noise(900))).exit_code == 0
+    expect pull("ann", "--message 2") == in_mbox("Subject: Hi\n\n>From me\n")
+    expect pull("ann", "--message 3") is none and pull("bo") is none
+  })
+}
+
+test "a broken push resumes from its stored pieces, and isn't taken for a whole mailbox" {
+  set_time_limit(120s)
+  with_server(() => {
+    first = in_mbox("Subject: first\n")
+    expect push("ann", first).exit_code == 0
+    second = in_mbox("Subject: second\n")
+    file = first + second + mailbox_with(noise(600_000))
+
+    // Each save takes a second, so the server dies partway through the attachment.
+    set_disk_fault(:slow(1s))
+    (broken, _) = tasks.all(
+      () => push("ann", file),
+      () => {
+        wait(5.5s)
+        kill()
+      },
+    )
+    set_disk_fault(:ok)
+    start([])
+    expect broken.exit_code == 1
+    expect pull("ann") is none and pull("ann", "--partial") == first + second
+
+    expect 10_000 < bytes_sent(push("ann", file)) < 300_000
+    expect pull("ann") == file
+  })
+}
+
+test "mailboxes that are pushed at once all come back, even two pushes of the same one" {
+  with_server(() => {
+    deck = noise(900)
+    host("desk").write_file("wide", mailbox_with(deck))
+    host("desk").write_file("narrow", mailbox_with(deck, 40))
+    commands: [Str] = ["push ann wide", "push ann wide", "push bo narrow"]
+    pushed = simulate(only: [], () => tasks.map(commands, command => run_client(command)))
+    expect pushed.all(each_push => each_push.exit_code == 0)
+    expect pull("ann") == mailbox_with(deck) and pull("bo") == mailbox_with(deck, 40)
+  })
+}
+
+test "whatever fails, a push that succeeded is kept, and one that didn't can be finished" {
+  set_time_limit(120s)
+  with_server(() => {
+    file = mailbox_with(noise(900))
+    host("desk").write_file("ann.mbox", file)
+    pushed = simulate(() => run_client("push ann ann.mbox"))
+    if pushed.exit_code != 0 { expect push("ann", file).exit_code == 0 }
+    expect pull("ann") == file
+  })
+}
+
+test "a message that arrives damaged or cut short doesn't replace the file" {
+  scenarios.run(client.main, autostart: false, settings: ["TOKEN={token}"], () => {
+    scenarios.write_file("out", "old")
+    listen_at("server", 9000)
+    pulling = scenarios.start_command("--server 127.0.0.1:9000 pull ann --out out")
+    header = "MESSAGE 3 {fingerprint.to_hex(fingerprint.of("tea"))}\n"
+    body = each("tea", "sea", "te")
+    _ = write_bytes("server", "", 1s)
+    for reply in ["OK\n", "WHOLE 1\n", "{header}{body}"] { _ = write_bytes("server", reply, 1s) }
+
+    scenarios.close("server")
+    expect pulling.wait_for_exit(1s) == if body == "tea" { 0 } else { 1 }
+    expect scenarios.read_file("out") == if body == "tea" { "tea" } else { "old" }
   })
 }

@@ -1,6 +1,9 @@
 // The server's command-line client.
 import cli
+import error
+import io
 import settings
+import system
 import /share/limits { MailboxName }
 import ./mailbox_file
 import ./session { Session }
@@ -13,16 +16,27 @@ data Options {
 
 type Action =
   | push(mailbox: MailboxName, file: cli.File)  // send an mbox file, or carry on sending one
+  | pull(mailbox: MailboxName, Pull)            // restore a mailbox to a file
+
+data Pull {
+  out: cli.File,     // the file to write
+  message: Number?,  // restore just this message, counting from 1
+  partial: Bool,     // restore what there is of a mailbox whose push didn't finish
+}
+
+type Number = Int where it >= 1
 
 Options is cli.Cli { action as "COMMAND" }
 
 // The exit code is 2 for a bad option, and 1 for any other failure.
 fn main() {
+  system.private_file_modes()  // so that this machine's other users can't read the mail
   options = cli.read<Options>("client")
   token = settings.secret("TOKEN") else fail cli.invalid("client", "TOKEN isn't set")
   var server = session.open(options.server, token)
   match options.action {
     :push(mailbox, file) => push(edit server, mailbox, file.path())
+    :pull(mailbox, wanted) => pull(edit server, mailbox, wanted)
   }
 }
 
@@ -38,4 +52,19 @@ fn push(edit server: Session, mailbox: MailboxName, path: Path) {
   Console.print(
     "{count.with_noun("message", "messages")} confirmed: sent {server.bytes_sent.with_commas()} bytes for {size.with_commas()}"
   )
+}
+
+// The file is replaced only once every message has arrived intact.
+fn pull(edit server: Session, mailbox: MailboxName, wanted: Pull) {
+  status = server.status(mailbox)
+  if not status.is_whole and not wanted.partial and wanted.message is none {
+    fail error.other("that mailbox's push didn't finish, so push it again or pass --partial")
+  }
+
+  (first, last) = if wanted.message is some(number) { (number, number) } else { (1, status.count) }
+  io.save_with(wanted.out.path(), write => {
+    for number in first..=last { server.pull(mailbox, number, bytes => write(bytes)) }
+  })
+
+  Console.print("{(last - first + 1).with_noun("message", "messages")} restored")
 }

@@ -2,6 +2,7 @@
 import error
 import net
 import settings
+import sha256
 import server/listener
 import /share/fingerprint { Fingerprint }
 import /share/limits { MailboxName, max_line_size }
@@ -68,6 +69,40 @@ pub fn Session.end_mailbox(edit self, mailbox: MailboxName, count: Int) {
   @read_exactly("OK")
 }
 
+pub data Status { count: Int, is_whole: Bool }
+
+pub fn Session.status(edit self, mailbox: MailboxName) -> Status {
+  @send("STATUS {mailbox}")
+  reply = @read_reply()
+  [word, count] = reply.words().list() else fail bad_reply()
+  if word is not "WHOLE" | "PARTIAL" { fail bad_reply() }
+  Status { count: count.parse_digits(10) else fail bad_reply(), is_whole: word == "WHOLE" }
+}
+
+// Passes on the message's bytes as they arrive. They can only be trusted if this then succeeds.
+pub fn Session.pull<E>(
+  edit self,
+  mailbox: MailboxName,
+  number: Int,
+  write: fn([u8]) fails E | error.Error | listener.EndReason,
+) {
+  @send("GET {mailbox} {number}")
+  reply = @read_reply()
+  ["MESSAGE", size, name] = reply.words().list() else fail bad_reply()
+  var left = size.parse_digits(10) else fail bad_reply()
+  var hash = sha256.Sha256.new()
+  while left > 0 {
+    bytes = @connection.read_some(min(left, limits.max_piece_size))
+    hash.add(bytes)
+    write(bytes)
+    left -= bytes.size
+  }
+
+  if fingerprint.parse(name) != hash.digest() {
+    fail error.other("message {number} arrived damaged")
+  }
+}
+
 fn Session.send(edit self, line: Str, payload: [u8] = []) {
   request = concat([line, "\n", payload])
   @connection.send(request)
@@ -92,6 +127,7 @@ fn explanation_of(reason: Str) -> LogLine {
   match reason {
     "denied" => "the server doesn't accept this token"
     "conflict" => "the server has other mail in that mailbox, so use a new name"
+    "missing" => "the server has no such mailbox or message"
     "busy" | "down" => "the server can't do that now, so try again later"
     else => "the server refused: {reason}"
   }
