@@ -1,13 +1,14 @@
 // A recipe says how to turn decoded content back into the text that a message had for it. The
-// content is encoded as one unbroken line, which is called its plain form. Runs then put back what
-// the mail program added: line breaks, padding and any oddities.
+// content is encoded with no wrapping or padding, which is called its plain form. Runs then put
+// back what the mail program added: line breaks, padding and any oddities.
 import codec
 import ./fingerprint { Fingerprint }
 import ./limits { PieceSize, max_piece_size }
 
+const hex_digits = "0123456789ABCDEF"
 const unpadded = codec.Base64Options { url: false, padded: false }
 
-pub type Encoding = base64 | base64_url
+pub type Encoding = base64 | base64_url | quoted_printable
 
 pub type Length = Int where 0 <= it <= max_piece_size
 pub type Count = Int where 1 <= it <= max_piece_size
@@ -23,6 +24,22 @@ pub fn Encoding.plain_form(self, content: [u8]) -> List<u8> {
   match self {
     :base64 => codec.base64_with(content, unpadded).into_bytes()
     :base64_url => codec.base64_url(content).into_bytes()
+    :quoted_printable => {
+      var plain = List<u8>()
+      for byte in content { add_quoted(edit plain, byte) }
+
+      plain
+    }
+  }
+}
+
+// Adds a byte's plain form in quoted-printable. Stored recipes rely on this, so it can never
+// change.
+pub fn add_quoted(edit out: List<u8>, byte: u8) {
+  if byte != '=' and byte is ' '..='~' | '\t' | '\r' | '\n' {
+    out.push(byte)
+  } else {
+    out.extend(['=', hex_digits[byte >> 4], hex_digits[byte & 15]])
   }
 }
 

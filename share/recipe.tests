@@ -41,3 +41,10 @@ test "a malformed recipe is refused" {
   word = each("", "0,1,0,", "1,1,0", "1,1,0,a", "1,1,0,,", "1,-1,0,", "1,1,1048577,")
   expect parse("base64 {name} {word}") is none
 }
+
+test "the plain forms, which stored recipes rely on" {
+  content: [u8] = [0xfb, 0xff, '=', ' ', '~', '\t', '\r', '\n', 0x7f, 0]
+  expect Encoding.base64.plain_form(content) == "+/89IH4JDQp/AA"
+  expect Encoding.base64_url.plain_form(content) == "-_89IH4JDQp_AA"
+  expect Encoding.quoted_printable.plain_form(content) == "=FB=FF=3D ~\t\r\n=7F=00"
+}

@@ -27,7 +27,7 @@ pub fn mail_with(body: [u8], encoding: Str = "base64", subject: Str = "Slides") 
   concat([
     "Subject: {subject}\r\nContent-Type: multipart/mixed; boundary=cut\r\n\r\n",
     "--cut\r\n\r\nHere they are.\r\n",
-    "--cut\r\nContent-Type: application/pdf\r\nContent-Transfer-Encoding: {encoding}\r\n\r\n",
+    "--cut\r\nContent-Type: application/pdf; name=a.pdf\r\nContent-Transfer-Encoding: {encoding}\r\n\r\n",
     body,
     "\r\n--cut--\r\n",
   ])

@@ -14,6 +14,7 @@ pub data Stretch { size: Size, content: List<u8>, runs: List<Run>? }
 
 const standard = ascii_set_where(c => c.is_letter() or c.is_digit() or c == '+' or c == '/')
 const url_safe = ascii_set_where(c => c.is_letter() or c.is_digit() or c == '-' or c == '_')
+const blank = ascii_set(" \t")
 const padding_or_space = ascii_set("= \t\r\n")
 
 // Mail should use the standard alphabet, but some programs use the one for URLs.
@@ -32,6 +33,7 @@ pub fn first_stretch(encoding: Encoding, body: [u8]) -> Stretch {
   match encoding {
     :base64 => first_base64_stretch(encoding, standard, body)
     :base64_url => first_base64_stretch(encoding, url_safe, body)
+    :quoted_printable => first_quoted_stretch(body)
   }
 }
 
@@ -49,4 +51,48 @@ fn first_base64_stretch(encoding: Encoding, alphabet: AsciiSet, body: [u8]) -> S
   content = codec.from_base64(characters) else panic("the characters are all in the alphabet")
   if content.is_empty() or at > max_piece_size { return Stretch { size: at, content, runs: none } }
   Stretch { size: at, runs: recipe.runs_between(encoding.plain_form(content), body[..at]), content }
+}
+
+// Each token that isn't written as the plain form has it, such as a soft line break or an escaped
+// space, ends a step of the recipe.
+fn first_quoted_stretch(body: [u8]) -> Stretch {
+  var content = List<u8>(), runs = List<Run>(), plain = List<u8>(), kept = 0, at = 0
+  while at < body.size {
+    (size, decoded) = first_quoted_token(body[at..])
+    if decoded is not none and content.size == piece_size { break }
+    if at + size > max_piece_size { return Stretch { size: at + size, content, runs: none } }
+
+    plain.clear()
+    if decoded is some(byte) {
+      content.push(byte)
+      recipe.add_quoted(edit plain, byte)
+    }
+
+    token = body[at..at + size]
+    at += size
+    if token == plain {
+      kept += size
+    } else {
+      recipe.add_step(edit runs, kept, plain.size, token)
+      kept = 0
+    }
+  }
+
+  if content.is_empty() { return Stretch { size: at, content, runs: none } }
+  if kept > 0 { recipe.add_step(edit runs, kept, 0, []) }
+  Stretch { size: at, content, runs }
+}
+
+// Returns the token's size and the byte that it stands for, which is none for a soft line break.
+fn first_quoted_token(text: [u8]) -> (Size, u8?) {
+  if text[0] != '=' { return (1, text[0]) }
+  if text.get(1)?.to_digit(16) is some(high) and text.get(2)?.to_digit(16) is some(low) {
+    return (3, u8(high * 16 + low))
+  }
+
+  end = text.skip(1, blank)
+  if end == text.size { return (end, none) }
+  if text[end..].starts_with("\n") { return (end + 1, none) }
+  if text[end..].starts_with("\r\n") { return (end + 2, none) }
+  (1, '=')  // A stray one stands for itself.
 }

@@ -62,6 +62,9 @@ fn Outlined.add_bodies(edit self, part: mime.Part, offset: Size) {
       body = decoding.through_padding(part.body)
       @add_encoded(decoding.base64_alphabet(body), body)
     }
+    // A message's own text is rarely repeated in another wrapping, so it isn't worth a recipe.
+    :quoted_printable if part.headers.file_name() is not none =>
+      @add_encoded(:quoted_printable, part.body)
     :identity | :quoted_printable | :uuencode | :unknown => @add_literal_to(offset + part.end)
   }
 }

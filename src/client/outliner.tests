@@ -20,6 +20,21 @@ fn pieces_of(message: [u8]) -> List<List<u8>> {
   pieces
 }
 
+// Writes 25 bytes to a line, and escapes only those that it has to.
+fn quoted_lines(content: [u8]) -> List<u8> {
+  var text = List<u8>()
+  for i, byte in content {
+    if i > 0 and i % 25 == 0 { text.extend("=\r\n") }
+    if byte is '!'..='<' | '>'..='~' {
+      text.push(byte)
+    } else {
+      text.extend("={codec.hex([byte]).upper_ascii()}")
+    }
+  }
+
+  text
+}
+
 test "any width and line ending gives the same piece" {
   deck = noise(each(900, 901, 902))
   body = base64_lines(deck, each(1, 64, 73, 76, 5_000), each("\n", "\r\n", " \r\n", "\r\r\n"))
@@ -41,6 +56,14 @@ test "oddities give the same piece" {
   expect pieces_of(mail_with(body)).has(deck)
 }
 
+test "quoted-printable gives the same piece, with its own oddities" {
+  rows = "name,price\r\n".repeat(60)
+  ending =
+    each("caf=C3=A9 =3D 2 ", "caf=c3=a9 = 2=20", "c=\naf=C3= \t\r\n=A9 =3D 2 =", "café = =32 ")
+  message = mail_with("{rows}{ending}", encoding: "quoted-printable")
+  expect pieces_of(message).has(concat([rows, "café = 2 "]))
+}
+
 test "an attachment is found wherever it stands" {
   deck = noise(900)
   mail = mail_with(base64_lines(deck))
@@ -59,6 +82,7 @@ test "a long attachment is cut at the same places however it's written" {
     mail_with(base64_lines(deck)),
     mail_with(base64_lines(deck, 64, "\n")),
     mail_with(deck, encoding: "binary"),
+    mail_with(quoted_lines(deck), encoding: "quoted-printable"),
   )
   pieces = pieces_of(message)
   for chunk in deck.chunks(piece_size) { expect pieces.has(copy chunk) }
@@ -90,9 +114,15 @@ test "any mix of scraps is restored" (scraps: List<Scrap>) {
     }
   }
 
-  _ = pieces_of(mail_with(body))
+  _ = pieces_of(mail_with(body, encoding: each("base64", "quoted-printable")))
 }
 
 test "bytes that aren't mail are restored" (bytes: List<u8>) {
   _ = pieces_of(concat([each("", "From "), bytes]))
+}
+
+test "quoted-printable that holds nothing, or is too long for a part, is literal" {
+  message =
+    mail_with(each("=\n".repeat(300), "a=" + " ".repeat(1 << 20)), encoding: "quoted-printable")
+  expect pieces_of(message).join([]) == message
 }
