@@ -13,17 +13,18 @@ import ./talk
 
 // Stores mailboxes for the companies in TOKENS, which holds NAME:TOKEN pairs with commas between.
 data Options is cli.Cli {
-  listen: net.Address,  // where clients connect
-  data: cli.File,       // the folder that holds the mail
+  listen: net.Address,    // where clients connect
+  data: cli.File,         // the folder that holds the mail
+  quota: Size = 1 << 40,  // how many bytes each company may store
 }
 
-fn run_listener(address: net.Address, tokens: config.Tokens) {
+fn run_listener(address: net.Address, tokens: config.Tokens, quota: Size) {
   has_listened = listener.serve(
     address.host,
     address.port,
     talk.options,
     port => Console.line("listening on {address.line_with_port(port)}"),
-    connection => talk.handle_connection(edit connection, tokens),
+    connection => talk.handle_connection(edit connection, tokens, quota),
     talk.send_goodbye,
   )
   if not has_listened { tasks.quit(1) }
@@ -36,6 +37,6 @@ fn main() {
   options = cli.read<Options>("server")
   tokens = config.tokens_from_env("TOKENS")
   with saved_state.Store = saved_state_disk.open_in(database, options.data.path()) {
-    database.upkeep().run(() => run_listener(options.listen, tokens))
+    database.upkeep().run(() => run_listener(options.listen, tokens, options.quota))
   }
 }

@@ -1,13 +1,18 @@
 // These tests run the real main on a simulated network, disk and clock.
 import tasks
-import server/scenarios { power_loss, start, checkpoint, send_sigterm, write_bytes }
+import server/scenarios { power_loss, set_disk_fault, start, checkpoint, send_sigterm, write_bytes }
 import /share/fingerprint
 
 with scenarios
 
-fn with_server(scenario: fn()) {
-  tokens = "TOKENS=acme:acme-0123456789abcdef,rival:rival-0123456789abcdef"
-  scenarios.run(main, settings: [tokens, "--listen", "127.0.0.1:8090", "--data", "data"], scenario)
+fn with_server(quota: Size = 1 << 40, scenario: fn()) {
+  settings: List<Text> = [
+    "TOKENS=acme:acme-0123456789abcdef,rival:rival-0123456789abcdef",
+    "--listen=127.0.0.1:8090",
+    "--data=data",
+    "--quota={quota}",
+  ]
+  scenarios.run(main, settings: settings.map(setting => setting[..]), scenario)
 }
 
 // Sends bytes on the named connection, which stays open, and returns the reply, if there is one.
@@ -225,5 +230,32 @@ test "an attachment that its recipe doesn't reproduce is asked for literally" {
     store_pieces("a", [written])
     expect offer("a", 1, outline) == "CONFIRMED\n"
     expect send("a", "GET ann 1\n") == download_of(written)
+  })
+}
+
+test "a company at its quota can add nothing, but can still read, and doesn't hold up another" {
+  outline = outline_of(["tea"])
+  with_server(quota: (512 + 3) + (512 + outline.size), () => {
+    log_in("a")
+    store_pieces("a", ["tea", "tea"])
+    expect offer("a", 1, outline) == "CONFIRMED\n"
+    expect send_piece("a", "x") == "ERR quota\n"
+    expect offer("a", 2, outline) == "ERR quota\n"
+    expect send("a", "END bo 0\nEND ann 1\n") == "ERR quota\nOK\n"
+    expect send("a", "GET ann 1\n") == download_of("tea")
+
+    log_in("r", company: "rival")
+    store_pieces("r", ["x"])
+  })
+}
+
+test "a piece that meets a full disk isn't counted as held" {
+  with_server(() => {
+    log_in("a")
+    set_disk_fault(:full)
+    expect send_piece("a", "tea") == "ERR down\n"
+    set_disk_fault(:ok)
+    log_in("b")
+    expect offer("b", 1, outline_of(["tea"])) == need(["tea"])
   })
 }

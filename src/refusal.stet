@@ -5,3 +5,4 @@ pub type Refusal =
   | conflict  // The mailbox has another message under that number, or another count of them.
   | gap       // The message before that one hasn't been confirmed.
   | missing   // There's no such mailbox or message.
+  | quota     // The company has no room left.

@@ -23,12 +23,18 @@ pub type MessageKey = (Company, MailboxName, MessageNumber)
 // A mailbox is whole if its client has said that it ends with the last of these messages.
 pub data Mailbox { count: Int, is_whole: Bool }
 
+// What a company's rows count for against its quota. Each counts for its content and this much
+// more, so that many tiny ones can't fill the disk.
+data Usage { bytes: Int }
+const row_overhead = 512
+
 pub type State {
   catalog: store.Table<(Company, Fingerprint), Entry, store.OnDisk> = store.Table(),
   contents: store.Table<Int, Content, store.OnDisk> = store.Table(),
   next_place: Int = 0,
   mailboxes: store.Table<(Company, MailboxName), Mailbox, store.OnDisk> = store.Table(),
   messages: store.Table<MessageKey, Outline, store.OnDisk> = store.Table(),
+  usage: store.Table<Company, Usage> = store.Table(),
 }
 
 pub State is store.Tables
@@ -54,6 +60,14 @@ pub State is saved_state.Stored {
   }
 }
 
+// ## Quotas
+
+fn State.charge_row(edit self, company: Company, size: Size, quota: Size) {
+  bytes = (@usage.get(company)?.bytes else 0) + size + row_overhead
+  if bytes > quota { fail Refusal.quota }
+  @usage.put(company, Usage { bytes })
+}
+
 // ## Pieces
 
 // Bytes with their own fingerprint, so that nothing can be stored under a wrong one.
@@ -65,8 +79,9 @@ pub fn Piece.new(name: Fingerprint, take bytes: List<u8>) -> Piece {
 }
 
 // Does nothing if the company already holds the piece.
-pub fn State.add_piece(edit self, company: Company, piece: Piece) {
+pub fn State.add_piece(edit self, company: Company, piece: Piece, quota: Size) {
   if @holds(company, piece.name) { return }
+  @charge_row(company, piece.bytes.size, quota)
   @catalog.insert((company, piece.name), Entry { place: @next_place, size: piece.bytes.size })
   @contents.insert(@next_place, Content { bytes: piece.bytes })
   @next_place += 1
@@ -104,10 +119,11 @@ pub fn State.is_new_message(self, key: MessageKey, message: Fingerprint) -> Bool
   true
 }
 
-pub fn State.confirm(edit self, verified: Verified) {
+pub fn State.confirm(edit self, verified: Verified, quota: Size) {
   // Another client may have taken the number since the review.
   if not @is_new_message(verified.key, verified.outline.message) { return }
   (company, name, number) = verified.key
+  @charge_row(company, verified.outline.text().size, quota)
   @messages.insert(verified.key, verified.outline)
   @mailboxes.put((company, name), Mailbox { count: number, is_whole: false })
 }
@@ -123,7 +139,8 @@ fn State.message_count(self, company: Company, name: MailboxName) -> Int {
 }
 
 // Marks a mailbox as whole, if it has just as many messages as its client counted.
-pub fn State.end_mailbox(edit self, company: Company, name: MailboxName, count: Int) {
+pub fn State.end_mailbox(edit self, company: Company, name: MailboxName, count: Int, quota: Size) {
   if count != @message_count(company, name) { fail Refusal.conflict }
+  if not @mailboxes.has((company, name)) { @charge_row(company, 0, quota) }
   @mailboxes.put((company, name), Mailbox { count, is_whole: true })
 }

@@ -27,7 +27,7 @@ pub const options: listener.Options = listener.Options {
   memory_per_connection: 4 * limits.max_piece_size,
 }
 
-pub fn handle_connection(edit connection: listener.Connection, tokens: config.Tokens) {
+pub fn handle_connection(edit connection: listener.Connection, tokens: config.Tokens, quota: Size) {
   company = log_in(edit connection, tokens) else return connection.send("ERR denied\n")
   connection.send("OK\n")
   loop {
@@ -36,7 +36,7 @@ pub fn handle_connection(edit connection: listener.Connection, tokens: config.To
     // After a line that isn't a request, there's no telling where the next one begins.
     line = connection.read_line(max_line_size)
     request = protocol.parse(line) else return connection.send("ERR syntax\n")
-    respond(edit connection, company, request) catch e {
+    respond(edit connection, company, quota, request) catch e {
       match e {
         Refusal(reason) => connection.send("ERR {reason.name}\n")
         listener.EndReason(reason) => fail reason
@@ -57,21 +57,24 @@ fn log_in(edit connection: listener.Connection, tokens: config.Tokens) -> Compan
   }
 }
 
-fn respond(edit connection: listener.Connection, company: Company, request: Request) {
+fn respond(edit connection: listener.Connection, company: Company, quota: Size, request: Request) {
   match request {
     :piece(name, size) => {
       piece = Piece(name, connection.read_exact(size))
-      database.change(rules.no_caller(), (state, _) => state.add_piece(company, piece))
+      database.change(rules.no_caller(), (state, _) => state.add_piece(company, piece, quota))
       connection.send("STORED\n")
     }
     :offer(mailbox, number, size) => {
       text = connection.read_exact(size)
       connection.reserve_memory(size * outline_growth)
       offered = outline.parse(text) else fail Refusal.outline
-      connection.send(answer_offer((company, mailbox, number), offered))
+      connection.send(answer_offer((company, mailbox, number), offered, quota))
     }
     :end(mailbox, count) => {
-      database.change(rules.no_caller(), (state, _) => state.end_mailbox(company, mailbox, count))
+      database.change(
+        rules.no_caller(),
+        (state, _) => state.end_mailbox(company, mailbox, count, quota),
+      )
       connection.send("OK\n")
     }
     :status(mailbox) => {
@@ -82,13 +85,14 @@ fn respond(edit connection: listener.Connection, company: Company, request: Requ
   }
 }
 
-fn answer_offer(key: MessageKey, offered: Outline) -> Text {
+fn answer_offer(key: MessageKey, offered: Outline, quota: Size) -> Text {
   match store.read_state(database.state(), state => offers.review(state, key, offered)) {
     :needs(names) => {
       lines = names.map(name => "{fingerprint.to_hex(name)}\n")
       return "NEED {names.size}\n" + lines.join("")
     }
-    :complete(verified) => database.change(rules.no_caller(), (state, _) => state.confirm(verified))
+    :complete(verified) =>
+      database.change(rules.no_caller(), (state, _) => state.confirm(verified, quota))
     :already_confirmed => {}
   }
 

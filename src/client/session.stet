@@ -128,6 +128,7 @@ fn explanation_of(reason: Str) -> LogLine {
     "denied" => "the server doesn't accept this token"
     "conflict" => "the server has other mail in that mailbox, so use a new name"
     "missing" => "the server has no such mailbox or message"
+    "quota" => "your company has used up its quota"
     "busy" | "down" => "the server can't do that now, so try again later"
     else => "the server refused: {reason}"
   }
