@@ -1,5 +1,6 @@
 // Handles one connection. A write gets its reply only once it's safely on disk, and a read sees
 // only what's on disk.
+import cores
 import error
 import net
 import server/auth_throttle
@@ -8,7 +9,7 @@ import server/listener
 import server/rules
 import server/store
 import /share/fingerprint
-import /share/limits { max_line_size }
+import /share/limits { OutlineSize, max_line_size }
 import /share/outline { Outline }
 import ./offers
 import ./protocol { Request }
@@ -65,9 +66,7 @@ fn respond(edit connection: listener.Connection, company: Company, quota: Size, 
       connection.send("STORED\n")
     }
     :offer(mailbox, number, size) => {
-      text = connection.read_exact(size)
-      connection.reserve_memory(size * outline_growth)
-      offered = outline.parse(text) else fail Refusal.outline
+      offered = read_outline(edit connection, size)
       connection.send(answer_offer((company, mailbox, number), offered, quota))
     }
     :end(mailbox, count) => {
@@ -83,6 +82,15 @@ fn respond(edit connection: listener.Connection, company: Company, quota: Size, 
     }
     :get(mailbox, number) => send_message(edit connection, (company, mailbox, number))
   }
+}
+
+fn read_outline(edit connection: listener.Connection, size: OutlineSize) -> Outline {
+  text = connection.read_exact(size)
+  connection.reserve_memory(size * outline_growth)
+
+  // The largest take a tenth of a second to parse, which other connections shouldn't wait for.
+  parsed = cores.compute(() => outline.parse(text) else fail Refusal.outline)
+  parsed else fail listener.EndReason.aborted
 }
 
 fn answer_offer(key: MessageKey, offered: Outline, quota: Size) -> Text {
