@@ -45,16 +45,81 @@ pub fn add_quoted(edit out: List<u8>, byte: u8) {
 
 // ## Following a recipe
 
+// How much of the plain form the runs use.
+spec fn used_by(runs: [Run]) -> Int {
+  claim result >= 0
+
+  last = runs.last() else return 0
+  used_by(runs[..runs.size - 1]) + last.count * (last.keep + last.drop)
+}
+
+// What `count` steps write, if the first of them begins at `at`.
+spec fn repeated(plain: [u8], at: Int, count: Int, keep: Int, drop: Int, insert: [u8]) -> [u8] {
+  claim if at >= 0
+      and count >= 0
+      and keep >= 0
+      and drop >= 0
+      and at + count * (keep + drop) <= plain.size {
+    result.size == count * (keep + insert.size)
+  }
+
+  if count <= 0 { return [] }
+  start = at + (count - 1) * (keep + drop)
+  kept = if 0 <= start <= start + keep <= plain.size { plain[start..start + keep] } else { [] }
+  repeated(plain, at, count - 1, keep, drop, insert) + kept + insert
+}
+
+// What the runs write.
+spec fn written_by(runs: [Run], plain: [u8]) -> [u8] {
+  last = runs.last() else return []
+  earlier = runs[..runs.size - 1]
+  written_by(earlier, plain)
+    + repeated(plain, used_by(earlier), last.count, last.keep, last.drop, last.insert)
+}
+
+// The runs turn the whole of `plain` into `written`, and each of their steps writes something.
+pub spec fn describes(runs: [Run], plain: [u8], written: [u8]) -> Bool {
+  written_by(runs, plain) == written and used_by(runs) == plain.size and all_write(runs)
+}
+
+spec fn all_write(runs: [Run]) -> Bool {
+  every run in runs { run.keep + run.insert.size > 0 }
+}
+
+proof fn first_runs_do_less(runs: [Run], plain: [u8], count: Int) {
+  require 0 <= count <= runs.size
+  claim used_by(runs[..count]) <= used_by(runs)
+  claim written_by(runs[..count], plain).size <= written_by(runs, plain).size
+
+  if count < runs.size { first_runs_do_less(runs[..runs.size - 1], plain, count) }
+}
+
 // Returns none unless the runs use up the plain form and write exactly `size` bytes. Each run is
 // measured before it's followed, so a hostile one can't make more work than that.
 pub fn apply(runs: [Run], plain: [u8], size: PieceSize) -> List<u8>? {
+  claim never panics
+  claim if result is some(bytes) { describes(runs, plain, bytes) and bytes.size == size }
+  claim if describes(runs, plain, written_by(runs, plain))
+      and written_by(runs, plain).size == size {
+    result is not none
+  }
+
   var written = List<u8>(), at = 0
   written.reserve(size)
-  for run in runs {
+  for done, run in runs {
+    invariant at == used_by(runs[..done]) and written == written_by(runs[..done], plain)
+    invariant 0 <= at <= plain.size and written.size <= size and all_write(runs[..done])
+
+    proof first_runs_do_less(runs, plain, done + 1)
     step = run.keep + run.insert.size
     if step == 0 or step > (size - written.size) / run.count { return none }
     if run.count * (run.keep + run.drop) > plain.size - at { return none }
-    for _ in 0..run.count {
+    spec before = written
+    spec start = at
+    for i in 0..run.count {
+      invariant at == start + i * (run.keep + run.drop) and written.size == before.size + i * step
+      invariant written == before + repeated(plain, start, i, run.keep, run.drop, run.insert)
+
       written.extend(plain[at..at + run.keep])
       written.extend(run.insert)
       at += run.keep + run.drop
@@ -71,11 +136,22 @@ pub fn apply(runs: [Run], plain: [u8], size: PieceSize) -> List<u8>? {
 // pattern of other characters among it, as wrapped base64 is.
 pub fn runs_between(plain: [u8], written: [u8]) -> List<Run> {
   require plain.size <= max_piece_size, 1 <= written.size <= max_piece_size
+  claim describes(result, plain, written)
 
   var runs = List<Run>(), used = 0, at = 0
   while at < written.size {
+    invariant 0 <= at <= written.size and 0 <= used <= plain.size
+    invariant written_by(runs, plain) == written[..at] and all_write(runs)
+    invariant used_by(runs) == if at == written.size { plain.size } else { used }
+
     start = at
+    spec first_used = used
     while at < written.size and used < plain.size and written[at] == plain[used] {
+      invariant start <= at <= written.size
+        and used == first_used + at - start
+        and used <= plain.size
+      invariant written[start..at] == plain[first_used..used]
+
       at += 1
       used += 1
     }
@@ -90,8 +166,21 @@ pub fn runs_between(plain: [u8], written: [u8]) -> List<Run> {
   runs
 }
 
+// However a text was wrapped, following the runs that were made for it gives back every byte.
+pub proof fn runs_restore_their_text(plain: [u8], written: [u8]) {
+  require plain.size <= max_piece_size, 1 <= written.size <= max_piece_size
+  claim apply(runs_between(plain, written), plain, written.size) is some(bytes) and bytes == written
+}
+
 // Adds one step, as a repeat of the last run if it can be.
 pub fn add_step(edit runs: List<Run>, keep: Length, drop: Length, insert: [u8]) {
+  claim used_by(runs) == used_by(old runs) + keep + drop
+  claim if all_write(old runs) and keep + insert.size > 0 { all_write(runs) }
+  claim every plain: List<u8> {
+    written_by(runs, plain)
+      == written_by(old runs, plain) + repeated(plain, used_by(old runs), 1, keep, drop, insert)
+  }
+
   if runs.last() is some(last)
       and last.keep == keep
       and last.drop == drop
