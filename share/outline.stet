@@ -1,6 +1,8 @@
 // An outline describes a message without its content. As text, it's a line with the message's
 // fingerprint, and then a line for each part: its size, its fingerprint and its recipe if it has
 // one.
+must only panic explicitly
+
 import ./fingerprint { Fingerprint }
 import ./limits { PieceSize, max_message_size, max_parts }
 import ./recipe { Recipe }
@@ -10,7 +12,7 @@ import ./recipe { Recipe }
 pub data Part { size: PieceSize, written: Fingerprint, recipe: Recipe? = none }
 
 // The message is its parts, one after another.
-pub data Outline { message: Fingerprint, parts: List<Part> }
+pub data Outline { message: Fingerprint, parts: List<Part> } where parts.size <= max_parts
 
 // The piece that the server has to hold to restore this part.
 pub fn Part.piece(self) -> Fingerprint { @recipe?.content else @written }

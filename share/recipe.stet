@@ -1,6 +1,8 @@
 // A recipe says how to turn decoded content back into the text that a message had for it. The
 // content is encoded with no wrapping or padding, which is called its plain form. Runs then put
 // back what the mail program added: line breaks, padding and any oddities.
+must only panic explicitly
+
 import codec
 import ./fingerprint { Fingerprint }
 import ./limits { PieceSize, max_piece_size }
@@ -184,7 +186,8 @@ pub fn add_step(edit runs: List<Run>, keep: Length, drop: Length, insert: [u8]) 
   if runs.last() is some(last)
       and last.keep == keep
       and last.drop == drop
-      and last.insert == insert {
+      and last.insert == insert
+      and last.count < max_piece_size {
     runs[runs.size - 1].count += 1
   } else {
     runs.push(Run { count: 1, keep, drop, insert: copy insert })

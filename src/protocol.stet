@@ -1,4 +1,6 @@
 // Parses the line that begins each request. README.md describes the protocol.
+must only panic explicitly
+
 import /share/fingerprint { Fingerprint }
 import /share/limits { MailboxName, OutlineSize, PieceSize }
 import ./state { MessageNumber }

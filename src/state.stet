@@ -46,10 +46,13 @@ pub State is saved_state.Stored {
   fn rules(before: State, after: State, edit tx: saved_state.Tx) {
     pieces_are_fixed = after.catalog.all_old_rows(before.catalog, _ => false)
       and after.contents.all_old_rows(before.contents, _ => false)
-    tx.guard_rule("a stored piece is never changed or removed", pieces_are_fixed)
+    kept_pieces = tx.keeps_rule("a stored piece is never changed or removed", pieces_are_fixed)
+    proved require kept_pieces
 
     messages_are_fixed = after.messages.all_old_rows(before.messages, _ => false)
-    tx.guard_rule("a confirmed message is never changed or removed", messages_are_fixed)
+    kept_messages =
+      tx.keeps_rule("a confirmed message is never changed or removed", messages_are_fixed)
+    proved require kept_messages
 
     pieces_come_first = after.messages.all_changes(before.messages, (key, _, saved) => {
       message = saved else return true
@@ -72,6 +75,7 @@ fn State.charge_row(edit self, company: Company, size: Size, quota: Size) {
 
 // Bytes with their own fingerprint, so that nothing can be stored under a wrong one.
 pub type Piece { name: Fingerprint, bytes: List<u8> } where 1 <= bytes.size <= limits.max_piece_size
+  claim fingerprint.of(@bytes) == @name
 
 pub fn Piece.new(name: Fingerprint, take bytes: List<u8>) -> Piece {
   if fingerprint.of(bytes) != name { fail Refusal.mismatch }

@@ -7,14 +7,15 @@ import server/auth_throttle
 import server/config
 import server/listener
 import server/rules
+import server/saved_state
 import server/store
 import /share/fingerprint
 import /share/limits { OutlineSize, max_line_size }
 import /share/outline { Outline }
-import ./offers
+import ./offers { Verdict }
 import ./protocol { Request }
 import ./refusal { Refusal }
-import ./state { Company, MessageKey, Piece, database }
+import ./state { Company, MessageKey, Piece, State, database }
 
 // How many times its own size an outline may take in memory, by the time that it's saved.
 const outline_growth = 40
@@ -94,6 +95,12 @@ fn read_outline(edit connection: listener.Connection, size: OutlineSize) -> Outl
 }
 
 fn answer_offer(key: MessageKey, offered: Outline, quota: Size) -> Text {
+  // A confirmation follows either a save that succeeded, or finding the message already saved.
+  claim if succeeds and result == "CONFIRMED\n" {
+    saved_state.Database.change returned _
+      or store.read_state<State, Verdict>(_, _) returned :already_confirmed
+  }
+
   match store.read_state(database.state(), state => offers.review(state, key, offered)) {
     :needs(names) => {
       lines = names.map(name => "{fingerprint.to_hex(name)}\n")
