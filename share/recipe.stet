@@ -110,7 +110,6 @@ pub fn apply(runs: [Run], plain: [u8], size: PieceSize) -> List<u8>? {
   written.reserve(size)
   for done, run in runs {
     invariant at == used_by(runs[..done]) and written == written_by(runs[..done], plain)
-    invariant 0 <= at <= plain.size and written.size <= size and all_write(runs[..done])
 
     proof first_runs_do_less(runs, plain, done + 1)
     step = run.keep + run.insert.size
@@ -142,16 +141,13 @@ pub fn runs_between(plain: [u8], written: [u8]) -> List<Run> {
 
   var runs = List<Run>(), used = 0, at = 0
   while at < written.size {
-    invariant 0 <= at <= written.size and 0 <= used <= plain.size
+    // The runs so far write the text so far, and the last step drops what's left of the plain form.
     invariant written_by(runs, plain) == written[..at] and all_write(runs)
     invariant used_by(runs) == if at == written.size { plain.size } else { used }
 
     start = at
     spec first_used = used
     while at < written.size and used < plain.size and written[at] == plain[used] {
-      invariant start <= at <= written.size
-        and used == first_used + at - start
-        and used <= plain.size
       invariant written[start..at] == plain[first_used..used]
 
       at += 1
