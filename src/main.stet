@@ -18,6 +18,9 @@ data Options is cli.Cli {
   quota: Size = 1 << 40,  // how many bytes each company may store
 }
 
+// Nothing is ever removed, so there's no reason to rewrite all the mail every day to erase it.
+const store_options = saved_state.Options { erase_within: forever }
+
 fn run_listener(address: net.Address, tokens: config.Tokens, quota: Size) {
   has_listened = listener.serve(
     address.host,
@@ -36,7 +39,7 @@ fn main() {
   system.private_file_modes()  // so that this machine's other users can't read the mail
   options = cli.read<Options>("server")
   tokens = config.tokens_from_env("TOKENS")
-  with saved_state.Store = saved_state_disk.open_in(database, options.data.path()) {
+  with saved_state.Store = saved_state_disk.open_in(database, options.data.path(), store_options) {
     database.upkeep().run(() => run_listener(options.listen, tokens, options.quota))
   }
 }
