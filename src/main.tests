@@ -259,3 +259,21 @@ test "a piece that meets a full disk isn't counted as held" {
     expect offer("b", 1, outline_of(["tea"])) == need(["tea"])
   })
 }
+
+// The second client's change finds its work done by the first, which may not be on disk yet.
+test "whatever fails, a message that two clients offer at once is kept if either was confirmed" {
+  with_server(() => {
+    names: [Str] = ["a", "b"]
+    for name in names { log_in(name) }
+
+    store_pieces("a", ["deck"])
+    replies = simulate(() => tasks.map(names, name => offer(name, 1, outline_of(["deck"]))))
+
+    power_loss()
+    start([])
+    log_in("reader")
+    download = send("reader", "GET ann 1\n")
+    was_dropped = download == "ERR missing\n" and not replies.has("CONFIRMED\n")
+    expect download == download_of("deck") or was_dropped
+  })
+}
