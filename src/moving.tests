@@ -130,7 +130,7 @@ test "a broken push resumes from its stored pieces, and isn't taken for a whole 
     )
     set_disk_fault(:ok)
     start([])
-    expect broken.exit_code == 1
+    expect broken.exit_code == 1 and broken.stderr.contains("run this again")
     expect pull("ann") is none and pull("ann", "--partial") == first + second
 
     expect 10_000 < bytes_sent(push("ann", file)) < 300_000

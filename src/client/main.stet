@@ -4,6 +4,7 @@ import error
 import io
 import settings
 import system
+import server/listener
 import /share/limits { MailboxName }
 import ./mailbox_file
 import ./session { Session }
@@ -33,6 +34,12 @@ fn main() {
   system.private_file_modes()  // so that this machine's other users can't read the mail
   options = cli.read<Options>("client")
   token = settings.secret("TOKEN") else fail cli.invalid("client", "TOKEN isn't set")
+  run(options, token) catch listener.EndReason(_) {
+    fail error.other("the connection was lost, so run this again to carry on")
+  }
+}
+
+fn run(options: Options, token: settings.Secret) {
   var server = session.open(options.server, token)
   match options.action {
     :push(mailbox, file) => push(edit server, mailbox, file.path())
@@ -49,9 +56,9 @@ fn push(edit server: Session, mailbox: MailboxName, path: Path) {
   })
 
   server.end_mailbox(mailbox, count)
-  Console.print(
-    "{count.with_noun("message", "messages")} confirmed: sent {server.bytes_sent.with_commas()} bytes for {size.with_commas()}"
-  )
+  messages = count.with_noun("message", "messages")
+  sent = server.bytes_sent.with_commas()
+  Console.print("{messages} confirmed: sent {sent} bytes for {size.with_commas()}")
 }
 
 // The file is replaced only once every message has arrived intact.
