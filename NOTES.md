@@ -12,3 +12,11 @@
 4. I don't send an attachment that the server holds, however it's wrapped, and a broken transfer carries on from the pieces that were stored.
 5. An attachment that its recipe doesn't reproduce is asked for literally, and is never restored wrongly.
 6. No other company can read my mail, or find out what I hold.
+
+## Other rules
+- A message from an mbox file is stored with its `From ` line, its quoting and the blank line after it, so a mailbox's messages add up to its file. Any other file is one message, and a pipe is refused.
+- The client won't pull a mailbox whose push didn't finish, unless it's given `--partial` or `--message`. A pull replaces its file only if it succeeds.
+- A body of under 512 bytes isn't shared. Quoted-printable is decoded only in a part that has a file name, and uuencode never is.
+- Base64 ends at its first padding, and what follows is literal.
+- The client sends a piece literally if its recipe would be over 512 bytes and over half its size, or once a message has 4 MiB of recipes. The attachment's other pieces are still shared.
+- Against a quota, each piece, each outline and each empty mailbox counts for its size plus 512 bytes. A company at its quota can still download.

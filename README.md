@@ -1,15 +1,58 @@
 # Mail without repeated attachments
 
-A TCP server that receives whole mailboxes, skips the attachments that it already holds, and restores every original byte.
+A TCP server that receives whole mailboxes, skips the attachments that it already holds, and restores every original byte. It comes with a client for mbox files.
+
+The client offers each message as an *outline*, which has fingerprints in place of content. Attachments are decoded and cut into pieces of 192 KiB, so they have the same fingerprints in base64 of any line length, in quoted-printable or unencoded. The server asks for the pieces that it lacks, and keeps a *recipe* for how each copy was written.
+
+## Running it
+`stet release` builds out/main, which is the server, and out/client.
+
+    export TOKEN=$(openssl rand -hex 16)
+    TOKENS=acme:$TOKEN out/main --listen 127.0.0.1:9000 --data data &
+
+    out/client --server 127.0.0.1:9000 push ann ann.mbox
+    out/client --server 127.0.0.1:9000 pull ann --out restored.mbox
+    out/client --server 127.0.0.1:9000 pull ann --message 1 --out first.mbox
+    cmp ann.mbox restored.mbox
+
+If a push is cut off, run it again, and it carries on. Run several at once to move several mailboxes.
+
+TOKENS has a `company:token` pair for each company, with commas between them. Each may store 1 TiB, which `--quota BYTES` changes. **Connections aren't encrypted,** so use a tunnel across any network that you don't trust.
 
 ## The protocol
-A request is a line of words, which some bytes may follow, and gets one reply. A fingerprint is a SHA-256 in hex.
+A request is a line of words, which some bytes may follow, and gets one reply. Requests can be sent without waiting for replies. A fingerprint is a SHA-256 in hex, and a mailbox's messages are numbered from 1, in order.
 
 | Request | Reply |
 |-|-|
 | `LOGIN token`, which has to come first | `OK` |
-| `PIECE fingerprint size`, and then the bytes | `STORED`, once they're on disk |
 | `OFFER mailbox number size`, and then an outline of that size | `CONFIRMED`, or `NEED count` and a line with each missing piece's fingerprint. Send those, and offer it again |
+| `PIECE fingerprint size`, and then the bytes | `STORED`, once they're on disk |
 | `END mailbox count`, after a mailbox's last message | `OK` |
 | `STATUS mailbox` | `WHOLE count` if it was ended and hasn't grown since, or else `PARTIAL count` |
 | `GET mailbox number` | `MESSAGE size fingerprint`, and then the bytes |
+
+Any request may get `ERR word` instead. src/refusal.stet explains the words that leave the connection open. It's closed after `denied`, `syntax`, `busy` and `down`, which means that the store failed and a write may or may not have happened. Every request is safe to repeat.
+
+An outline is a line with the message's fingerprint, and then a line for each of its parts. Each line ends with LF.
+
+    SIZE FINGERPRINT                             literal bytes
+    SIZE FINGERPRINT ENCODING CONTENT RUN...     bytes that a recipe gives
+
+SIZE and FINGERPRINT describe the part as it's written, and CONTENT is the fingerprint of its decoded bytes. To follow a recipe, the server encodes those with no wrapping or padding, as `base64`, `base64_url` or `quoted_printable` (share/recipe.stet has the exact forms). A RUN is `count,keep,drop,hex`. That many times, it copies `keep` bytes of the encoding, passes over `drop`, and writes the bytes in `hex`. So `52,76,0,0d0a 1,30,0,3d3d` is 52 lines of 76 characters, and then 30 more and `==`. If a recipe doesn't give FINGERPRINT, the server asks for FINGERPRINT itself, which is the literal text.
+
+A message may have 256 MiB and 32,768 parts, a part or a piece 1 MiB, an outline 8 MiB, and a mailbox's name 255 bytes.
+
+## How we know that it works
+**Proved:**
+- For any base64 text that fits in a part, the runs that the client makes give back every byte of it, whatever its wrapping, padding or stray characters. Finding that text in a message and decoding it are only tested.
+- No request changes or removes a stored piece or a confirmed message, and a piece is accepted only under its own fingerprint.
+- The server says `CONFIRMED` only after its save succeeded, or after its review found the message already saved. The review itself is only tested.
+- The server's code for parsing requests and outlines and for following recipes can't overflow or index out of range.
+
+**Checked as it runs:**
+- Before it confirms a message, the server restores all of it from stored pieces and compares its fingerprint. The store also refuses a message whose pieces aren't all held.
+- The server compares each part's fingerprint before it sends it, and the client compares each message's before it keeps the file.
+
+**Only tested:** that repeats are skipped, quoted-printable recipes, splitting mbox files, resuming, quotas, keeping companies apart, and surviving crashes, power losses and a full disk.
+
+On one machine, a new message of 256 MiB was pushed in 4.5 s, and again in 2.3 s with 175 KB sent. The server used under 50 MB for that, and the client 730 MB. One connection moves about 1,000 small messages a second. Each new message takes two round trips, so use several over a long link.
