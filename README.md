@@ -44,9 +44,9 @@ A message may have 256 MiB and 32,768 parts, a part or a piece 1 MiB, an outline
 
 ## How we know that it works
 **Proved:**
-- For any base64 text that fits in a part, the runs that the client makes give back every byte of it, whatever its wrapping, padding or stray characters. Finding that text in a message and decoding it are only tested.
+- For any base64 text that fits in a part, the runs that the client makes give back every byte of it, whatever its wrapping, padding or stray characters. Finding that text in a message, decoding it and sending the runs are only tested.
 - No request changes or removes a stored piece or a confirmed message, and a piece is accepted only under its own fingerprint.
-- The server says `CONFIRMED` only after its save succeeded, or after its review found the message already saved. The review itself is only tested.
+- The server says `CONFIRMED` only after a save succeeded, or after its review found the message already saved. The review, and what that save writes, are only tested.
 - The server's code for parsing requests and outlines and for following recipes can't overflow or index out of range.
 
 **Checked as it runs:**

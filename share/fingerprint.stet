@@ -1,4 +1,6 @@
 // Content is named by its SHA-256, which the protocol writes in hex.
+must only panic explicitly
+
 import codec
 import sha256
 
