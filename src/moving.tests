@@ -85,21 +85,49 @@ test "the client says what's wrong with its token or its file" {
   })
 }
 
-test "any file comes back exactly" {
+test "any file comes back exactly, and makes the right number of messages" {
   with_server(() => {
-    files: List<List<u8>> = [
-      [],
-      concat(["From "]),
-      noise(3_000),
-      mail_with(base64_lines(noise(900))),
-      concat(["\n", in_mbox("Subject: after a blank line\n")]),
-      concat([in_mbox("A: b\r\n\r\n>>From x\nFrom here\r"), "\n\n", in_mbox(""), "no ending"]),
-      concat([in_mbox("Content-Length: 7\n\nFrom -\n"), "From -"]),
+    files: List<(List<u8>, Int)> = [
+      ([], 0),
+      (concat(["From "]), 1),
+      (noise(3_000), 1),
+      (mail_with(base64_lines(noise(900))), 1),
+      (concat(["\n", in_mbox("Subject: after a blank line\n")]), 1),
+      (concat([in_mbox("A: b\r\n\r\n>>From x\nFrom here\r"), "\n\n", in_mbox(""), "no ending"]), 2),
+      (concat([in_mbox("Content-Length: 7\n\nFrom -\n"), "From -"]), 2),
     ]
-    for i, file in files {
+    for i, (file, count) in files {
       expect push("box-{i}", file).exit_code == 0
+      expect status("box-{i}") == "WHOLE {count}"
       expect pull("box-{i}") == file
     }
+  })
+}
+
+test "a held attachment is skipped in an odd file too" {
+  with_server(() => {
+    rows = "name,price\n".repeat(500)
+    expect bytes_sent(push("ann", mail_with(base64_lines(rows)))) > rows.size
+
+    mail = mail_with(base64_lines(rows, 60, "\n"))
+    plain = "Content-Type: text/csv; name=a.csv\n\n{rows}"
+    quoted = "Content-Transfer-Encoding: quoted-printable\n{plain}"
+    two = in_mbox(mail) + in_mbox(mail)
+    (file, count) = each(
+      (concat([each("\n", "\r\n", " \n\n"), two]), 2),                    // blank lines come first
+      (concat(["From -\r\n", mail, "\r\nFrom -\r\n", mail, "\r\n"]), 2),  // CR LF throughout
+      (concat(["From -\n", mail, "From -\n", mail]), 2),                  // no blank line between
+      (in_mbox(concat([">From bo@example.com\n", mail])), 1),             // an older separator
+      (in_mbox(mail[..mail.size - 9]), 1),                                // no closing boundary
+      (in_mbox(concat(["Content-Length: 1\n", mail])), 1),                // a wrong length
+      (in_mbox(each(plain, quoted)), 1),                                  // only an attachment
+      (concat(["From -\r\n", plain, "\r\n"]), 1),
+    )
+
+    // The attachment is one piece, so sending it in any form would take at least its size.
+    expect bytes_sent(push("bo", file)) < rows.size
+    expect status("bo") == "WHOLE {count}"
+    expect pull("bo") == file
   })
 }
 

@@ -30,18 +30,29 @@ pub fn Outlined.new(message: [u8]) -> Outlined {
     outline: Outline { message: fingerprint.of(message), parts: [] },
   }
 
-  // An mbox file's separator line isn't a header. Malformed MIME can only hide attachments, which
-  // are then sent literally, so its problems don't matter here.
-  start = if message.starts_with("From ") {
-    min(message.find_or_end('\n') + 1, message.size)
-  } else {
-    0
-  }
-
-  (root, _) = mime.parse(message[start..], mime.Limits {})
+  // Malformed MIME can only hide attachments, which are then sent literally, so its problems don't
+  // matter here.
+  (start, end) = mail_within(message)
+  (root, _) = mime.parse(message[start..end], mime.Limits {})
   outlined.add_bodies(root, start)
   outlined.add_literal_to(message.size)
   outlined
+}
+
+// Returns where the mail itself starts and ends, without what an mbox file puts around it. A line
+// before the header would hide the attachments, and one after the body would count as its content.
+fn mail_within(message: [u8]) -> (Size, Size) {
+  var start = message.size - message.trim_start().size
+  if not message[start..].starts_with("From ") { return (0, message.size) }
+
+  // Mail that has been in another mailbox may still have its separator line from there.
+  while message[start..].starts_with("From ") or message[start..].starts_with(">From ") {
+    start = min(start + message[start..].find_or_end('\n') + 1, message.size)
+  }
+
+  mail = message[start..]
+  blank_line = if mail.ends_with("\n\r\n") { 2 } else if mail.ends_with("\n\n") { 1 } else { 0 }
+  (start, message.size - blank_line)
 }
 
 pub fn Outlined.piece(self, name: Fingerprint) -> List<u8>? {
