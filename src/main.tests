@@ -1,4 +1,5 @@
 // These tests run the real main on a simulated network, disk and clock.
+import codec
 import tasks
 import server/scenarios { power_loss, set_disk_fault, start, checkpoint, send_sigterm, write_bytes }
 import /share/fingerprint
@@ -230,6 +231,37 @@ test "an attachment that its recipe doesn't reproduce is asked for literally" {
     store_pieces("a", [written])
     expect offer("a", 1, outline) == "CONFIRMED\n"
     expect send("a", "GET ann 1\n") == download_of(written)
+  })
+}
+
+test "in a message with good and bad recipes, just the bad ones are asked for literally" {
+  with_server(() => {
+    // These are "slides!" with four different endings, and any of their recipes may be wrong.
+    endings: [Str] = ["\n", "\r\n", "=\n", "==\n"]
+    wrong = each(0..16)
+    var message = "", lines = "", literal = List<Text>()
+    for i, ending in endings + endings {
+      written = "c2xpZGVzIQ{ending}"
+      is_wrong = (wrong >> (i % 4)) & 1 == 1
+      insert = codec.hex(if is_wrong { ending.replace("\n", " ") } else { ending })
+      message.add("--{written}")
+      lines.add("2 {name_of("--")}\n")
+      lines.add("{written.size} {name_of(written)} base64 {name_of("slides!")} 1,10,0,{insert}\n")
+      if is_wrong { literal.push_unique(written) }
+    }
+
+    outline = "{name_of(message)}\n{lines}"
+    log_in("a")
+    expect offer("a", 1, outline) == need(["--", "slides!"])
+    store_pieces("a", ["--", "slides!"])
+    for i, written in literal {
+      expect offer("a", 1, outline) == need(literal[i..].map(text => text[..]))
+      expect send("a", "GET ann 1\n") == "ERR missing\n"
+      store_pieces("a", [written])
+    }
+
+    expect offer("a", 1, outline) == "CONFIRMED\n"
+    expect send("a", "GET ann 1\n") == download_of(message)
   })
 }
 

@@ -131,6 +131,33 @@ test "a held attachment is skipped in an odd file too" {
   })
 }
 
+// The client's own recipes are right, so the test stands between the two programs and spoils some.
+test "the client sends literally just the attachment whose recipe doesn't reproduce it" {
+  with_server(() => {
+    (deck, photo) = (noise(900), noise(900, seed: 2))
+    (spoiled, sound) = (base64_lines(deck, 76, "\r\n"), base64_lines(photo, 76, "\n"))
+    next_part = "\r\n--cut\r\nContent-Transfer-Encoding: base64\r\n\r\n"
+    file = mail_with(concat([spoiled, next_part, sound]))
+    host("desk").write_file("ann.eml", file)
+    listen_at("client", 9000)
+    command = "TOKEN={token} --server server:9000 push ann ann.eml"
+    pushing = host("desk").start_command(command, program: "client")
+
+    var sent = List<u8>(), reply = List<u8>()
+    loop {
+      request = write_bytes("client", reply, 1s).bytes()
+      if request.is_empty() { break }
+      sent.extend(request)
+      reply = write_bytes("server", request.replace(",0,0d0a", ",0,0a0d"), 1s).bytes()
+    }
+
+    expect pushing.wait_for_exit(1s) == 0
+    expect sent.contains(spoiled)
+    expect sent.contains(photo) and not sent.contains(sound)
+    expect pull("ann") == file
+  })
+}
+
 test "one message can be pulled by its number" {
   with_server(() => {
     expect push("ann", mailbox_with(noise(900))).exit_code == 0
