@@ -2,53 +2,12 @@
 import codec
 import tasks
 import server/scenarios { power_loss, set_disk_fault, start, checkpoint, send_sigterm, write_bytes }
-import /share/fingerprint
+import ./wire {
+  download_of, log_in, name_of, need, offer, outline_of, send, send_piece, store_pieces,
+  with_server,
+}
 
 with scenarios
-
-fn with_server(quota: Size = 1 << 40, scenario: fn()) {
-  settings: List<Text> = [
-    "TOKENS=acme:acme-0123456789abcdef,rival:rival-0123456789abcdef",
-    "--listen=127.0.0.1:8090",
-    "--data=data",
-    "--quota={quota}",
-  ]
-  scenarios.run(main, settings: settings.map(setting => setting[..]), scenario)
-}
-
-// Sends bytes on the named connection, which stays open, and returns the reply, if there is one.
-fn send(connection: Str, request: [u8]) -> Text {
-  write_bytes(connection, request, 10s).bytes().utf8_lossy()
-}
-
-fn log_in(connection: Str, company: Str = "acme") {
-  expect send(connection, "LOGIN {company}-0123456789abcdef\n") == "OK\n"
-}
-
-fn name_of(content: [u8]) -> Text { fingerprint.to_hex(fingerprint.of(content)) }
-
-fn send_piece(connection: Str, content: [u8]) -> Text {
-  send(connection, concat(["PIECE {name_of(content)} {content.size}\n", content]))
-}
-
-// The outline of a message that's made of these literal parts.
-fn outline_of(parts: [Str]) -> Text {
-  "{name_of(parts.join(""))}\n" + parts.map(part => "{part.size} {name_of(part)}\n").join("")
-}
-
-fn offer(connection: Str, number: Int, outline: Str, mailbox: Str = "ann") -> Text {
-  send(connection, "OFFER {mailbox} {number} {outline.size}\n{outline}")
-}
-
-fn need(contents: [Str]) -> Text {
-  "NEED {contents.size}\n" + contents.map(content => "{name_of(content)}\n").join("")
-}
-
-fn store_pieces(connection: Str, contents: [Str]) {
-  for content in contents { expect send_piece(connection, content) == "STORED\n" }
-}
-
-fn download_of(message: Str) -> Text { "MESSAGE {message.size} {name_of(message)}\n{message}" }
 
 test "nothing is done without a token" {
   with_server(() => {

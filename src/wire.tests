@@ -1,0 +1,48 @@
+// Starts the real server for a test, and speaks its protocol.
+import server/scenarios { write_bytes }
+import /share/fingerprint
+import ./main as server
+
+pub fn with_server(quota: Size = 1 << 40, scenario: fn()) {
+  settings: List<Text> = [
+    "TOKENS=acme:acme-0123456789abcdef,rival:rival-0123456789abcdef",
+    "--listen=127.0.0.1:8090",
+    "--data=data",
+    "--quota={quota}",
+  ]
+  scenarios.run(server.main, settings: settings.map(setting => setting[..]), scenario)
+}
+
+// Sends bytes on the named connection, which stays open, and returns the reply, if there is one.
+pub fn send(connection: Str, request: [u8]) -> Text {
+  write_bytes(connection, request, 10s).bytes().utf8_lossy()
+}
+
+pub fn log_in(connection: Str, company: Str = "acme") {
+  expect send(connection, "LOGIN {company}-0123456789abcdef\n") == "OK\n"
+}
+
+pub fn name_of(content: [u8]) -> Text { fingerprint.to_hex(fingerprint.of(content)) }
+
+pub fn send_piece(connection: Str, content: [u8]) -> Text {
+  send(connection, concat(["PIECE {name_of(content)} {content.size}\n", content]))
+}
+
+// The outline of a message that's made of these literal parts.
+pub fn outline_of(parts: [Str]) -> Text {
+  "{name_of(parts.join(""))}\n" + parts.map(part => "{part.size} {name_of(part)}\n").join("")
+}
+
+pub fn offer(connection: Str, number: Int, outline: Str, mailbox: Str = "ann") -> Text {
+  send(connection, "OFFER {mailbox} {number} {outline.size}\n{outline}")
+}
+
+pub fn need(contents: [Str]) -> Text {
+  "NEED {contents.size}\n" + contents.map(content => "{name_of(content)}\n").join("")
+}
+
+pub fn store_pieces(connection: Str, contents: [Str]) {
+  for content in contents { expect send_piece(connection, content) == "STORED\n" }
+}
+
+pub fn download_of(message: Str) -> Text { "MESSAGE {message.size} {name_of(message)}\n{message}" }
