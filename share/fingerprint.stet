@@ -6,7 +6,13 @@ import sha256
 
 pub type Fingerprint = [u8; 32]
 
-pub fn of(content: [u8]) -> Fingerprint { sha256.sha256(content) }
+pub fn of(content: [u8]) -> Fingerprint {
+  claim names(result, content)
+
+  sha256.sha256(content)
+}
+
+pub spec fn names(name: Fingerprint, content: [u8]) -> Bool { name == sha256.sha256_of(content) }
 
 pub fn to_hex(value: Fingerprint) -> Text { codec.hex(value) }
 

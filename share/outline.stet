@@ -19,9 +19,28 @@ pub fn Part.piece(self) -> Fingerprint { @recipe?.content else @written }
 
 pub fn Part.as_literal(self) -> Part { Part { size: @size, written: @written } }
 
+// What the part's recipe makes of a piece.
+pub spec fn Part.text_from(self, piece: [u8]) -> [u8] {
+  steps = @recipe else return piece
+  recipe.written_by(steps.runs, steps.encoding.plain_of(piece))
+}
+
+// The recipe fits this piece, and makes a text of the right size and fingerprint from it.
+pub spec fn Part.is_restored_by(self, piece: [u8]) -> Bool {
+  text = @text_from(piece)
+  fits = match @recipe {
+    some(steps) => recipe.describes(steps.runs, steps.encoding.plain_of(piece), text)
+    none => true
+  }
+
+  fits and text.size == @size and fingerprint.names(@written, text)
+}
+
 // Returns the part's bytes as they were written, or none if this piece doesn't give them.
 pub fn Part.restore(self, take piece: List<u8>) -> List<u8>? {
   claim if result is some(bytes) { bytes.size == @size and fingerprint.of(bytes) == @written }
+  claim (result is not none) == @is_restored_by(piece)
+  claim if result is some(bytes) { bytes == @text_from(piece) }
 
   bytes = match @recipe {
     some(steps) => try recipe.apply(steps.runs, steps.encoding.plain_form(piece), @size)

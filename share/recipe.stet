@@ -22,7 +22,23 @@ pub data Run { count: Count, keep: Length, drop: Length, insert: List<u8> }
 // `content` is the fingerprint of the decoded bytes, which is the same however they were written.
 pub data Recipe { encoding: Encoding, content: Fingerprint, runs: List<Run> }
 
+// The plain forms, for claims. Stored recipes rely on them, so they can never change.
+pub spec fn Encoding.plain_of(self, content: [u8]) -> [u8] {
+  match self {
+    :base64 => codec.base64_encoded(content, codec.Base64Options { url: false, padded: false })
+    :base64_url => codec.base64_encoded(content, codec.Base64Options { url: true, padded: false })
+    :quoted_printable => content.flat_map(byte => quoted(byte))
+  }
+}
+
+pub spec fn quoted(byte: u8) -> [u8] {
+  if byte is ' '..='<' | '>'..='~' | '\t' | '\r' | '\n' { return [byte] }
+  ['=', "0123456789ABCDEF"[byte / 16], "0123456789ABCDEF"[byte % 16]]
+}
+
 pub fn Encoding.plain_form(self, content: [u8]) -> List<u8> {
+  claim result == @plain_of(content)
+
   match self {
     :base64 => codec.base64_with(content, unpadded).into_bytes()
     :base64_url => codec.base64_url(content).into_bytes()
@@ -38,6 +54,8 @@ pub fn Encoding.plain_form(self, content: [u8]) -> List<u8> {
 // Adds a byte's plain form in quoted-printable. Stored recipes rely on this, so it can never
 // change.
 pub fn add_quoted(edit out: List<u8>, byte: u8) {
+  claim out == old out + quoted(byte)
+
   if byte != '=' and byte is ' '..='~' | '\t' | '\r' | '\n' {
     out.push(byte)
   } else {
@@ -72,7 +90,7 @@ spec fn repeated(plain: [u8], at: Int, count: Int, keep: Int, drop: Int, insert:
 }
 
 // What the runs write.
-spec fn written_by(runs: [Run], plain: [u8]) -> [u8] {
+pub spec fn written_by(runs: [Run], plain: [u8]) -> [u8] {
   last = runs.last() else return []
   earlier = runs[..runs.size - 1]
   written_by(earlier, plain)
