@@ -51,6 +51,15 @@ pub fn Part.restore(self, take piece: List<u8>) -> List<u8>? {
   bytes
 }
 
+// The parts describe all of the text, in order, with no gap or overlap.
+pub spec fn cover(parts: [Part], text: [u8]) -> Bool {
+  last = parts.last() else return text.size == 0
+  start = text.size - last.size
+  start >= 0
+    and fingerprint.names(last.written, text[start..])
+    and cover(parts[..parts.size - 1], text[..start])
+}
+
 pub fn Outline.size(self) -> Int { @parts.sum(part => part.size) }
 
 pub fn Outline.text(self) -> Text {

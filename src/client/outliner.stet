@@ -23,8 +23,27 @@ pub type Outlined {
   done: Size = 0,  // how much of the message the parts cover so far
   recipes_size: Int = 0,
 }
+  claim @done <= @message.size and outline.cover(@outline.parts, @message[..@done])
+  // Each part can be sent as its piece, or else literally.
+  claim every part in @outline.parts { @sources.has(part.piece()) and @sources.has(part.written) }
+  claim every name, source in @sources { gives(source, @message, name) }
+  claim every method {
+    @message == old @message and @outline.message == old @outline.message
+  }
+
+spec fn gives(source: Source, message: [u8], name: Fingerprint) -> Bool {
+  match source {
+    :written(start, end) =>
+      start <= end <= message.size and fingerprint.names(name, message[start..end])
+    :decoded(content) => fingerprint.names(name, content)
+  }
+}
 
 pub fn Outlined.new(message: [u8]) -> Outlined {
+  // The outline is of this very message, and leaves none of it out.
+  claim fingerprint.names(result.outline.message, message)
+  claim outline.cover(result.outline.parts, message)
+
   var outlined = Outlined {
     message,
     outline: Outline { message: fingerprint.of(message), parts: [] },
@@ -56,6 +75,13 @@ fn mail_within(message: [u8]) -> (Size, Size) {
 }
 
 pub fn Outlined.piece(self, name: Fingerprint) -> List<u8>? {
+  // Whichever form of a part the server asks for, the client has bytes with that fingerprint.
+  claim every part in @outline.parts {
+    if name == part.piece() or name == part.written { result is not none }
+  }
+
+  claim if result is some(bytes) { fingerprint.names(name, bytes) }
+
   match try @sources.get(name) {
     :written(start, end) => copy @message[start..end]
     :decoded(content) => content
@@ -112,6 +138,8 @@ fn Outlined.add_literal_to(edit self, end: Size) {
 }
 
 fn Outlined.add_part(edit self, size: PieceSize, take steps: Recipe?) {
+  proved require if steps is some(given) { @sources.has(given.content) }
+
   written = fingerprint.of(@message[@done..@done + size])
   @sources[written] = :written(@done, @done + size)
   @outline.parts.push(Part { size, written, recipe: steps })
