@@ -66,7 +66,7 @@ pub fn add_quoted(edit out: List<u8>, byte: u8) {
 // ## Following a recipe
 
 // How much of the plain form the runs use.
-spec fn used_by(runs: [Run]) -> Int {
+pub spec fn used_by(runs: [Run]) -> Int {
   claim result >= 0
 
   last = runs.last() else return 0
@@ -186,6 +186,35 @@ pub fn runs_between(plain: [u8], written: [u8]) -> List<Run> {
 pub proof fn runs_restore_their_text(plain: [u8], written: [u8]) {
   require plain.size <= max_piece_size, 1 <= written.size <= max_piece_size
   claim apply(runs_between(plain, written), plain, written.size) is some(bytes) and bytes == written
+}
+
+// Runs don't look past the part of the plain form that they use.
+pub proof fn rest_is_ignored(runs: [Run], plain: [u8], rest: [u8]) {
+  require used_by(runs) <= plain.size
+  claim written_by(runs, plain + rest) == written_by(runs, plain)
+
+  last = runs.last() else return
+  earlier = runs[..runs.size - 1]
+  rest_is_ignored(earlier, plain, rest)
+  steps_ignore_rest(plain, rest, used_by(earlier), last.count, last.keep, last.drop, last.insert)
+}
+
+proof fn steps_ignore_rest(
+  plain: [u8],
+  rest: [u8],
+  at: Int,
+  count: Int,
+  keep: Length,
+  drop: Length,
+  insert: [u8],
+) {
+  require at >= 0, count >= 0, at + count * (keep + drop) <= plain.size
+  claim repeated(plain + rest, at, count, keep, drop, insert)
+    == repeated(plain, at, count, keep, drop, insert)
+
+  if count > 0 {
+    steps_ignore_rest(plain, rest, at, count - 1, keep, drop, insert)
+  }
 }
 
 // Adds one step, as a repeat of the last run if it can be.

@@ -29,7 +29,17 @@ pub fn through_padding(body: [u8]) -> [u8] {
   body[..body.skip(body.find_or_end('='), padding_or_space)]
 }
 
+spec fn Stretch.begins(self, body: [u8], encoding: Encoding) -> Bool {
+  @size <= body.size
+    and if @runs is some(runs) {
+      recipe.describes(runs, encoding.plain_of(@content), body[..@size])
+    }
+}
+
 pub fn first_stretch(encoding: Encoding, body: [u8]) -> Stretch {
+  // Whatever the body holds, the runs turn the content back into exactly the stretch's text.
+  claim result.begins(body, encoding)
+
   match encoding {
     :base64 => first_base64_stretch(encoding, standard, body)
     :base64_url => first_base64_stretch(encoding, url_safe, body)
@@ -56,8 +66,17 @@ fn first_base64_stretch(encoding: Encoding, alphabet: AsciiSet, body: [u8]) -> S
 // Each token that isn't written as the plain form has it, such as a soft line break or an escaped
 // space, ends a step of the recipe.
 fn first_quoted_stretch(body: [u8]) -> Stretch {
+  claim result.begins(body, :quoted_printable)
+
   var content = List<u8>(), runs = List<Run>(), plain = List<u8>(), kept = 0, at = 0
   while at < body.size {
+    // The runs describe all but the last `kept` bytes, which are the same in both forms.
+    spec whole = Encoding.quoted_printable.plain_of(content)
+
+    invariant 0 <= kept <= at <= body.size and kept <= whole.size
+    invariant recipe.describes(runs, whole[..whole.size - kept], body[..at - kept])
+    invariant whole[whole.size - kept..] == body[at - kept..at]
+
     (size, decoded) = first_quoted_token(body[at..])
     if decoded is not none and content.size == piece_size { break }
     if at + size > max_piece_size { return Stretch { size: at + size, content, runs: none } }
@@ -68,17 +87,25 @@ fn first_quoted_stretch(body: [u8]) -> Stretch {
       recipe.add_quoted(edit plain, byte)
     }
 
+    prove Encoding.quoted_printable.plain_of(content) == whole + plain
     token = body[at..at + size]
     at += size
     if token == plain {
       kept += size
     } else {
+      proof recipe.rest_is_ignored(
+        runs,
+        whole[..whole.size - kept],
+        whole[whole.size - kept..] + plain,
+      )
       recipe.add_step(edit runs, kept, plain.size, token)
       kept = 0
     }
   }
 
   if content.is_empty() { return Stretch { size: at, content, runs: none } }
+  spec whole = Encoding.quoted_printable.plain_of(content)
+  proof recipe.rest_is_ignored(runs, whole[..whole.size - kept], whole[whole.size - kept..])
   if kept > 0 { recipe.add_step(edit runs, kept, 0, []) }
   Stretch { size: at, content, runs }
 }
