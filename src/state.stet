@@ -1,4 +1,6 @@
 // The stored data, and the rules that every change to it has to follow.
+part history
+
 import server/saved_state
 import server/store
 import /share/fingerprint { Fingerprint }
@@ -60,6 +62,11 @@ pub State is saved_state.Stored {
     })
 
     tx.guard_rule("a message is saved only if its company holds all its pieces", pieces_come_first)
+
+    if not tx.skips_proof {
+      proved require after.follows(before)
+      proved require if before.is_valid() { after.is_valid() }
+    }
   }
 }
 

@@ -1,0 +1,68 @@
+// What's true of the stored data at all times, for proofs. `State.rules` has every change keep it.
+part of state
+
+// ## Reading the tables in a claim
+
+pub spec fn State.stored_piece(self, company: Company, name: Fingerprint) -> List<u8>? {
+  entry = try @catalog.row((company, name))
+  @contents.row(entry.place)?.bytes
+}
+
+pub spec fn State.lists_piece(self, company: Company, name: Fingerprint) -> Bool {
+  @catalog.row((company, name)) is not none
+}
+
+pub spec fn State.stored_message(self, key: MessageKey) -> Outline? { @messages.row(key) }
+
+pub spec fn State.stored_count(self, company: Company, name: MailboxName) -> Int {
+  @mailboxes.row((company, name))?.count else 0
+}
+
+// ## The tables agree
+
+pub spec fn State.is_valid(self) -> Bool { @entries_have_content() and @counts_are_right() }
+
+// Whatever the catalog lists is stored, with that size and fingerprint.
+spec fn State.entries_have_content(self) -> Bool {
+  every key: (Company, Fingerprint) {
+    if @catalog.row(key) is some(entry) {
+      @contents.row(entry.place) is some(content)
+        and content.bytes.size == entry.size
+        and fingerprint.names(key.1, content.bytes)
+    }
+  }
+}
+
+// A client pulls messages 1 to the count, so one that the count left out would be as good as lost.
+spec fn State.counts_are_right(self) -> Bool {
+  every key: MessageKey {
+    (@messages.row(key) is not none) == (key.2 <= @stored_count(key.0, key.1))
+  }
+}
+
+pub proof fn new_state_is_valid() { claim State {}.is_valid() }
+
+// ## Nothing is lost
+
+// This state has all of an earlier one's pieces and messages, just as they were.
+pub spec fn State.follows(self, earlier: State) -> Bool {
+  keeps_entries = every key: (Company, Fingerprint) {
+    if earlier.catalog.row(key) is some(entry) { @catalog.row(key) == entry }
+  }
+
+  keeps_contents = every place: Int {
+    if earlier.contents.row(place) is some(content) { @contents.row(place) == content }
+  }
+
+  keeps_messages = every key: MessageKey {
+    if earlier.messages.row(key) is some(message) { @messages.row(key) == message }
+  }
+
+  keeps_entries and keeps_contents and keeps_messages
+}
+
+// So what holds across one change holds across any number of them.
+pub proof fn follows_is_transitive(first: State, second: State, third: State) {
+  require second.follows(first), third.follows(second)
+  claim third.follows(first)
+}

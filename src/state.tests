@@ -1,0 +1,40 @@
+// These tests break each rule on purpose. No request does, so nothing else would notice if one were
+// weakened.
+
+const tea = fingerprint.of("tea")
+
+fn message_of(piece: Str) -> Outline {
+  name = fingerprint.of(piece)
+  Outline { message: name, parts: [Part { size: 3, written: name }] }
+}
+
+// Acme holds "tea", which is also its first message.
+fn is_allowed(make_edit: fn(edit State)) -> Bool {
+  var before = State {}
+  before.add_piece("acme", Piece(tea, concat(["tea"])), 1 << 20)
+  before.messages.insert(("acme", "ann", 1), message_of("tea"))
+
+  var after = copy before, tx = saved_state.fake_tx("", Moment.epoch())
+  make_edit(edit after)
+  saved_state.run_rules(before, after, edit tx)
+  tx.broken_rule is none
+}
+
+test "a stored piece can't be changed or removed" {
+  expect not is_allowed(state => state.contents.put(0, Content { bytes: concat(["sea"]) }))
+  expect not is_allowed(state => state.contents.remove(0))
+  expect not is_allowed(state => state.catalog.put(("acme", tea), Entry { place: 1, size: 3 }))
+  expect not is_allowed(state => state.catalog.remove(("acme", tea)))
+}
+
+test "a confirmed message can't be changed or removed" {
+  empty = Outline { message: fingerprint.of(""), parts: [] }
+  expect not is_allowed(state => state.messages.put(("acme", "ann", 1), empty))
+  expect not is_allowed(state => state.messages.remove(("acme", "ann", 1)))
+}
+
+test "a message can be saved only if its own company holds its pieces" {
+  expect is_allowed(state => state.messages.put(("acme", "ann", 2), message_of("tea")))
+  expect not is_allowed(state => state.messages.put(("acme", "ann", 2), message_of("jam")))
+  expect not is_allowed(state => state.messages.put(("rival", "ann", 1), message_of("tea")))
+}
