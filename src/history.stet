@@ -18,6 +18,10 @@ pub spec fn State.stored_count(self, company: Company, name: MailboxName) -> Int
   @mailboxes.row((company, name))?.count else 0
 }
 
+pub spec fn State.is_next(self, key: MessageKey) -> Bool {
+  @stored_message(key) is none and key.2 == @stored_count(key.0, key.1) + 1
+}
+
 // ## The tables agree
 
 pub spec fn State.is_valid(self) -> Bool { @entries_have_content() and @counts_are_right() }
@@ -65,4 +69,47 @@ pub spec fn State.follows(self, earlier: State) -> Bool {
 pub proof fn follows_is_transitive(first: State, second: State, third: State) {
   require second.follows(first), third.follows(second)
   claim third.follows(first)
+}
+
+// ## Restoring
+
+// The company holds a piece that gives this part's bytes.
+pub spec fn State.restores(self, company: Company, part: Part) -> Bool {
+  @catalog.row((company, part.piece())) is some(entry)
+    and entry.size <= part.size
+    and @stored_piece(company, part.piece()) is some(piece)
+    and part.is_restored_by(piece)
+}
+
+pub spec fn State.part_text(self, company: Company, part: Part) -> [u8] {
+  piece = @stored_piece(company, part.piece()) else return []
+  part.text_from(piece)
+}
+
+// The parts' bytes, one after another, which is what a download sends.
+pub spec fn State.text_of(self, company: Company, parts: [Part]) -> [u8] {
+  last = parts.last() else return []
+  @text_of(company, parts[..parts.size - 1]) + @part_text(company, last)
+}
+
+// The company's pieces give every part, and the parts add up to the message's fingerprint.
+pub spec fn State.restores_message(self, company: Company, message: Outline) -> Bool {
+  (every part in message.parts { @restores(company, part) })
+    and fingerprint.names(message.message, @text_of(company, message.parts))
+}
+
+// A message that could once be restored always can be, and to the same bytes.
+pub proof fn stays_restorable(earlier: State, later: State, company: Company, message: Outline) {
+  require later.follows(earlier), earlier.restores_message(company, message)
+  claim later.restores_message(company, message)
+  claim later.text_of(company, message.parts) == earlier.text_of(company, message.parts)
+
+  same_text(earlier, later, company, message.parts)
+}
+
+proof fn same_text(earlier: State, later: State, company: Company, parts: [Part]) {
+  require later.follows(earlier), every part in parts { earlier.restores(company, part) }
+  claim later.text_of(company, parts) == earlier.text_of(company, parts)
+
+  if parts.size > 0 { same_text(earlier, later, company, parts[..parts.size - 1]) }
 }

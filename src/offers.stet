@@ -2,17 +2,31 @@
 // client resumes just by making the same offer again.
 import sha256
 import /share/fingerprint { Fingerprint }
+import /share/limits
 import /share/outline { Outline }
 import ./refusal { Refusal }
 import ./state { Company, MessageKey, State }
 
 // An outline that has been restored from the company's stored pieces, and gave its own fingerprint.
 // Only `verify` makes one, and nothing else can be confirmed.
-pub type Verified { pub readonly key: MessageKey, pub readonly outline: Outline }
+pub type Verified {
+  pub readonly key: MessageKey,
+  pub readonly outline: Outline,
+  pub readonly reviewed: ProofOnly<State>,  // what was stored at the time
+}
+  claim @reviewed.restores_message(@key.0, @outline)
 
 pub type Verdict = already_confirmed | needs(List<Fingerprint>) | complete(Verified)
 
 pub fn review(state: State, key: MessageKey, offered: Outline) -> Verdict {
+  claim (succeeds and result is :already_confirmed)
+    == (state.stored_message(key)?.message == offered.message)
+  claim if succeeds and result is :complete(verified) {
+    verified.key == key
+      and verified.outline.message == offered.message
+      and identical(verified.reviewed, state)
+  }
+
   if not state.is_new_message(key, offered.message) { return :already_confirmed }
   company = key.0
 
@@ -31,17 +45,33 @@ pub fn review(state: State, key: MessageKey, offered: Outline) -> Verdict {
 // its recipe doesn't reproduce.
 fn verify(state: State, key: MessageKey, outline: Outline) -> Verdict {
   var hash = sha256.Sha256.new(), irreproducible = List<Fingerprint>()
-  for part in outline.parts {
+  for done, part in outline.parts {
+    invariant if irreproducible.is_empty() {
+      text = state.text_of(key.0, outline.parts[..done])
+      hash.has_input(text)
+        and text.size <= done * limits.max_piece_size
+        and every earlier in outline.parts[..done] { state.restores(key.0, earlier) }
+    }
+
     match state.restore_part(key.0, part) {
-      some(bytes) => hash.add(bytes)
+      some(bytes) => {
+        spec before = hash
+        hash.add(bytes)
+        prove if irreproducible.is_empty() {
+          hash.has_input(state.text_of(key.0, outline.parts[..done]) + bytes)
+        } by {
+          hash.add_appends_input(before, state.text_of(key.0, outline.parts[..done]), bytes)
+        }
+      }
       none if part.recipe is none => fail Refusal.mismatch
       none => irreproducible.push(part.written)
     }
   }
 
   if not irreproducible.is_empty() { return needs(irreproducible) }
+  proof hash.digest_matches_spec(state.text_of(key.0, outline.parts))
   if hash.digest() != outline.message { fail Refusal.mismatch }
-  :complete(Verified { key, outline })
+  :complete(Verified { key, outline, reviewed: proof_only(state) })
 }
 
 // Lists each piece once, in the message's order.

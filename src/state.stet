@@ -99,11 +99,16 @@ pub fn State.add_piece(edit self, company: Company, piece: Piece, quota: Size) {
 }
 
 pub fn State.holds(self, company: Company, name: Fingerprint) -> Bool {
+  claim result == @lists_piece(company, name)
+
   @catalog.has((company, name))
 }
 
 // Returns a part's bytes as they were written, or none if the company's pieces don't give them.
 pub fn State.restore_part(self, company: Company, part: Part) -> List<u8>? {
+  claim (result is not none) == @restores(company, part)
+  claim if result is some(bytes) { bytes == @part_text(company, part) }
+
   entry = try @catalog.get((company, part.piece()))
 
   // No encoding is shorter than its content. So a tiny part can't make us read a large piece.
@@ -131,6 +136,26 @@ pub fn State.is_new_message(self, key: MessageKey, message: Fingerprint) -> Bool
 }
 
 pub fn State.confirm(edit self, verified: Verified, quota: Size) {
+  // The offered number now has a message with the offered fingerprint. If it had none, that's the
+  // outline that was verified.
+  claim if succeeds {
+    @stored_message(verified.key)?.message == verified.outline.message
+  }
+
+  claim if succeeds and (old self).stored_message(verified.key) is none {
+    @stored_message(verified.key) == verified.outline
+  }
+
+  // All that it relies on is stored, however many changes came between the review and this one.
+  claim if succeeds and (old self).follows(verified.reviewed) {
+    @restores_message(verified.key.0, verified.outline)
+  } by {
+    stays_restorable(verified.reviewed, self, verified.key.0, verified.outline)
+  }
+
+  // Only a lack of room stops the mailbox's next message from being saved.
+  claim if (old self).is_next(verified.key) { succeeds or fails Refusal.quota }
+
   // Another client may have taken the number since the review.
   if not @is_new_message(verified.key, verified.outline.message) { return }
   (company, name, number) = verified.key
