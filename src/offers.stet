@@ -5,6 +5,7 @@ import /share/fingerprint { Fingerprint }
 import /share/limits
 import /share/outline { Outline }
 import ./refusal { Refusal }
+import ./ruling { Ruling }
 import ./state { Company, MessageKey, State }
 
 // An outline that has been restored from the company's stored pieces, and gave its own fingerprint.
@@ -18,7 +19,20 @@ pub type Verified {
 
 pub type Verdict = already_confirmed | needs(List<Fingerprint>) | complete(Verified)
 
+pub spec fn Verdict.is_as(self, ruled: Ruling) -> Bool {
+  match ruled {
+    :already_confirmed => self is :already_confirmed
+    :refuses(_) => false
+    :asks_for(wanted) =>
+      self is :needs(names) and wanted.size <= limits.max_parts and names == without_repeats(wanted)
+    :accepts(parts) => self is :complete(verified) and verified.outline.parts == parts
+  }
+}
+
 pub fn review(state: State, key: MessageKey, offered: Outline) -> Verdict {
+  spec ruled = ruling.on_offer(state, key, offered)
+  claim if succeeds { result.is_as(ruled) }
+  claim if fails reason { ruled == :refuses(reason) }
   claim (succeeds and result is :already_confirmed)
     == (state.stored_message(key)?.message == offered.message)
   claim if succeeds and result is :complete(verified) {
@@ -36,16 +50,29 @@ pub fn review(state: State, key: MessageKey, offered: Outline) -> Verdict {
     if state.holds(company, part.written) { part.as_literal() } else { part }
   })
 
+  prove identical(parts, ruling.parts_to_use(state, company, offered.parts))
   missing = parts.map(part => part.piece()).filter(name => not state.holds(company, name))
-  if not missing.is_empty() { return needs(missing) }
+  prove identical(missing, ruling.missing_pieces(state, company, parts))
+  if not missing.is_empty() { return :needs(without_repeats(missing)) }
   verify(state, key, Outline { message: offered.message, parts })
 }
 
 // Restores the whole message, as a download would, and asks for the literal bytes of each part that
 // its recipe doesn't reproduce.
 fn verify(state: State, key: MessageKey, outline: Outline) -> Verdict {
+  spec ruled = ruling.on_parts(state, key.0, outline.message, outline.parts)
+  claim if succeeds { result.is_as(ruled) }
+  claim if fails reason { ruled == :refuses(reason) }
+  claim if succeeds and result is :complete(verified) {
+    verified.key == key and verified.outline == outline and identical(verified.reviewed, state)
+  }
+
   var hash = sha256.Sha256.new(), irreproducible = List<Fingerprint>()
   for done, part in outline.parts {
+    spec failed = ruling.failed_parts(state, key.0, outline.parts[..done])
+
+    invariant irreproducible == failed.map(earlier => earlier.written)
+    invariant every earlier in failed { earlier.recipe is not none }
     invariant if irreproducible.is_empty() {
       text = state.text_of(key.0, outline.parts[..done])
       hash.has_input(text)
@@ -68,11 +95,18 @@ fn verify(state: State, key: MessageKey, outline: Outline) -> Verdict {
     }
   }
 
-  if not irreproducible.is_empty() { return needs(irreproducible) }
+  if not irreproducible.is_empty() { return :needs(without_repeats(irreproducible)) }
   proof hash.digest_matches_spec(state.text_of(key.0, outline.parts))
   if hash.digest() != outline.message { fail Refusal.mismatch }
   :complete(Verified { key, outline, reviewed: proof_only(state) })
 }
 
 // Lists each piece once, in the message's order.
-fn needs(names: [Fingerprint]) -> Verdict { :needs(Set.of(names).keys()) }
+pub fn without_repeats(names: [Fingerprint]) -> List<Fingerprint> {
+  require names.size <= limits.max_parts
+  claim never panics
+  claim terminates
+  claim every name: Fingerprint { result.has(name) == names.has(name) }
+
+  Set.of(names).keys()
+}

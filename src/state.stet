@@ -125,6 +125,13 @@ pub fn State.message(self, key: MessageKey) -> Outline {
 
 // Returns false if this very message is already confirmed, and fails unless it's that or the next.
 pub fn State.is_new_message(self, key: MessageKey, message: Fingerprint) -> Bool {
+  claim match @stored_message(key) {
+    some(saved) if saved.message == message => succeeds and not result
+    some(_) => fails Refusal.conflict
+    none if @is_next(key) => succeeds and result
+    none => fails Refusal.gap
+  }
+
   if @messages.get(key) is some(confirmed) {
     if confirmed.message != message { fail Refusal.conflict }
     return false
