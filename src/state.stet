@@ -91,6 +91,11 @@ pub fn Piece.new(name: Fingerprint, take bytes: List<u8>) -> Piece {
 
 // Does nothing if the company already holds the piece.
 pub fn State.add_piece(edit self, company: Company, piece: Piece, quota: Size) {
+  claim if succeeds { @lists_piece(company, piece.name) }
+  claim if succeeds and not (old self).lists_piece(company, piece.name) {
+    @stored_piece(company, piece.name) == piece.bytes
+  }
+
   if @holds(company, piece.name) { return }
   @charge_row(company, piece.bytes.size, quota)
   @catalog.insert((company, piece.name), Entry { place: @next_place, size: piece.bytes.size })
@@ -120,6 +125,11 @@ pub fn State.restore_part(self, company: Company, part: Part) -> List<u8>? {
 // ## Messages
 
 pub fn State.message(self, key: MessageKey) -> Outline {
+  claim match @stored_message(key) {
+    some(saved) => succeeds and result == saved
+    none => fails Refusal.missing
+  }
+
   @messages.get(key) else fail Refusal.missing
 }
 
@@ -142,7 +152,21 @@ pub fn State.is_new_message(self, key: MessageKey, message: Fingerprint) -> Bool
   true
 }
 
-pub fn State.confirm(edit self, verified: Verified, quota: Size) {
+// Shows that a change left a message with this fingerprint under this key.
+pub type Receipt {
+  pub readonly key: MessageKey,
+  pub readonly message: Fingerprint,
+  saved_in: ProofOnly<State>,
+}
+  claim @saved_in.stored_message(@key)?.message == @message
+
+pub fn State.confirm(edit self, verified: Verified, quota: Size) -> Receipt {
+  claim if succeeds {
+    result.key == verified.key
+      and result.message == verified.outline.message
+      and identical(result.saved_in, self)
+  }
+
   // The offered number now has a message with the offered fingerprint. If it had none, that's the
   // outline that was verified.
   claim if succeeds {
@@ -164,11 +188,14 @@ pub fn State.confirm(edit self, verified: Verified, quota: Size) {
   claim if (old self).is_next(verified.key) { succeeds or fails Refusal.quota }
 
   // Another client may have taken the number since the review.
-  if not @is_new_message(verified.key, verified.outline.message) { return }
-  (company, name, number) = verified.key
-  @charge_row(company, verified.outline.text().size, quota)
-  @messages.insert(verified.key, verified.outline)
-  @mailboxes.put((company, name), Mailbox { count: number, is_whole: false })
+  if @is_new_message(verified.key, verified.outline.message) {
+    (company, name, number) = verified.key
+    @charge_row(company, verified.outline.text().size, quota)
+    @messages.insert(verified.key, verified.outline)
+    @mailboxes.put((company, name), Mailbox { count: number, is_whole: false })
+  }
+
+  Receipt { key: verified.key, message: verified.outline.message, saved_in: proof_only(self) }
 }
 
 // ## Mailboxes

@@ -15,7 +15,7 @@ import /share/outline { Outline }
 import ./offers { Verdict }
 import ./protocol { Request }
 import ./refusal { Refusal }
-import ./state { Company, MessageKey, Piece, State, database }
+import ./state { Company, MessageKey, Piece, Receipt, State, database }
 
 // How many times its own size an outline may take in memory, by the time that it's saved.
 const outline_growth = 40
@@ -60,6 +60,26 @@ fn log_in(edit connection: listener.Connection, tokens: config.Tokens) -> Compan
 }
 
 fn respond(edit connection: listener.Connection, company: Company, quota: Size, request: Request) {
+  // An offer is answered for the mailbox and number that it named, and the outline that followed.
+  claim before answer_offer(key, offered, _) {
+    request is :offer(mailbox, number, _)
+      and key == (company, mailbox, number)
+      and last read_outline returned offered
+  }
+
+  claim before send_message(_, key) {
+    request is :get(mailbox, number) and key == (company, mailbox, number)
+  }
+
+  // A write gets its reply only after it's done.
+  claim before listener.Connection.send(_, reply) {
+    match request {
+      :piece(_, _) | :end(_, _) => saved_state.Database.change returned _
+      :offer(_, _, _) => any answer_offer returned answer { reply == answer }
+      :status(_) | :get(_, _) => true
+    }
+  }
+
   match request {
     :piece(name, size) => {
       piece = Piece(name, connection.read_exact(size))
@@ -95,10 +115,18 @@ fn read_outline(edit connection: listener.Connection, size: OutlineSize) -> Outl
 }
 
 fn answer_offer(key: MessageKey, offered: Outline, quota: Size) -> Text {
-  // A confirmation follows either a save that succeeded, or finding the message already saved.
+  // A confirmation follows either finding this message already saved under this number, or a save
+  // that succeeded and left it there.
   claim if succeeds and result == "CONFIRMED\n" {
-    saved_state.Database.change returned _
-      or store.read_state<State, Verdict>(_, _) returned :already_confirmed
+    was_found = any offers.review(found_in, _, _) returned :already_confirmed {
+      found_in.stored_message(key)?.message == offered.message
+    }
+
+    was_saved = any saved_state.Database<State>.change<Receipt>(_, _) returned receipt {
+      receipt.key == key and receipt.message == offered.message
+    }
+
+    was_found or was_saved
   }
 
   match store.read_state(database.state(), state => offers.review(state, key, offered)) {
@@ -107,7 +135,7 @@ fn answer_offer(key: MessageKey, offered: Outline, quota: Size) -> Text {
       return "NEED {names.size}\n" + lines.join("")
     }
     :complete(verified) =>
-      database.change(rules.no_caller(), (state, _) => state.confirm(verified, quota))
+      _ = database.change(rules.no_caller(), (state, _) => state.confirm(verified, quota))
     :already_confirmed => {}
   }
 
@@ -117,14 +145,36 @@ fn answer_offer(key: MessageKey, offered: Outline, quota: Size) -> Text {
 // Restores one part at a time, so a large message takes no more memory than a small one. Once the
 // bytes have begun, a failure can only close the connection, since a reply would pass for mail.
 fn send_message(edit connection: listener.Connection, key: MessageKey) {
+  // After the header, it sends each part of the message under this key, once and in order.
+  claim before listener.Connection.send(_, bytes) {
+    sent = listener.Connection.send.calls.size
+    any State.message(_, asked) returned saved {
+      asked == key
+        and (sent == 0
+          or (saved.parts.get(sent - 1) is some(part) and fingerprint.names(part.written, bytes)))
+    }
+  }
+
+  claim if succeeds {
+    any State.message(_, _) returned saved {
+      listener.Connection.send.calls.size == saved.parts.size + 1
+    }
+  }
+
   message = store.read_state(database.state(), state => state.message(key))
   connection.send("MESSAGE {message.size()} {fingerprint.to_hex(message.message)}\n")
-  for part in message.parts {
+  prove any State.message(_, asked) returned saved { asked == key and saved == message }
+  for done, part in message.parts {
+    invariant listener.Connection.send.calls.size == done + 1
+
     bytes = store.read_state(database.state(), state => state.restore_part(key.0, part)) catch e {
       Log.line("the store failed: {e}")
       fail listener.EndReason.aborted
     }
 
+    // `State.confirm` and `stays_restorable` prove that this can't panic, if the store keeps its
+    // rows.
+    prove if bytes is some(text) { fingerprint.names(part.written, text) }
     connection.send(bytes else panic("a confirmed message's parts can be restored"))
   }
 }
