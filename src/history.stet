@@ -113,3 +113,33 @@ proof fn same_text(earlier: State, later: State, company: Company, parts: [Part]
 
   if parts.size > 0 { same_text(earlier, later, company, parts[..parts.size - 1]) }
 }
+
+// ## One company's share
+
+pub spec fn State.differs_only_for(self, earlier: State, company: Company) -> Bool {
+  every other: Company {
+    if other != company { @agrees_with(earlier, other) }
+  }
+}
+
+// The two states hold the same things for this company, whatever they hold for others. Its pieces
+// may be at different places, since those count every company's.
+pub spec fn State.agrees_with(self, other: State, company: Company) -> Bool {
+  same_pieces = every name: Fingerprint {
+    @catalog.row((company, name))?.size == other.catalog.row((company, name))?.size
+      and @stored_piece(company, name) == other.stored_piece(company, name)
+  }
+
+  same_mailboxes = every name: MailboxName {
+    @mailboxes.row((company, name)) == other.mailboxes.row((company, name))
+  }
+
+  same_messages = every key: MessageKey {
+    if key.0 == company { @messages.row(key) == other.messages.row(key) }
+  }
+
+  same_pieces
+    and same_mailboxes
+    and same_messages
+    and @usage.row(company) == other.usage.row(company)
+}

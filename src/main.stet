@@ -8,6 +8,7 @@ import server/config
 import server/listener
 import server/saved_state
 import server/saved_state_disk
+import ./privacy
 import ./state { database }
 import ./talk
 

@@ -81,7 +81,8 @@ fn State.charge_row(edit self, company: Company, size: Size, quota: Size) {
 // ## Pieces
 
 // Bytes with their own fingerprint, so that nothing can be stored under a wrong one.
-pub type Piece { name: Fingerprint, bytes: List<u8> } where 1 <= bytes.size <= limits.max_piece_size
+pub type Piece { pub readonly name: Fingerprint, bytes: List<u8> }
+  where 1 <= bytes.size <= limits.max_piece_size
   claim fingerprint.of(@bytes) == @name
 
 pub fn Piece.new(name: Fingerprint, take bytes: List<u8>) -> Piece {
@@ -91,6 +92,7 @@ pub fn Piece.new(name: Fingerprint, take bytes: List<u8>) -> Piece {
 
 // Does nothing if the company already holds the piece.
 pub fn State.add_piece(edit self, company: Company, piece: Piece, quota: Size) {
+  claim if (old self).is_valid() { @differs_only_for(old self, company) }
   claim if succeeds { @lists_piece(company, piece.name) }
   claim if succeeds and not (old self).lists_piece(company, piece.name) {
     @stored_piece(company, piece.name) == piece.bytes
@@ -161,6 +163,7 @@ pub type Receipt {
   claim @saved_in.stored_message(@key)?.message == @message
 
 pub fn State.confirm(edit self, verified: Verified, quota: Size) -> Receipt {
+  claim if (old self).is_valid() { @differs_only_for(old self, verified.key.0) }
   claim if succeeds {
     result.key == verified.key
       and result.message == verified.outline.message
@@ -210,6 +213,8 @@ fn State.message_count(self, company: Company, name: MailboxName) -> Int {
 
 // Marks a mailbox as whole, if it has just as many messages as its client counted.
 pub fn State.end_mailbox(edit self, company: Company, name: MailboxName, count: Int, quota: Size) {
+  claim if (old self).is_valid() { @differs_only_for(old self, company) }
+
   if count != @message_count(company, name) { fail Refusal.conflict }
   if not @mailboxes.has((company, name)) { @charge_row(company, 0, quota) }
   @mailboxes.put((company, name), Mailbox { count, is_whole: true })

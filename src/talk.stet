@@ -30,6 +30,13 @@ pub const options: listener.Options = listener.Options {
 }
 
 pub fn handle_connection(edit connection: listener.Connection, tokens: config.Tokens, quota: Size) {
+  // Each request is made as the company whose token was accepted.
+  claim before respond(_, caller, _, _) {
+    any auth_throttle.verify_token_text(_, _, _) returned :valid(owner) { owner == caller }
+  }
+
+  claim never uses saved_state.Store except [respond]
+
   company = log_in(edit connection, tokens) else return connection.send("ERR denied\n")
   connection.send("OK\n")
   loop {
@@ -60,6 +67,18 @@ fn log_in(edit connection: listener.Connection, tokens: config.Tokens) -> Compan
 }
 
 fn respond(edit connection: listener.Connection, company: Company, quota: Size, request: Request) {
+  // The state is only ever asked about the caller's own company.
+  claim before State.add_piece(_, owner, piece, _) {
+    owner == company and request is :piece(name, _) and piece.name == name
+  }
+
+  claim before State.confirm(_, verified, _) { verified.key.0 == company }
+  claim before State.end_mailbox(_, owner, _, _, _) { owner == company }
+  claim before State.mailbox(_, owner, _) { owner == company }
+  claim before State.message(_, key) { key.0 == company }
+  claim before State.restore_part(_, owner, _) { owner == company }
+  claim before offers.review(_, key, _) { key.0 == company }
+
   // An offer is answered for the mailbox and number that it named, and the outline that followed.
   claim before answer_offer(key, offered, _) {
     request is :offer(mailbox, number, _)
@@ -129,13 +148,17 @@ fn answer_offer(key: MessageKey, offered: Outline, quota: Size) -> Text {
     was_found or was_saved
   }
 
+  claim before State.confirm(_, verified, _) { verified.key == key }
+
   match store.read_state(database.state(), state => offers.review(state, key, offered)) {
     :needs(names) => {
       lines = names.map(name => "{fingerprint.to_hex(name)}\n")
       return "NEED {names.size}\n" + lines.join("")
     }
-    :complete(verified) =>
+    :complete(verified) => {
+      prove verified.key == key
       _ = database.change(rules.no_caller(), (state, _) => state.confirm(verified, quota))
+    }
     :already_confirmed => {}
   }
 

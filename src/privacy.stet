@@ -1,0 +1,139 @@
+// Proves that a company's replies don't depend on any other company's data. Nothing calls this
+// code.
+//
+// One company's writes leave another's share of the state alone, and what a company reads or writes
+// depends only on its own share. So it gets the replies that it would get with the server to
+// itself.
+import /share/fingerprint { Fingerprint }
+import /share/limits { MailboxName }
+import /share/outline { Outline, Part }
+import ./offers { Verified }
+import ./refusal { Refusal }
+import ./ruling
+import ./state { Company, Mailbox, MessageKey, MessageNumber, Piece, State }
+
+// ## Reads
+
+// These are all that talk.stet makes. Add a case for each new one.
+pub type Read =
+  | review(MailboxName, MessageNumber, Outline)
+  | mailbox(MailboxName)
+  | message(MailboxName, MessageNumber)
+  | part(Part)
+
+type Outcome =
+  | done
+  | refused(Refusal)
+  | needs(List<Fingerprint>)
+  | verified(Outline)
+  | mailbox(Mailbox)
+  | message(Outline)
+  | bytes(List<u8>?)
+
+fn read_of(state: State, company: Company, request: Read) -> Outcome {
+  match request {
+    :review(name, number, offered) => match offers.review(state, (company, name, number), offered) {
+      :already_confirmed => :done
+      :needs(names) => :needs(names)
+      :complete(verified) => :verified(verified.outline)
+    }
+    :mailbox(name) => :mailbox(state.mailbox(company, name))
+    :message(name, number) => :message(state.message((company, name, number)))
+    :part(part) => :bytes(state.restore_part(company, part))
+  }
+}
+
+fn outcome_of(state: State, company: Company, request: Read) -> Outcome {
+  read_of(state, company, request) catch reason { :refused(reason) }
+}
+
+pub fn a_read_depends_on_no_other_company(
+  one: State,
+  two: State,
+  company: Company,
+  request: Read,
+) -> Bool fails nothing {
+  claim if one.agrees_with(two, company) { result }
+
+  proof if request is :review(name, number, offered) and one.agrees_with(two, company) {
+    same_ruling(one, two, (company, name, number), offered)
+  }
+
+  outcome_of(one, company, request) == outcome_of(two, company, request)
+}
+
+proof fn same_ruling(one: State, two: State, key: MessageKey, offered: Outline) {
+  require one.agrees_with(two, key.0)
+  claim ruling.on_offer(one, key, offered) == ruling.on_offer(two, key, offered)
+
+  parts = ruling.parts_to_use(one, key.0, offered.parts)
+  prove identical(parts, ruling.parts_to_use(two, key.0, offered.parts))
+  same_restoring(one, two, key.0, parts)
+}
+
+proof fn same_restoring(one: State, two: State, company: Company, parts: [Part]) {
+  require one.agrees_with(two, company)
+  claim one.text_of(company, parts) == two.text_of(company, parts)
+  claim identical(
+    ruling.failed_parts(one, company, parts),
+    ruling.failed_parts(two, company, parts),
+  )
+  claim identical(
+    ruling.missing_pieces(one, company, parts),
+    ruling.missing_pieces(two, company, parts),
+  )
+
+  if parts.size > 0 { same_restoring(one, two, company, parts[..parts.size - 1]) }
+}
+
+// ## Writes
+
+spec fn are_alike(one: State, two: State, company: Company) -> Bool {
+  one.is_valid() and two.is_valid() and one.agrees_with(two, company)
+}
+
+inline fn refusal_of(write: fn() fails Refusal) -> Refusal? {
+  write() catch reason { return reason }
+  none
+}
+
+pub fn storing_depends_on_no_other_company(
+  edit one: State,
+  edit two: State,
+  company: Company,
+  piece: Piece,
+  quota: Size,
+) -> Bool fails nothing {
+  claim if are_alike(old one, old two, company) { result and one.agrees_with(two, company) }
+
+  first = refusal_of(() => one.add_piece(company, piece, quota))
+  first == refusal_of(() => two.add_piece(company, piece, quota))
+}
+
+pub fn confirming_depends_on_no_other_company(
+  edit one: State,
+  edit two: State,
+  verified: Verified,
+  quota: Size,
+) -> Bool fails nothing {
+  claim if are_alike(old one, old two, verified.key.0) {
+    result and one.agrees_with(two, verified.key.0)
+  }
+
+  first = refusal_of(() => { _ = one.confirm(verified, quota) })
+  first == refusal_of(() => { _ = two.confirm(verified, quota) })
+}
+
+pub fn ending_depends_on_no_other_company(
+  edit one: State,
+  edit two: State,
+  company: Company,
+  name: MailboxName,
+  count: Int,
+  quota: Size,
+) -> Bool fails nothing {
+  claim if are_alike(old one, old two, company) { result and one.agrees_with(two, company) }
+
+  first = refusal_of(() => one.end_mailbox(company, name, count, quota))
+  first == refusal_of(() => two.end_mailbox(company, name, count, quota))
+}
