@@ -103,15 +103,6 @@ pub proof fn stays_restorable(earlier: State, later: State, company: Company, me
   require later.follows(earlier), earlier.restores_message(company, message)
   claim later.restores_message(company, message)
   claim later.text_of(company, message.parts) == earlier.text_of(company, message.parts)
-
-  same_text(earlier, later, company, message.parts)
-}
-
-proof fn same_text(earlier: State, later: State, company: Company, parts: [Part]) {
-  require later.follows(earlier), every part in parts { earlier.restores(company, part) }
-  claim later.text_of(company, parts) == earlier.text_of(company, parts)
-
-  if parts.size > 0 { same_text(earlier, later, company, parts[..parts.size - 1]) }
 }
 
 // ## One company's share

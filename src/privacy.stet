@@ -67,7 +67,6 @@ proof fn same_ruling(one: State, two: State, key: MessageKey, offered: Outline) 
   claim ruling.on_offer(one, key, offered) == ruling.on_offer(two, key, offered)
 
   parts = ruling.parts_to_use(one, key.0, offered.parts)
-  prove identical(parts, ruling.parts_to_use(two, key.0, offered.parts))
   same_restoring(one, two, key.0, parts)
 }
 

@@ -186,7 +186,6 @@ fn send_message(edit connection: listener.Connection, key: MessageKey) {
 
   message = store.read_state(database.state(), state => state.message(key))
   connection.send("MESSAGE {message.size()} {fingerprint.to_hex(message.message)}\n")
-  prove any State.message(_, asked) returned saved { asked == key and saved == message }
   for done, part in message.parts {
     invariant listener.Connection.send.calls.size == done + 1
 
