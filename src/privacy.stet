@@ -1,9 +1,9 @@
 // Proves that a company's replies don't depend on any other company's data. Nothing calls this
 // code.
 //
-// One company's writes leave another's share of the state alone, and what a company reads or writes
-// depends only on its own share. So it gets the replies that it would get with the server to
-// itself.
+// Each write in state.stet claims that it leaves the other companies' shares alone. Here, a read or
+// a write is made on two states that agree on the caller's share. It gives the same answer on both,
+// and they still agree. So a company gets the replies that it would get with the server to itself.
 import /share/fingerprint { Fingerprint }
 import /share/limits { MailboxName }
 import /share/outline { Outline, Part }

@@ -63,6 +63,7 @@ pub State is saved_state.Stored {
 
     tx.guard_rule("a message is saved only if its company holds all its pieces", pieces_come_first)
 
+    // These never run. history.stet says what they mean.
     if not tx.skips_proof {
       proved require after.follows(before)
       proved require if before.is_valid() { after.is_valid() }
@@ -93,6 +94,7 @@ pub fn Piece.new(name: Fingerprint, take bytes: List<u8>) -> Piece {
 // Does nothing if the company already holds the piece.
 pub fn State.add_piece(edit self, company: Company, piece: Piece, quota: Size) {
   claim if (old self).is_valid() { @differs_only_for(old self, company) }
+  claim identical(@messages, old @messages)  // Only `confirm` saves a message.
   claim if succeeds { @lists_piece(company, piece.name) }
   claim if succeeds and not (old self).lists_piece(company, piece.name) {
     @stored_piece(company, piece.name) == piece.bytes
@@ -214,6 +216,7 @@ fn State.message_count(self, company: Company, name: MailboxName) -> Int {
 // Marks a mailbox as whole, if it has just as many messages as its client counted.
 pub fn State.end_mailbox(edit self, company: Company, name: MailboxName, count: Int, quota: Size) {
   claim if (old self).is_valid() { @differs_only_for(old self, company) }
+  claim identical(@messages, old @messages)  // Only `confirm` saves a message.
 
   if count != @message_count(company, name) { fail Refusal.conflict }
   if not @mailboxes.has((company, name)) { @charge_row(company, 0, quota) }

@@ -194,9 +194,9 @@ fn send_message(edit connection: listener.Connection, key: MessageKey) {
       fail listener.EndReason.aborted
     }
 
-    // `State.confirm` and `stays_restorable` prove that this can't panic, if the store keeps its
-    // rows.
     prove if bytes is some(text) { fingerprint.names(part.written, text) }
+
+    // By `State.confirm` and `stays_restorable`, this only panics if the store has lost a row.
     connection.send(bytes else panic("a confirmed message's parts can be restored"))
   }
 }
