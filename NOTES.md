@@ -2,7 +2,7 @@
 
 ## Open questions
 - **Who may share attachments?** The spec doesn't say. Whoever can name a held fingerprint can get its content, so content is shared within one company and never between two. A company has one token, for whoever runs its move, and that token reaches all of its mailboxes.
-- **What if a mailbox changes between two tries?** It may grow at its end. Any other change is refused, and the mailbox has to be sent under a new name.
+- **What if a mailbox changes between two tries?** It may gain messages at its end. Any other change is refused, even a blank line added to its last message, and the mailbox has to be sent under a new name.
 - **Is anything ever deleted?** The spec has no deletion, so nothing is. That includes pieces whose message was never confirmed, since they're what a later try resumes from.
 
 ## Rules that must always hold

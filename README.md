@@ -43,16 +43,35 @@ SIZE and FINGERPRINT describe the part as it's written, and CONTENT is the finge
 A message may have 256 MiB and 32,768 parts, a part or a piece 1 MiB, an outline 8 MiB, and a mailbox's name 255 bytes.
 
 ## How we know that it works
-**Proved:**
-- For any base64 text that fits in a part, the runs that the client makes give back every byte of it, whatever its wrapping, padding or stray characters. Finding that text in a message, decoding it and sending the runs are only tested.
-- No request changes or removes a stored piece or a confirmed message, and a piece is accepted only under its own fingerprint.
-- The server says `CONFIRMED` only after a save succeeded, or after its review found the message already saved. The review, and what that save writes, are only tested.
-- The server's code for parsing requests and outlines and for following recipes can't overflow or index out of range.
+**Proved of the server:**
+- It saves an outline only if the company's stored pieces restore every part, and the parts add up to the offered fingerprint. That stays true, with the same bytes, whatever is stored afterward.
+- It says `CONFIRMED` only after finding a message with the offered fingerprint under the offered number, or after a save that succeeded and left one there.
+- No request changes or removes a stored piece or a confirmed message, or leaves a message out of its mailbox's count. A piece is stored only under its own fingerprint.
+- After its header, a download sends each of the saved message's parts once, in order, and with that part's fingerprint.
+- It never asks for a piece that the company holds, or for a part that it can already restore. It doesn't accept a part with a wrong recipe until it holds the literal bytes, and it asks for those once no other piece is missing, unless it refuses the offer.
+- A mailbox's next message passes its review if the held pieces restore it, and then only the quota, another client taking its number or a failure of the store can stop the save.
+- Each request reaches the stored data only as the company whose token was accepted. What it reads, what it writes and whether it's refused don't depend on any other company's data.
+- Its code for parsing requests and outlines and for following recipes can't overflow or index out of range. `stet release` proves this one.
+
+**Proved of the client:**
+- A message's outline has that message's fingerprint, and its parts cover all of it, in order. The client has each part's piece and its literal bytes, under the right fingerprints.
+- The runs that it makes for a stretch of base64 or quoted-printable turn the decoded content back into every byte of that stretch, whatever its wrapping, padding or stray characters.
+
+**Where the proofs stop:**
+- They compare fingerprints. That the bytes are the same rests on nobody finding two texts with one SHA-256.
+- They take the store's word that a save is on disk, that rows read back as they were written, and that each change or read starts from the changes before it. That's what carries a review's finding over to its save, and to later downloads.
+- They're about the three writes and four reads that src/privacy.stet lists, so a new one has to be added there.
+- Companies share one machine. The proof of privacy leaves out timing, panics, a full disk and a busy server.
+- They say nothing of how requests and replies are spelled, of checking a token, or of the client's side of the conversation.
 
 **Checked as it runs:**
-- Before it confirms a message, the server restores all of it from stored pieces and compares its fingerprint. The store also refuses a message whose pieces aren't all held.
+- The store refuses any change that saves a message whose pieces aren't all held.
 - The server compares each part's fingerprint before it sends it, and the client compares each message's before it keeps the file.
 
-**Only tested:** that repeats are skipped, quoted-printable recipes, splitting mbox files, resuming, quotas, keeping companies apart, and surviving crashes, power losses and a full disk.
+**Only tested:**
+- Splitting mbox files, finding the attachments in a message, and that each way of writing an attachment gives the same pieces. Skipping repeats depends on those.
+- The text of requests, outlines and replies, tokens, and the amounts that count against a quota. A generated test compares two companies' replies with a plain model of each.
+- That the client resumes, and sends literal bytes when it's asked to.
+- Surviving crashes, power losses and a full disk.
 
 On one machine, a new message of 256 MiB was pushed in 4.5 s, and again in 2.3 s with 175 KB sent. The server used under 50 MB for that, and the client 730 MB. One connection moves about 1,000 small messages a second. Each new message takes two round trips, so use several over a long link.
