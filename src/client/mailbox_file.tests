@@ -46,3 +46,8 @@ test "any file's messages add up to it" (scraps: List<Scrap>) {
   messages = messages_of(file)
   expect messages.join([]) == file.bytes and messages.all(message => not message.is_empty())
 }
+
+test "a file that's emptied as it's read doesn't pass for a shorter mailbox" {
+  io.save("mail", "{separator}\nSubject: x\n\n".repeat(3))
+  expect each_message("mail", _ => io.open_to_write("mail").resize(0)) fails error.Error { .. }
+}
