@@ -1,4 +1,5 @@
 import system { FakeDisk }
+import tasks
 
 with Fs, Disk, FileInfo, FileControl = FakeDisk.new()
 
@@ -50,4 +51,42 @@ test "any file's messages add up to it" (scraps: List<Scrap>) {
 test "a file that's emptied as it's read doesn't pass for a shorter mailbox" {
   io.save("mail", "{separator}\nSubject: x\n\n".repeat(3))
   expect each_message("mail", _ => io.open_to_write("mail").resize(0)) fails error.Error { .. }
+}
+
+// What a mail program may do to a file, at a place that's given in sixteenths of it.
+type Place = Int where 0 <= it < 16
+type Change = deliver | cut(Place) | overwrite(Place) | insert(Place)
+
+fn change_file(change: Change) {
+  _ = tasks.sleep(1s)  // so that the file's time changes
+  file = io.open_to_write("mail")
+  contents = file.read_all()
+  match change {
+    :deliver => file.write_at(contents.size, "{separator}\nSubject: new\n\n")
+    :cut(place) => file.resize(contents.size * place / 16)
+    :overwrite(place) => file.write_at(contents.size * place / 16, "*")
+    :insert(place) => {
+      at = contents.size * place / 16
+      file.write_at(at, concat(["Status: RO\n", contents[at..]]))
+    }
+  }
+}
+
+test "a changing file is refused, unless all its mail was read and is still there" (
+  change: Change,
+) {
+  original = "{separator}\nSubject: x\n\n".repeat(3)
+  io.save("mail", original)
+  changes_after = each(1..=3)
+  var messages = List<List<u8>>()
+  each_message("mail", message => {
+    messages.push(copy message)
+    if messages.size == changes_after { change_file(change) }
+  }) catch _ {
+    expect change is not :deliver
+    return
+  }
+
+  visited = messages.join([])
+  expect visited.size >= original.size and io.read("mail").starts_with(visited)
 }
