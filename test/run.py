@@ -133,8 +133,9 @@ try:
     with ThreadPoolExecutor(8) as offers:
         list(offers.map(offer_largest_outline, [b"outline-%d" % i for i in range(8)]))
 
-    # A pipe has no size, and mustn't pass for an empty mailbox.
-    assert client("push", "piped", "/dev/stdin", input="Subject: x\n").returncode == 1
+    # A pipe or a device has no size, and mustn't pass for an empty mailbox.
+    for path in ["/dev/stdin", "/dev/zero"]:
+        assert client("push", "piped", path, input="Subject: x\n").returncode == 1
 
     server.kill()
     server.wait()

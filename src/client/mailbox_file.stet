@@ -2,12 +2,29 @@
 // line after it, so that the messages add up to the file exactly.
 import error
 import io
+import sha256
 import extra/mbox
 import /share/limits { max_message_size }
 
-// A file that isn't in the mbox format is one message, as an .eml file is.
+// Mail may be delivered to the file meanwhile. After any other change this fails, since what was
+// visited may be only some of the mail, or a mix of two versions of it.
 pub fn each_message<E>(path: Path, visit: fn([u8]) fails E | io.Error | error.Error) {
   file = io.open(path)
+  first_size = file.size()
+  var visited = sha256.Sha256.new(), visited_size: Size = 0
+  file.fail_if_changed(() => split(file, message => {
+    visited.add(message)
+    visited_size += message.size
+    visit(message)
+  })) catch io.Error { reason: :changed, .. } {
+    var present = sha256.Sha256.new()
+    file.read_with(max_bytes: visited_size, chunk => present.add(chunk))
+    if visited_size < first_size or present.digest() != visited.digest() { fail changed() }
+  }
+}
+
+// A file that isn't in the mbox format is one message, as an .eml file is.
+fn split<E>(file: io.File, visit: fn([u8]) fails E | io.Error | error.Error) {
   var reader = mbox.Reader.new(), read_to: Size = 0, start: Size = 0
   reader.max_message_bytes = max_message_size
   while start < file.size() {
@@ -21,13 +38,15 @@ pub fn each_message<E>(path: Path, visit: fn([u8]) fails E | io.Error | error.Er
 
     end = if found is none { file.size() } else { reader.offset() }
     if end - start > max_message_size { fail too_large() }
-    visit(
-      file.read_exact(start, end - start) else fail error.other("the file shrank as it was read")
-    )
+    visit(file.read_exact(start, end - start) else fail changed())
     start = end
   }
 }
 
 fn too_large() -> error.Error {
   error.other("a message is over {max_message_size >> 20} MiB")
+}
+
+fn changed() -> error.Error {
+  error.other("the file changed as it was read, so push it again once it's not in use")
 }
