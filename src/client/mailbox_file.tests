@@ -90,3 +90,19 @@ test "a changing file is refused, unless all its mail was read and is still ther
   visited = messages.join([])
   expect visited.size >= original.size and io.read("mail").starts_with(visited)
 }
+
+// Otherwise the next push would number them differently, and be refused.
+test "mail that's delivered during a push is split as it will be next time" {
+  io.save("mail", "{separator}\nSubject: x\n\n".repeat(3))
+  (changes_after, deliveries) = (each(1..=3), each(1..=3))
+  var messages = List<List<u8>>()
+  each_message("mail", message => {
+    messages.push(copy message)
+    if messages.size == changes_after {
+      for _ in 0..deliveries { change_file(:deliver) }
+    }
+  })
+
+  next_time = messages_of(io.read("mail").utf8_lossy())
+  expect messages.size >= 3 and messages == next_time.first_items(messages.size)
+}
