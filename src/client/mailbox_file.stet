@@ -36,6 +36,8 @@ fn split<E>(file: io.File, visit: fn([u8]) fails E | io.Error | error.Error) {
       }
     }
 
+    // The reader has met the file's end, so what was delivered since is left for the next push.
+    if found is none and start > 0 { return }
     end = if found is none { file.size() } else { reader.offset() }
     if end - start > max_message_size { fail too_large() }
     visit(file.read_exact(start, end - start) else fail changed())
