@@ -115,6 +115,7 @@ test "a held attachment is skipped in an odd file too" {
     two = in_mbox(mail) + in_mbox(mail)
     (file, count) = each(
       (concat([each("\n", "\r\n", " \n\n"), two]), 2),                    // blank lines come first
+      (concat(["\u{feff}", two]), 2),                                     // a byte order mark
       (concat(["From -\r\n", mail, "\r\nFrom -\r\n", mail, "\r\n"]), 2),  // CR LF throughout
       (concat(["From -\n", mail, "From -\n", mail]), 2),                  // no blank line between
       (in_mbox(concat([">From bo@example.com\n", mail])), 1),             // an older separator
