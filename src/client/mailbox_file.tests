@@ -30,10 +30,16 @@ test "a file is split at its separator lines, and nowhere else" (bodies: List<Li
   expect messages_of(messages.join("")) == messages.map(message => copy message.bytes)
 }
 
+test "what can't be seen at the top of a file goes with its first message" (blank_lines: u8) {
+  top = each("", "\u{feff}") + each("\n", "\r\n", " \t\n").repeat(blank_lines)
+  message = "{separator}\nSubject: x\n\n"
+  expect messages_of(top + message + message) == [concat([top, message]), concat([message])]
+}
+
 type Scrap = line(Line) | separator | length(u8) | line_feed | carriage_return
 
 test "any file's messages add up to it" (scraps: List<Scrap>) {
-  var file = each("", "\n", "{separator}\n")
+  var file = each("", "\u{feff}") + each("", "\n", "{separator}\n")
   for scrap in scraps {
     file.add(match scrap {
       :line(line) => line.text
