@@ -122,7 +122,7 @@ test "a held attachment is skipped in an odd file too" {
       (in_mbox(mail[..mail.size - 9]), 1),                                // no closing boundary
       (in_mbox(concat(["Content-Length: 1\n", mail])), 1),                // a wrong length
       (in_mbox(each(plain, quoted)), 1),                                  // only an attachment
-      (concat(["From -\r\n", plain, "\r\n"]), 1),
+      (concat([each("", "\u{feff}"), "From -\r\n", plain, "\r\n"]), 1),
     )
 
     // The attachment is one piece, so sending it in any form would take at least its size.

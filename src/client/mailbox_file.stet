@@ -6,6 +6,9 @@ import sha256
 import extra/mbox
 import /share/limits { max_message_size }
 
+// Some editors put this at the top of a file.
+pub const byte_order_mark = "\u{feff}"
+
 // Mail may be delivered to the file meanwhile. After any other change this fails, since what was
 // visited may be only some of the mail, or a mix of two versions of it.
 pub fn each_message<E>(path: Path, visit: fn([u8]) fails E | io.Error | error.Error) {
@@ -25,7 +28,9 @@ pub fn each_message<E>(path: Path, visit: fn([u8]) fails E | io.Error | error.Er
 
 // A file that isn't in the mbox format is one message, as an .eml file is.
 fn split<E>(file: io.File, visit: fn([u8]) fails E | io.Error | error.Error) {
-  var reader = mbox.Reader.new(), read_to: Size = 0, start: Size = 0
+  has_mark = file.read_exact(0, byte_order_mark.size) is some(top) and top == byte_order_mark
+  mark_size: Size = if has_mark { byte_order_mark.size } else { 0 }
+  var reader = mbox.Reader.new(), read_to = mark_size, start: Size = 0
   reader.max_message_bytes = max_message_size
   while start < file.size() {
     found = reader.next(() => file.next_at(edit read_to)) catch e {
@@ -38,7 +43,7 @@ fn split<E>(file: io.File, visit: fn([u8]) fails E | io.Error | error.Error) {
 
     // The reader has met the file's end, so what was delivered since is left for the next push.
     if found is none and start > 0 { return }
-    end = if found is none { file.size() } else { reader.offset() }
+    end = if found is none { file.size() } else { mark_size + reader.offset() }
     if end - start > max_message_size { fail too_large() }
     visit(file.read_exact(start, end - start) else fail changed())
     start = end

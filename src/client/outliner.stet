@@ -5,6 +5,7 @@ import /share/limits { PieceSize }
 import /share/outline { Outline, Part }
 import /share/recipe { Encoding, Recipe }
 import ./decoding { Stretch, piece_size }
+import ./mailbox_file { byte_order_mark }
 
 // A smaller body stays in the text around it, since its own part would cost about as much.
 const min_body_size = 512
@@ -61,7 +62,8 @@ pub fn Outlined.new(message: [u8]) -> Outlined {
 // Returns where the mail itself starts and ends, without what an mbox file puts around it. A line
 // before the header would hide the attachments, and one after the body would count as its content.
 fn mail_within(message: [u8]) -> (Size, Size) {
-  var start = message.size - message.trim_start().size
+  unmarked = message.strip_prefix(byte_order_mark) else message
+  var start = message.size - unmarked.trim_start().size
   if not message[start..].starts_with("From ") { return (0, message.size) }
 
   // Mail that has been in another mailbox may still have its separator line from there.
