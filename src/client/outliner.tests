@@ -70,6 +70,7 @@ test "an attachment is found wherever it stands" {
   message = each(
     in_mbox(mail),
     concat(["Content-Type: message/rfc822\n\n", mail]),
+    in_mbox(concat(["Content-Type: message/rfc822\n\n>", in_mbox(mail)])),
     concat(["Content-Transfer-Encoding: BASE64\n\n", base64_lines(deck)]),
     mail_with(deck, encoding: "binary"),
   )
