@@ -77,6 +77,37 @@ test "an attachment is found wherever it stands" {
   expect pieces_of(message).has(deck)
 }
 
+// What can happen to a message on its way. Storing it adds a separator line, and quotes the others.
+type Handling = stored | exported | forwarded | digested
+type Journey = List<Handling> where it.size <= 8
+
+fn quoted_for_mbox(mail: [u8]) -> List<u8> {
+  lines = mail.split('\n').map(line => {
+    concat([if line[line.skip(0, ">")..].starts_with("From ") { ">" } else { "" }, line])
+  })
+
+  lines.join("\n")
+}
+
+test "an attachment is found however often it's been stored and forwarded" (journey: Journey) {
+  deck = noise(900)
+  var mail = mail_with(base64_lines(deck))
+  for i, handling in journey {
+    mail = match handling {
+      :stored => in_mbox(quoted_for_mbox(mail))
+      :exported => quoted_for_mbox(in_mbox(mail))
+      :forwarded => concat(["Content-Type: message/rfc822\n\n", mail])
+      :digested => concat([
+        "Content-Type: multipart/digest; boundary=d{i}\n\n--d{i}\n\n",
+        mail,
+        "\n--d{i}--\n",
+      ])
+    }
+  }
+
+  expect pieces_of(mail).has(deck)
+}
+
 test "a long attachment is cut at the same places however it's written" {
   deck = noise(piece_size + each(0, 1, 1_000))
   message = each(
