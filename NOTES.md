@@ -19,7 +19,7 @@
 - The client won't pull a mailbox whose push didn't finish, unless it's given `--partial` or `--message`. A pull replaces its file only if it succeeds.
 - A body of under 512 bytes isn't shared. Quoted-printable is decoded only in a part that has a file name, and uuencode never is.
 - An mbox file may begin with a byte order mark and blank lines, but with nothing else.
-- An attachment's content is taken as it stands in the file. So if it isn't in base64, a `>From ` line or another line ending makes that piece differ from other copies'. Attachments aren't looked for inside an attached message that begins with its own `From ` line.
+- An attachment's content is taken as it stands in the file. So if it isn't in base64, a `>From ` line or another line ending makes that piece differ from other copies'.
 - Base64 ends at its first padding, and what follows is literal.
 - The client sends a piece literally if its recipe would be over 512 bytes and over half its size, or once a message has 4 MiB of recipes. The attachment's other pieces are still shared.
 - Against a quota, each piece, each outline and each empty mailbox counts for its size plus 512 bytes. A company at its quota can still download.

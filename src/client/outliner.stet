@@ -1,11 +1,10 @@
 // Works out a message's outline. Any bytes have one, since whatever isn't understood is literal.
-import extra/mime
 import /share/fingerprint { Fingerprint }
 import /share/limits { PieceSize }
 import /share/outline { Outline, Part }
 import /share/recipe { Encoding, Recipe }
+import ./bodies { Body }
 import ./decoding { Stretch, piece_size }
-import ./mailbox_file { byte_order_mark }
 
 // A smaller body stays in the text around it, since its own part would cost about as much.
 const min_body_size = 512
@@ -50,30 +49,10 @@ pub fn Outlined.new(message: [u8]) -> Outlined {
     outline: Outline { message: fingerprint.of(message), parts: [] },
   }
 
-  // Malformed MIME can only hide attachments, which are then sent literally, so its problems don't
-  // matter here.
-  (start, end) = mail_within(message)
-  (root, _) = mime.parse(message[start..end], mime.Limits {})
-  outlined.add_bodies(root, start)
+  for body in bodies.find(message) { outlined.add_body(body) }
+
   outlined.add_literal_to(message.size)
   outlined
-}
-
-// Returns where the mail itself starts and ends, without what an mbox file puts around it. A line
-// before the header would hide the attachments, and one after the body would count as its content.
-fn mail_within(message: [u8]) -> (Size, Size) {
-  unmarked = message.strip_prefix(byte_order_mark) else message
-  var start = message.size - unmarked.trim_start().size
-  if not message[start..].starts_with("From ") { return (0, message.size) }
-
-  // Mail that has been in another mailbox may still have its separator line from there.
-  while message[start..].starts_with("From ") or message[start..].starts_with(">From ") {
-    start = min(start + message[start..].find_or_end('\n') + 1, message.size)
-  }
-
-  mail = message[start..]
-  blank_line = if mail.ends_with("\n\r\n") { 2 } else if mail.ends_with("\n\n") { 1 } else { 0 }
-  (start, message.size - blank_line)
 }
 
 pub fn Outlined.piece(self, name: Fingerprint) -> List<u8>? {
@@ -90,21 +69,17 @@ pub fn Outlined.piece(self, name: Fingerprint) -> List<u8>? {
   }
 }
 
-// The MIME part's positions count from `offset`.
-fn Outlined.add_bodies(edit self, part: mime.Part, offset: Size) {
-  for inner in part.parts { @add_bodies(inner, offset) }
-
-  if not part.parts.is_empty() or part.body.size < min_body_size { return }
-  @add_literal_to(offset + part.body_start)
-  match part.headers.transfer_encoding() {
+fn Outlined.add_body(edit self, body: Body) {
+  if body.end - body.start < min_body_size { return }
+  @add_literal_to(body.start)
+  text = @message[body.start..body.end]
+  match body.form {
     :base64 => {
-      body = decoding.through_padding(part.body)
-      @add_encoded(decoding.base64_alphabet(body), body)
+      encoded = decoding.through_padding(text)
+      @add_encoded(decoding.base64_alphabet(encoded), encoded)
     }
-    // A message's own text is rarely repeated in another wrapping, so it isn't worth a recipe.
-    :quoted_printable if part.headers.file_name() is not none =>
-      @add_encoded(:quoted_printable, part.body)
-    :identity | :quoted_printable | :uuencode | :unknown => @add_literal_to(offset + part.end)
+    :quoted_printable => @add_encoded(:quoted_printable, text)
+    :literal => @add_literal_to(body.end)
   }
 }
 

@@ -1,0 +1,63 @@
+// Finds the bodies in a message, which may be attachments, and says how to read each one.
+import extra/mime
+import ./mailbox_file { byte_order_mark }
+
+pub type Form = base64 | quoted_printable | literal
+pub data Body { start: Size, end: Size, form: Form }
+
+// Returns them in the message's order.
+pub fn find(message: [u8]) -> List<Body> {
+  (start, end) = mail_within(message)
+  mail = with_separators_as_fields(message[start..end])
+
+  // Malformed MIME can only hide attachments, which are then sent literally, so its problems don't
+  // matter here.
+  (root, _) = mime.parse(mail, mime.Limits {})
+  var found = List<Body>()
+  add_bodies(edit found, root, start)
+  found
+}
+
+// Returns where the mail starts and ends, without the blank lines that an mbox file has around it.
+// One before the header would hide the attachments, and one after the body would count as content.
+fn mail_within(message: [u8]) -> (Size, Size) {
+  mail = (message.strip_prefix(byte_order_mark) else message).trim_start()
+  if not mail.starts_with("From ") { return (0, message.size) }
+  blank_line = if mail.ends_with("\n\r\n") { 2 } else if mail.ends_with("\n\n") { 1 } else { 0 }
+  (message.size - mail.size, message.size - blank_line)
+}
+
+// A message, even an attached one, may begin with a separator line from each mailbox that it's been
+// in, quoted or not. Those would hide its header from the parser, so this copy has a colon after
+// each `From`. Every byte keeps its position.
+fn with_separators_as_fields(mail: [u8]) -> List<u8> {
+  var fields = copy mail, at = 0
+  while at < mail.size {
+    at = mail.skip(at, ">")
+    if mail[at..].starts_with("From ") { fields[at + "From".size] = ':' }
+    at += mail[at..].find_or_end('\n') + 1
+  }
+
+  fields
+}
+
+// The part's positions count from `offset`.
+fn add_bodies(edit found: List<Body>, part: mime.Part, offset: Size) {
+  for inner in part.parts { add_bodies(edit found, inner, offset) }
+
+  if not part.parts.is_empty() { return }
+  found.push(Body {
+    start: offset + part.body_start,
+    end: offset + part.end,
+    form: form_of(part.headers),
+  })
+}
+
+fn form_of(headers: mime.Headers) -> Form {
+  match headers.transfer_encoding() {
+    :base64 => :base64
+    // A message's own text is rarely repeated in another wrapping, so it isn't worth a recipe.
+    :quoted_printable if headers.file_name() is not none => :quoted_printable
+    :identity | :quoted_printable | :uuencode | :unknown => :literal
+  }
+}
