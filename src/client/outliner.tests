@@ -73,6 +73,10 @@ test "an attachment is found wherever it stands" {
     in_mbox(concat(["Content-Type: message/rfc822\n\n>", in_mbox(mail)])),
     concat(["Content-Transfer-Encoding: BASE64\n\n", base64_lines(deck)]),
     mail_with(deck, encoding: "binary"),
+    concat([
+      "Content-Type: application/pdf\nContent-Transfer-Encoding: quoted-printable\n\n",
+      quoted_lines(deck),
+    ]),
   )
   expect pieces_of(message).has(deck)
 }
