@@ -81,6 +81,29 @@ test "an attachment is found wherever it stands" {
   expect pieces_of(message).has(deck)
 }
 
+test "an attachment gives the same piece in each encoding, however it's labeled" {
+  deck = noise(900)
+  label = each(
+    "Content-Type: {each("application/pdf", "image/svg+xml", "text/csv", "TEXT/Calendar")}",
+    "Content-Type: text/plain; name=a.txt",
+    "Content-Type: text/html\nContent-Disposition: inline; filename=a.html",
+    "Content-Disposition: {each("attachment", "Attachment; size=900", "attachment; filename=..")}",
+  )
+  (encoding, body) = each(
+    ("base64", base64_lines(deck)),
+    ("quoted-printable", quoted_lines(deck)),
+    ("binary", copy deck),
+  )
+  expect pieces_of(concat(["{label}\nContent-Transfer-Encoding: {encoding}\n\n", body])).has(deck)
+}
+
+test "a message's own text gets no recipe" {
+  label = each("Subject: x", "Content-Type: text/html", "Content-Disposition: inline")
+  message =
+    concat(["{label}\nContent-Transfer-Encoding: quoted-printable\n\n", quoted_lines(noise(900))])
+  expect pieces_of(message).join([]) == message
+}
+
 // What can happen to a message on its way. Storing it adds a separator line, and quotes the others.
 type Handling = stored | exported | forwarded | digested
 type Journey = List<Handling> where it.size <= 8
