@@ -17,7 +17,7 @@
 - A message from an mbox file is stored with its `From ` line, its quoting and the blank line after it, so a mailbox's messages add up to its file. Any other file is one message, and a pipe or a device is refused.
 - Mail may be delivered to a file during its push, though what comes near the end is left for the next one. Any other change makes the push fail before it marks the mailbox as whole.
 - The client won't pull a mailbox whose push didn't finish, unless it's given `--partial` or `--message`. A pull replaces its file only if it succeeds.
-- A body of under 512 bytes isn't shared. Quoted-printable is decoded only in a part that has a file name, and uuencode never is.
+- A body of under 512 bytes isn't shared. Quoted-printable isn't decoded in a message's own text, which is plain text or HTML that has no file name and isn't marked as an attachment. Uuencode never is.
 - An mbox file may begin with a byte order mark and blank lines, but with nothing else.
 - An attachment's content is taken as it stands in the file. So if it isn't in base64, a `>From ` line or another line ending makes that piece differ from other copies'.
 - Base64 ends at its first padding, and what follows is literal.

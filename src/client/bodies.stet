@@ -57,7 +57,14 @@ fn form_of(headers: mime.Headers) -> Form {
   match headers.transfer_encoding() {
     :base64 => :base64
     // A message's own text is rarely repeated in another wrapping, so it isn't worth a recipe.
-    :quoted_printable if headers.file_name() is not none => :quoted_printable
+    :quoted_printable if not is_own_text(headers) => :quoted_printable
     :identity | :quoted_printable | :uuencode | :unknown => :literal
   }
+}
+
+fn is_own_text(headers: mime.Headers) -> Bool {
+  (disposition, _) = (headers.get_text("content-disposition") else "").cut(';')
+  headers.content_type() is "text/plain" | "text/html"
+    and headers.file_name() is none
+    and not disposition.trim().equals_no_case_ascii("attachment")
 }
