@@ -14,15 +14,15 @@ from concurrent.futures import ThreadPoolExecutor
 PORT = int(os.environ["PORT"])
 TOKEN = "acme-0123456789abcdef"
 MIB = 1 << 20
-CLIENTS = 24
+CLIENTS = 32
 
 
 def name(content):
     return hashlib.sha256(content).hexdigest().encode()
 
 
-def offer(outline):
-    return b"OFFER ann 1 %d\n%s" % (len(outline), outline)
+def offer(outline, number=1):
+    return b"OFFER ann %d %d\n%s" % (number, len(outline), outline)
 
 
 def ask(request, expected):
@@ -59,6 +59,12 @@ try:
         ask(b"PIECE %s %d\n%s" % (name(piece), len(piece), piece), b"STORED\n")
     ask(offer(outline), b"CONFIRMED\n")
 
+    # Every short request that names the message or its mailbox has to get its usual reply.
+    ask_at_once(b"STATUS ann\n", b"PARTIAL 1\n")
+    ask_at_once(b"END ann 1\n", b"OK\n")
+    ask_at_once(offer(name(message) + b"\n"), b"CONFIRMED\n")
+    ask_at_once(offer(name(b"") + b"\n"), b"ERR conflict\n")
+    ask(offer(name(b"") + b"\n", number=2), b"CONFIRMED\n")  # A smaller message changes nothing.
     ask_at_once(b"GET ann 1\n", b"MESSAGE %d %s\n%s" % (len(message), name(message), message))
 finally:
     server.kill()
