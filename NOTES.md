@@ -23,3 +23,4 @@
 - Base64 ends at its first padding, and what follows is literal.
 - The client sends a piece literally if its recipe would be over 512 bytes and over half its size, or once a message has 4 MiB of recipes. The attachment's other pieces are still shared.
 - Against a quota, each piece, each outline and each empty mailbox counts for its size plus 512 bytes. A company at its quota can still download.
+- When memory is short, requests with large outlines wait their turn, and get `ERR busy` if that takes too long. A company's downloads share a third of the memory, and each counts for ten times its mailbox's largest outline.

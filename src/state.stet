@@ -23,7 +23,8 @@ pub type MessageNumber = Int where it >= 1
 pub type MessageKey = (Company, MailboxName, MessageNumber)
 
 // A mailbox is whole if its client has said that it ends with the last of these messages.
-pub data Mailbox { count: Int, is_whole: Bool }
+// `largest_outline` is a size as text, which says how much memory loading one of them may take.
+pub data Mailbox { count: Int, is_whole: Bool, largest_outline: Size = 0 }
 
 // What a company's rows count for against its quota. Each counts for its content and this much
 // more, so that many tiny ones can't fill the disk.
@@ -195,9 +196,11 @@ pub fn State.confirm(edit self, verified: Verified, quota: Size) -> Receipt {
   // Another client may have taken the number since the review.
   if @is_new_message(verified.key, verified.outline.message) {
     (company, name, number) = verified.key
-    @charge_row(company, verified.outline.text().size, quota)
+    size = verified.outline.text().size
+    @charge_row(company, size, quota)
     @messages.insert(verified.key, verified.outline)
-    @mailboxes.put((company, name), Mailbox { count: number, is_whole: false })
+    largest_outline = max(size, @largest_outline(company, name))
+    @mailboxes.put((company, name), Mailbox { count: number, is_whole: false, largest_outline })
   }
 
   Receipt { key: verified.key, message: verified.outline.message, saved_in: proof_only(self) }
@@ -213,6 +216,10 @@ fn State.message_count(self, company: Company, name: MailboxName) -> Int {
   @mailboxes.get((company, name))?.count else 0
 }
 
+fn State.largest_outline(self, company: Company, name: MailboxName) -> Size {
+  @mailboxes.get((company, name))?.largest_outline else 0
+}
+
 // Marks a mailbox as whole, if it has just as many messages as its client counted.
 pub fn State.end_mailbox(edit self, company: Company, name: MailboxName, count: Int, quota: Size) {
   claim if (old self).is_valid() { @differs_only_for(old self, company) }
@@ -220,5 +227,6 @@ pub fn State.end_mailbox(edit self, company: Company, name: MailboxName, count: 
 
   if count != @message_count(company, name) { fail Refusal.conflict }
   if not @mailboxes.has((company, name)) { @charge_row(company, 0, quota) }
-  @mailboxes.put((company, name), Mailbox { count, is_whole: true })
+  largest_outline = @largest_outline(company, name)
+  @mailboxes.put((company, name), Mailbox { count, is_whole: true, largest_outline })
 }

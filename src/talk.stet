@@ -3,11 +3,14 @@
 import cores
 import error
 import net
+import runtime
+import system
 import server/auth_throttle
 import server/config
 import server/listener
 import server/rules
 import server/saved_state
+import server/slots
 import server/store
 import /share/fingerprint
 import /share/limits { OutlineSize, max_line_size }
@@ -19,6 +22,12 @@ import ./state { Company, MessageKey, Piece, Receipt, State, database }
 
 // How many times its own size an outline may take in memory, by the time that it's saved.
 const outline_growth = 40
+
+// The same for one that's only loaded from the store.
+const loading_growth = 10
+
+// How long a download may wait for its turn, which is less than the client waits for a reply.
+const turn_timeout = 90s
 
 pub const options: listener.Options = listener.Options {
   idle_timeout: 5m,
@@ -106,8 +115,9 @@ fn respond(edit connection: listener.Connection, company: Company, quota: Size, 
       connection.send("STORED\n")
     }
     :offer(mailbox, number, size) => {
-      offered = read_outline(edit connection, size)
-      connection.send(answer_offer((company, mailbox, number), offered, quota))
+      key = (company, mailbox, number)
+      offered = read_outline(edit connection, size, key)
+      connection.send(answer_offer(key, offered, quota))
     }
     :end(mailbox, count) => {
       database.change(
@@ -120,13 +130,31 @@ fn respond(edit connection: listener.Connection, company: Company, quota: Size, 
       found = store.read_state(database.state(), state => state.mailbox(company, mailbox))
       connection.send("{if found.is_whole { "WHOLE" } else { "PARTIAL" }} {found.count}\n")
     }
-    :get(mailbox, number) => send_message(edit connection, (company, mailbox, number))
+    :get(mailbox, number) => download(edit connection, (company, mailbox, number))
   }
 }
 
-fn read_outline(edit connection: listener.Connection, size: OutlineSize) -> Outline {
+// How much memory it may take to load the message under this key, if there is one.
+fn memory_to_load(key: MessageKey) -> Int {
+  (company, name, number) = key
+  found = store.read_state(
+    database.state(),
+    state => state.mailbox(company, name),
+  ) catch Refusal(_) {
+    return 0
+  }
+
+  if number <= found.count { found.largest_outline * loading_growth } else { 0 }
+}
+
+// Also reserves the memory for the offer's review, which loads any message that has its key.
+fn read_outline(
+  edit connection: listener.Connection,
+  size: OutlineSize,
+  key: MessageKey,
+) -> Outline {
   text = connection.read_exact(size)
-  connection.reserve_memory(size * outline_growth)
+  connection.reserve_memory(max(size * outline_growth, memory_to_load(key)))
 
   // The largest take a tenth of a second to parse, which other connections shouldn't wait for.
   parsed = cores.compute(() => outline.parse(text) else fail Refusal.outline)
@@ -165,8 +193,21 @@ fn answer_offer(key: MessageKey, offered: Outline, quota: Size) -> Text {
   "CONFIRMED\n"
 }
 
-// Restores one part at a time, so a large message takes no more memory than a small one. Once the
-// bytes have begun, a failure can only close the connection, since a reply would pass for mail.
+// A download keeps its outline for as long as the client takes, which a reservation doesn't cover.
+// So a company's downloads of large outlines also take turns at a third of the memory.
+fn download(edit connection: listener.Connection, key: MessageKey) {
+  needed = memory_to_load(key)
+  if needed <= limits.max_piece_size { return send_message(edit connection, key) }
+  connection.flush()
+  share = (runtime.read(:memory_limit) else system.no_limit) / 3
+  slots.run_when_free_by_size(key.0, needed, share, turn_timeout, () => {
+    connection.reserve_memory(needed)
+    send_message(edit connection, key)
+  }) else fail listener.EndReason.full
+}
+
+// Restores one part at a time, so only the outline stays in memory. Once the bytes have begun, a
+// failure can only close the connection, since a reply would pass for mail.
 fn send_message(edit connection: listener.Connection, key: MessageKey) {
   // After the header, it sends each part of the message under this key, once and in order.
   claim before listener.Connection.send(_, bytes) {

@@ -35,7 +35,7 @@ def ask(request, expected):
             chunk = expected[at:at + MIB // 4]
             received = replies.read(len(chunk))
             assert received == chunk, (request[:20], received[:80])
-            time.sleep(0.02)
+            time.sleep(0.01)
 
 
 def ask_at_once(request, expected):
