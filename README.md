@@ -40,7 +40,7 @@ An outline is a line with the message's fingerprint, and then a line for each of
 
 SIZE and FINGERPRINT describe the part as it's written, and CONTENT is the fingerprint of its decoded bytes. To follow a recipe, the server encodes those with no wrapping or padding, as `base64`, `base64_url` or `quoted_printable` (share/recipe.stet has the exact forms). A RUN is `count,keep,drop,hex`. That many times, it copies `keep` bytes of the encoding, passes over `drop`, and writes the bytes in `hex`. So `52,76,0,0d0a 1,30,0,3d3d` is 52 lines of 76 characters, and then 30 more and `==`. If a recipe doesn't give FINGERPRINT, the server asks for FINGERPRINT itself, which is the literal text.
 
-A message may have 256 MiB and 32,768 parts, a part or a piece 1 MiB, an outline 8 MiB, and a mailbox's name 255 bytes.
+A message may have 256 MiB and 32,768 parts, a part or a piece 1 MiB, an outline 8 MiB, and a mailbox's name 255 bytes. An offer needs 40 times its outline's size in memory, so a server with under 512 MB may always answer the largest with `ERR busy`.
 
 ## How we know that it works
 **Proved of the server:**
@@ -69,9 +69,10 @@ A message may have 256 MiB and 32,768 parts, a part or a piece 1 MiB, an outline
 - The server compares each part's fingerprint before it sends it, and the client compares each message's before it keeps the file.
 
 **Only tested:**
-- Splitting mbox files, finding the attachments in a message, and that each way of writing an attachment gives the same pieces. Skipping repeats depends on those.
+- Splitting mbox files, noticing that one changed during its push, finding the attachments in a message, and that each way of writing an attachment gives the same pieces. Skipping repeats depends on those.
 - The text of requests, outlines and replies, tokens, and the amounts that count against a quota. A generated test compares two companies' replies with a plain model of each.
+- That `STORED` and `OK` follow the change that was asked for, what `STATUS` says, and a download's header. The proofs only say that some change succeeded before each of the first two.
 - That the client resumes, and sends literal bytes when it's asked to.
-- Surviving crashes, power losses and a full disk.
+- Surviving crashes, power losses, a full disk, and many requests when memory is short.
 
 On one machine, a new message of 256 MiB was pushed in 4.5 s, and again in 2.3 s with 175 KB sent. The server used under 50 MB for that, and the client 730 MB. One connection moves about 1,000 small messages a second. Each new message takes two round trips, so use several over a long link.
