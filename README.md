@@ -75,4 +75,4 @@ A message may have 256 MiB and 32,768 parts, a part or a piece 1 MiB, an outline
 - That the client resumes, and sends literal bytes when it's asked to.
 - Surviving crashes, power losses, a full disk, and many requests when memory is short.
 
-On one machine, a new message of 256 MiB was pushed in 4.5 s, and again in 2.3 s with 175 KB sent. The server used under 50 MB for that, and the client 730 MB. One connection moves about 1,000 small messages a second. Each new message takes two round trips, so use several over a long link.
+On one machine, a new message of 256 MiB was pushed in 4.5 s, and again in 2.3 s with 175 KB sent. The server used under 50 MB for that, and the client 780 MB. One connection moves about 1,000 small messages a second. Each new message takes two round trips, so use several over a long link.
