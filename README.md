@@ -19,6 +19,14 @@ If a push is cut off, run it again, and it carries on. Run several at once to mo
 
 TOKENS has a `company:token` pair for each company, with commas between them. Each may store 1 TiB, which `--quota BYTES` changes. **Connections aren't encrypted,** so use a tunnel across any network that you don't trust.
 
+## Copies that are sent again
+These are restored exactly, but are sent although the attachment is held.
+- Text that isn't in base64, with other line endings or with a line that the mbox file quoted as `>From `. It's taken as it stands, so every piece from there on differs.
+- Base64 with padding in its middle, where it's taken to end.
+- Base64 that needs no padding and is followed by a footer, whose letters count as content. That spoils the last piece.
+- Uuencode, and an attachment inside a forwarded message that's itself encoded.
+- Lines of uneven length, which take a run each. A piece is literal if its recipe would be over 512 bytes and over half its size, or once a message has 4 MiB of recipes. That's after about 20 MB of uneven base64 or quoted-printable.
+
 ## The protocol
 A request is a line of words, which some bytes may follow, and gets one reply. Requests can be sent without waiting for replies. A fingerprint is a SHA-256 in hex, and a mailbox's messages are numbered from 1, in order.
 
