@@ -15,7 +15,7 @@ pub spec fn State.lists_piece(self, company: Company, name: Fingerprint) -> Bool
 pub spec fn State.stored_message(self, key: MessageKey) -> Outline? { @messages.row(key) }
 
 pub spec fn State.stored_count(self, company: Company, name: MailboxName) -> Int {
-  @mailboxes.row((company, name))?.count else 0
+  @mailboxes.row((company, name))?.newest.count else 0
 }
 
 pub spec fn State.is_next(self, key: MessageKey) -> Bool {
@@ -125,12 +125,19 @@ pub spec fn State.agrees_with(self, other: State, company: Company) -> Bool {
     @mailboxes.row((company, name)) == other.mailboxes.row((company, name))
   }
 
+  same_versions = every key: (Company, MailboxName, VersionNumber) {
+    if key.0 == company {
+      @earlier_versions.row(key) == other.earlier_versions.row(key)
+    }
+  }
+
   same_messages = every key: MessageKey {
     if key.0 == company { @messages.row(key) == other.messages.row(key) }
   }
 
   same_pieces
     and same_mailboxes
+    and same_versions
     and same_messages
     and @usage.row(company) == other.usage.row(company)
 }

@@ -124,6 +124,22 @@ test "a mailbox is whole from when it's ended with the right count until it grow
   })
 }
 
+test "a whole mailbox that grows gets a new version, and a partial one doesn't" {
+  with_server(() => {
+    log_in("a")
+    store_pieces("a", ["tea"])
+    expect send("a", "VERSIONS ann\nEND ann 0\nEND ann 0\n") == "ERR missing\nOK\nOK\n"
+    for number in 1..=2 {
+      expect offer("a", number, outline_of(["tea"])) == "CONFIRMED\n"
+    }
+
+    expect send("a", "VERSIONS ann\n") == "VERSIONS 2\n1 WHOLE 0 0\n2 PARTIAL 2 6\n"
+    expect send("a", "END ann 2\n") == "OK\n"
+    expect offer("a", 3, outline_of(["tea", "jam"])) == need(["jam"])
+    expect send("a", "VERSIONS ann\n") == "VERSIONS 2\n1 WHOLE 0 0\n2 WHOLE 2 6\n"
+  })
+}
+
 test "another company can't read a message, use its pieces or tell that they're held" {
   with_server(() => {
     log_in("a")
@@ -131,7 +147,7 @@ test "another company can't read a message, use its pieces or tell that they're 
     expect offer("a", 1, outline_of(["plan"])) == "CONFIRMED\n"
 
     log_in("r", company: "rival")
-    expect send("r", "GET ann 1\nSTATUS ann\n") == "ERR missing\nERR missing\n"
+    expect send("r", "GET ann 1\nSTATUS ann\nVERSIONS ann\n") == "ERR missing\n".repeat(3)
     expect offer("r", 1, outline_of(["plan"])) == need(["plan"])
     expect offer("r", 1, outline_of([])) == "CONFIRMED\n"
     expect send("a", "GET ann 1\n") == download_of("plan")

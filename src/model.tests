@@ -84,7 +84,8 @@ fn Model.offer(edit self, box: Box, number: Int, scraps: [Scrap]) -> Text {
   if number != @count(box) + 1 { return "ERR gap\n" }
   needed = @needs(scraps)
   if not needed.is_empty() { return need(needed.map(content => content[..])) }
-  if not @charge(outline_of(scraps, @pieces).size) { return "ERR quota\n" }
+  new_version = if @whole.has(box) { 512 } else { 0 }
+  if not @charge(outline_of(scraps, @pieces).size + new_version) { return "ERR quota\n" }
   @messages.get_or_insert(box, []).push(message_of(scraps))
   @whole.swap_remove(box)
   "CONFIRMED\n"

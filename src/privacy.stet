@@ -10,7 +10,7 @@ import /share/outline { Outline, Part }
 import ./offers { Verified }
 import ./refusal { Refusal }
 import ./ruling
-import ./state { Company, Mailbox, MessageKey, MessageNumber, Piece, State }
+import ./state { Company, Mailbox, MessageKey, MessageNumber, Piece, State, Version, VersionNumber }
 
 // ## Reads
 
@@ -18,6 +18,7 @@ import ./state { Company, Mailbox, MessageKey, MessageNumber, Piece, State }
 pub type Read =
   | review(MailboxName, MessageNumber, Outline)
   | mailbox(MailboxName)
+  | version(MailboxName, VersionNumber)
   | message(MailboxName, MessageNumber)
   | part(Part)
 
@@ -27,6 +28,7 @@ type Outcome =
   | needs(List<Fingerprint>)
   | verified(Outline)
   | mailbox(Mailbox)
+  | version(Version)
   | message(Outline)
   | bytes(List<u8>?)
 
@@ -38,6 +40,7 @@ fn read_of(state: State, company: Company, request: Read) -> Outcome {
       :complete(verified) => :verified(verified.outline)
     }
     :mailbox(name) => :mailbox(state.mailbox(company, name))
+    :version(name, number) => :version(state.version(company, name, number))
     :message(name, number) => :message(state.message((company, name, number)))
     :part(part) => :bytes(state.restore_part(company, part))
   }
@@ -133,6 +136,6 @@ pub fn ending_depends_on_no_other_company(
 ) -> Bool fails nothing {
   claim if are_alike(old one, old two, company) { result and one.agrees_with(two, company) }
 
-  first = refusal_of(() => one.end_mailbox(company, name, count, quota))
-  first == refusal_of(() => two.end_mailbox(company, name, count, quota))
+  first = refusal_of(() => one.end_version(company, name, count, quota))
+  first == refusal_of(() => two.end_version(company, name, count, quota))
 }

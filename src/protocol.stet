@@ -10,6 +10,7 @@ pub type Request =
   | offer(MailboxName, MessageNumber, OutlineSize)
   | end(MailboxName, Size)
   | status(MailboxName)
+  | versions(MailboxName)
   | get(MailboxName, MessageNumber)
 
 // Returns the token of the line that has to begin a connection.
@@ -27,6 +28,7 @@ pub fn parse(line: [u8]) -> Request? {
     ["END", mailbox, count] =>
       :end(try MailboxName.of(mailbox), try Size.of(try count.parse_digits(10)))
     ["STATUS", mailbox] => :status(try MailboxName.of(mailbox))
+    ["VERSIONS", mailbox] => :versions(try MailboxName.of(mailbox))
     ["GET", mailbox, number] =>
       :get(try MailboxName.of(mailbox), try MessageNumber.of(try number.parse_digits(10)))
     else => none

@@ -4,5 +4,5 @@ pub type Refusal =
   | outline   // The outline is malformed, or describes more than the limits allow.
   | conflict  // The mailbox has another message under that number, or another count of them.
   | gap       // The message before that one hasn't been confirmed.
-  | missing   // There's no such mailbox or message.
+  | missing   // There's no such mailbox, version or message.
   | quota     // The company has no room left.

@@ -22,9 +22,33 @@ data Content { bytes: List<u8> }
 pub type MessageNumber = Int where it >= 1
 pub type MessageKey = (Company, MailboxName, MessageNumber)
 
-// A mailbox is whole if its client has said that it ends with the last of these messages.
+// So are its versions.
+pub type VersionNumber = Int where it >= 1
+
+// A version is the mailbox's first `count` messages, and is whole if its client has said that it
+// ends there. `size` is their bytes, or none if some were stored before sizes were added up.
+pub data Version { number: Int, count: Int, size: Int?, is_whole: Bool }
+
 // `largest_outline` is a size as text, which says how much memory loading one of them may take.
-pub data Mailbox { count: Int, is_whole: Bool, largest_outline: Size = 0 }
+pub data Mailbox { newest: Version, largest_outline: Size }
+
+// A mailbox from before there were versions is version 1.
+pub Mailbox is store.Row {
+  version = 2
+  fn upgrade(take old: MailboxV1) -> Mailbox {
+    newest = Version { number: 1, count: old.count, size: none, is_whole: old.is_whole }
+    Mailbox { newest, largest_outline: old.largest_outline }
+  }
+}
+
+data MailboxV1 { count: Int, is_whole: Bool, largest_outline: Size = 0 }
+pub MailboxV1 is store.Row
+
+// What a mailbox's first version starts from.
+const no_mailbox = Mailbox {
+  newest: Version { number: 0, count: 0, size: 0, is_whole: true },
+  largest_outline: 0,
+}
 
 // What a company's rows count for against its quota. Each counts for its content and this much
 // more, so that many tiny ones can't fill the disk.
@@ -36,6 +60,8 @@ pub type State {
   contents: store.Table<Int, Content, store.OnDisk> = store.Table(),
   next_place: Int = 0,
   mailboxes: store.Table<(Company, MailboxName), Mailbox, store.OnDisk> = store.Table(),
+  earlier_versions: store.Table<(Company, MailboxName, VersionNumber), Version, store.OnDisk> =
+    store.Table(),
   messages: store.Table<MessageKey, Outline, store.OnDisk> = store.Table(),
   usage: store.Table<Company, Usage> = store.Table(),
 }
@@ -56,6 +82,15 @@ pub State is saved_state.Stored {
     kept_messages =
       tx.keeps_rule("a confirmed message is never changed or removed", messages_are_fixed)
     proved require kept_messages
+
+    versions_are_fixed = after.earlier_versions.all_old_rows(before.earlier_versions, _ => false)
+      and after.mailboxes.all_changes(before.mailboxes, ((company, name), old_row, _) => {
+        was = old_row?.newest else return true
+        number = VersionNumber.of(was.number) else return true
+        not was.is_whole or after.find_version(company, name, number) == was
+      })
+
+    tx.guard_rule("a whole or overtaken version is never changed or removed", versions_are_fixed)
 
     pieces_come_first = after.messages.all_changes(before.messages, (key, _, saved) => {
       message = saved else return true
@@ -153,7 +188,7 @@ pub fn State.is_new_message(self, key: MessageKey, message: Fingerprint) -> Bool
   }
 
   (company, name, number) = key
-  if number - 1 != @message_count(company, name) { fail Refusal.gap }
+  if number - 1 != @mailbox_or_empty(company, name).newest.count { fail Refusal.gap }
   true
 }
 
@@ -199,8 +234,11 @@ pub fn State.confirm(edit self, verified: Verified, quota: Size) -> Receipt {
     size = verified.outline.text().size
     @charge_row(company, size, quota)
     @messages.insert(verified.key, verified.outline)
-    largest_outline = max(size, @largest_outline(company, name))
-    @mailboxes.put((company, name), Mailbox { count: number, is_whole: false, largest_outline })
+    var mailbox = @open_version(company, name, quota)
+    mailbox.largest_outline = max(size, mailbox.largest_outline)
+    mailbox.newest.count = number
+    mailbox.newest.size = mailbox.newest.size.map(bytes => bytes + verified.outline.size())
+    @mailboxes.put((company, name), mailbox)
   }
 
   Receipt { key: verified.key, message: verified.outline.message, saved_in: proof_only(self) }
@@ -212,21 +250,50 @@ pub fn State.mailbox(self, company: Company, name: MailboxName) -> Mailbox {
   @mailboxes.get((company, name)) else fail Refusal.missing
 }
 
-fn State.message_count(self, company: Company, name: MailboxName) -> Int {
-  @mailboxes.get((company, name))?.count else 0
+fn State.mailbox_or_empty(self, company: Company, name: MailboxName) -> Mailbox {
+  @mailboxes.get((company, name)) else no_mailbox
 }
 
-fn State.largest_outline(self, company: Company, name: MailboxName) -> Size {
-  @mailboxes.get((company, name))?.largest_outline else 0
+// ## Versions
+
+pub fn State.version(self, company: Company, name: MailboxName, number: VersionNumber) -> Version {
+  @find_version(company, name, number) else fail Refusal.missing
 }
 
-// Marks a mailbox as whole, if it has just as many messages as its client counted.
-pub fn State.end_mailbox(edit self, company: Company, name: MailboxName, count: Int, quota: Size) {
+fn State.find_version(
+  self,
+  company: Company,
+  name: MailboxName,
+  number: VersionNumber,
+) -> Version? {
+  newest = @mailbox_or_empty(company, name).newest
+  if number > newest.number { return none }
+  if number == newest.number { newest } else { @earlier_versions.get((company, name, number)) }
+}
+
+// Returns the mailbox with a partial version as its newest, which is a new one if the last was
+// whole. The caller adds to it or ends it, and saves it.
+fn State.open_version(edit self, company: Company, name: MailboxName, quota: Size) -> Mailbox {
+  mailbox = @mailbox_or_empty(company, name)
+  last = mailbox.newest
+  if not last.is_whole { return mailbox }
+  if VersionNumber.of(last.number) is some(number) {
+    @charge_row(company, 0, quota)
+    @earlier_versions.insert((company, name, number), last)
+  }
+
+  Mailbox { ..mailbox, newest: Version { ..last, number: last.number + 1, is_whole: false } }
+}
+
+// Marks the newest version as whole, if it has just as many messages as its client counted.
+pub fn State.end_version(edit self, company: Company, name: MailboxName, count: Int, quota: Size) {
   claim if (old self).is_valid() { @differs_only_for(old self, company) }
   claim identical(@messages, old @messages)  // Only `confirm` saves a message.
 
-  if count != @message_count(company, name) { fail Refusal.conflict }
-  if not @mailboxes.has((company, name)) { @charge_row(company, 0, quota) }
-  largest_outline = @largest_outline(company, name)
-  @mailboxes.put((company, name), Mailbox { count, is_whole: true, largest_outline })
+  last = @mailbox_or_empty(company, name).newest
+  if count != last.count { fail Refusal.conflict }
+  if last.number == 0 { @charge_row(company, 0, quota) } else if last.is_whole { return }
+  var mailbox = @open_version(company, name, quota)
+  mailbox.newest.is_whole = true
+  @mailboxes.put((company, name), mailbox)
 }

@@ -8,11 +8,15 @@ fn message_of(piece: Str) -> Outline {
   Outline { message: name, parts: [Part { size: 3, written: name }] }
 }
 
-// Acme holds "tea", which is also its first message.
+const second = Version { number: 2, count: 1, size: 3, is_whole: true }
+
+// Acme holds "tea", which is also the one message of its mailbox's second version.
 fn is_allowed(make_edit: fn(edit State)) -> Bool {
   var before = State {}
   before.add_piece("acme", Piece(tea, concat(["tea"])), 1 << 20)
   before.messages.insert(("acme", "ann", 1), message_of("tea"))
+  before.earlier_versions.insert(("acme", "ann", 1), Version { ..second, number: 1, count: 0 })
+  before.mailboxes.insert(("acme", "ann"), Mailbox { ..no_mailbox, newest: second })
 
   var after = copy before, tx = saved_state.fake_tx("", Moment.epoch())
   make_edit(edit after)
@@ -31,6 +35,21 @@ test "a confirmed message can't be changed or removed" {
   empty = Outline { message: fingerprint.of(""), parts: [] }
   expect not is_allowed(state => state.messages.put(("acme", "ann", 1), empty))
   expect not is_allowed(state => state.messages.remove(("acme", "ann", 1)))
+}
+
+test "a whole version can't be changed or removed" {
+  expect not is_allowed(state => state.earlier_versions.put(("acme", "ann", 1), second))
+  expect not is_allowed(state => state.earlier_versions.remove(("acme", "ann", 1)))
+  expect not is_allowed(state => state.mailboxes.remove(("acme", "ann")))
+  newest = each(
+    Version { ..second, count: 2 },
+    Version { ..second, is_whole: false },
+    Version { ..second, number: 3 },
+  )
+  expect not is_allowed(state => state.mailboxes.put(("acme", "ann"), Mailbox {
+    ..no_mailbox,
+    newest,
+  }))
 }
 
 test "a message can be saved only if its own company holds its pieces" {

@@ -13,12 +13,12 @@ import server/saved_state
 import server/slots
 import server/store
 import /share/fingerprint
-import /share/limits { OutlineSize, max_line_size }
+import /share/limits { MailboxName, OutlineSize, max_line_size }
 import /share/outline { Outline }
 import ./offers { Verdict }
 import ./protocol { Request }
 import ./refusal { Refusal }
-import ./state { Company, MessageKey, Piece, Receipt, State, database }
+import ./state { Company, MessageKey, Piece, Receipt, State, Version, database }
 
 // How many times its own size an outline may take in memory, by the time that it's saved.
 const outline_growth = 40
@@ -28,6 +28,8 @@ const loading_growth = 10
 
 // How long a download may wait for its turn, which is less than the client waits for a reply.
 const turn_timeout = 90s
+
+const lines_per_send = 128
 
 pub const options: listener.Options = listener.Options {
   idle_timeout: 5m,
@@ -82,8 +84,9 @@ fn respond(edit connection: listener.Connection, company: Company, quota: Size, 
   }
 
   claim before State.confirm(_, verified, _) { verified.key.0 == company }
-  claim before State.end_mailbox(_, owner, _, _, _) { owner == company }
+  claim before State.end_version(_, owner, _, _, _) { owner == company }
   claim before State.mailbox(_, owner, _) { owner == company }
+  claim before State.version(_, owner, _, _) { owner == company }
   claim before State.message(_, key) { key.0 == company }
   claim before State.restore_part(_, owner, _) { owner == company }
   claim before offers.review(_, key, _) { key.0 == company }
@@ -104,7 +107,7 @@ fn respond(edit connection: listener.Connection, company: Company, quota: Size, 
     match request {
       :piece(_, _) | :end(_, _) => saved_state.Database.change returned _
       :offer(_, _, _) => any answer_offer returned answer { reply == answer }
-      :status(_) | :get(_, _) => true
+      :status(_) | :versions(_) | :get(_, _) => true
     }
   }
 
@@ -122,15 +125,44 @@ fn respond(edit connection: listener.Connection, company: Company, quota: Size, 
     :end(mailbox, count) => {
       database.change(
         rules.no_caller(),
-        (state, _) => state.end_mailbox(company, mailbox, count, quota),
+        (state, _) => state.end_version(company, mailbox, count, quota),
       )
       connection.send("OK\n")
     }
     :status(mailbox) => {
-      found = store.read_state(database.state(), state => state.mailbox(company, mailbox))
-      connection.send("{if found.is_whole { "WHOLE" } else { "PARTIAL" }} {found.count}\n")
+      newest = store.read_state(database.state(), state => state.mailbox(company, mailbox)).newest
+      connection.send("{status_of(newest)}\n")
     }
+    :versions(mailbox) => send_versions(edit connection, company, mailbox)
     :get(mailbox, number) => download(edit connection, (company, mailbox, number))
+  }
+}
+
+fn status_of(version: Version) -> Text {
+  "{if version.is_whole { "WHOLE" } else { "PARTIAL" }} {version.count}"
+}
+
+fn send_versions(edit connection: listener.Connection, company: Company, name: MailboxName) {
+  newest = store.read_state(database.state(), state => state.mailbox(company, name)).newest
+  send_list(edit connection, "VERSIONS", newest.number, number => {
+    version = store.read_state(database.state(), state => state.version(company, name, number))
+    "{number} {status_of(version)} {version.size.map(size => "{size}") else "?"}"
+  })
+}
+
+// Sends a heading with the count, and then the line for each number from 1 to that.
+fn send_list(
+  edit connection: listener.Connection,
+  heading: Str,
+  count: Int,
+  line_for: fn(Int) -> Text fails Refusal | error.Error,
+) {
+  connection.send("{heading} {count}\n")
+  for done in 0..count by lines_per_send {
+    var lines = ""
+    for number in done + 1..=min(done + lines_per_send, count) { lines.add("{line_for(number)}\n") }
+
+    connection.send(lines)
   }
 }
 
@@ -144,7 +176,7 @@ fn memory_to_load(key: MessageKey) -> Int {
     return 0
   }
 
-  if number <= found.count { found.largest_outline * loading_growth } else { 0 }
+  if number <= found.newest.count { found.largest_outline * loading_growth } else { 0 }
 }
 
 // Also reserves the memory for the offer's review, which loads any message that has its key.
