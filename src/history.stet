@@ -12,14 +12,40 @@ pub spec fn State.lists_piece(self, company: Company, name: Fingerprint) -> Bool
   @catalog.row((company, name)) is not none
 }
 
-pub spec fn State.stored_message(self, key: MessageKey) -> Outline? { @messages.row(key) }
-
-pub spec fn State.stored_count(self, company: Company, name: MailboxName) -> Int {
-  @mailboxes.row((company, name))?.newest.count else 0
+pub spec fn State.stored_mailbox(self, company: Company, name: MailboxName) -> Mailbox {
+  @mailboxes.row((company, name)) else no_mailbox
 }
 
+pub spec fn State.stored_link(self, key: MessageKey) -> Number? {
+  if key.2 == 1 and key.3 <= @stored_mailbox(key.0, key.1).unlinked { return key.3 }
+  @links.row(key)?.outline
+}
+
+pub spec fn State.stored_message(self, key: MessageKey) -> Outline? {
+  @outlines.row((key.0, key.1, try @stored_link(key)))
+}
+
+pub spec fn State.stored_version(
+  self,
+  company: Company,
+  name: MailboxName,
+  number: Number,
+) -> Version? {
+  newest = @stored_mailbox(company, name).newest
+  if number > newest.number { return none }
+  if number == newest.number { newest } else { @earlier_versions.row((company, name, number)) }
+}
+
+// It would follow the newest version's last message, or begin the next series.
 pub spec fn State.is_next(self, key: MessageKey) -> Bool {
-  @stored_message(key) is none and key.2 == @stored_count(key.0, key.1) + 1
+  newest = @stored_mailbox(key.0, key.1).newest
+  @stored_message(key) is none
+    and ((key.2 == newest.series and key.3 == newest.count + 1)
+      or (key.2 == newest.series + 1 and key.3 == 1))
+}
+
+pub spec fn State.is_overtaken(self, key: MessageKey) -> Bool {
+  key.2 < @stored_mailbox(key.0, key.1).newest.series
 }
 
 // ## The tables agree
@@ -40,7 +66,10 @@ spec fn State.entries_have_content(self) -> Bool {
 // A client pulls messages 1 to the count, so one that the count left out would be as good as lost.
 spec fn State.counts_are_right(self) -> Bool {
   every key: MessageKey {
-    (@messages.row(key) is not none) == (key.2 <= @stored_count(key.0, key.1))
+    newest = @stored_mailbox(key.0, key.1).newest
+    if key.2 >= newest.series {
+      (@stored_link(key) is not none) == (key.2 == newest.series and key.3 <= newest.count)
+    }
   }
 }
 
@@ -59,7 +88,7 @@ pub spec fn State.follows(self, earlier: State) -> Bool {
   }
 
   keeps_messages = every key: MessageKey {
-    if earlier.messages.row(key) is some(message) { @messages.row(key) == message }
+    if earlier.stored_message(key) is some(message) { @stored_message(key) == message }
   }
 
   keeps_entries and keeps_contents and keeps_messages
@@ -125,19 +154,24 @@ pub spec fn State.agrees_with(self, other: State, company: Company) -> Bool {
     @mailboxes.row((company, name)) == other.mailboxes.row((company, name))
   }
 
-  same_versions = every key: (Company, MailboxName, VersionNumber) {
+  same_versions = every key: (Company, MailboxName, Number) {
     if key.0 == company {
       @earlier_versions.row(key) == other.earlier_versions.row(key)
     }
   }
 
   same_messages = every key: MessageKey {
-    if key.0 == company { @messages.row(key) == other.messages.row(key) }
+    if key.0 == company { @links.row(key) == other.links.row(key) }
+  }
+
+  same_outlines = every key: (Company, MailboxName, Number) {
+    if key.0 == company { @outlines.row(key) == other.outlines.row(key) }
   }
 
   same_pieces
     and same_mailboxes
     and same_versions
     and same_messages
+    and same_outlines
     and @usage.row(company) == other.usage.row(company)
 }

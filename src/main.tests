@@ -3,7 +3,7 @@ import codec
 import tasks
 import server/scenarios { power_loss, set_disk_fault, start, checkpoint, send_sigterm, write_bytes }
 import ./wire {
-  download_of, log_in, name_of, need, offer, outline_of, send, send_piece, store_pieces,
+  download_of, log_in, name_of, need, offer, offer_to, outline_of, send, send_piece, store_pieces,
   with_server,
 }
 
@@ -133,10 +133,39 @@ test "a whole mailbox that grows gets a new version, and a partial one doesn't" 
       expect offer("a", number, outline_of(["tea"])) == "CONFIRMED\n"
     }
 
-    expect send("a", "VERSIONS ann\n") == "VERSIONS 2\n1 WHOLE 0 0\n2 PARTIAL 2 6\n"
+    expect send("a", "VERSIONS ann\n") == "VERSIONS 2\n1 WHOLE 0 0 1\n2 PARTIAL 2 6 1\n"
     expect send("a", "END ann 2\n") == "OK\n"
     expect offer("a", 3, outline_of(["tea", "jam"])) == need(["jam"])
-    expect send("a", "VERSIONS ann\n") == "VERSIONS 2\n1 WHOLE 0 0\n2 WHOLE 2 6\n"
+    expect send("a", "VERSIONS ann\n") == "VERSIONS 2\n1 WHOLE 0 0 1\n2 WHOLE 2 6 1\n"
+  })
+}
+
+test "a new series overtakes the last, which can still be read but not added to or ended" {
+  with_server(() => {
+    log_in("a")
+    store_pieces("a", ["tea", "jam"])
+    expect offer_to("a", 1, 1, "tea") == "CONFIRMED\n"
+    expect offer_to("a", 2, 2, "jam") == "ERR gap\n" and offer_to("a", 3, 1, "jam") == "ERR gap\n"
+    expect offer_to("a", 2, 1, "jam") == "CONFIRMED\n"
+    expect offer_to("a", 1, 2, "jam") == "ERR conflict\n"
+    expect send("a", "END ann 1\nEND ann 1 2\nEND ann 0 3\n") == "ERR conflict\nOK\nOK\n"
+    expect send("a", "VERSIONS ann\n")
+      == "VERSIONS 3\n1 PARTIAL 1 3 1\n2 WHOLE 1 3 2\n3 WHOLE 0 0 3\n"
+    expect send("a", "GET ann 1 1\nGET ann 1 2\n") == download_of("tea") + download_of("jam")
+    expect send("a", "GET ann 1 3\n") == "ERR missing\n"
+  })
+}
+
+test "an old client's pull keeps to its version, and a later one is refused" {
+  with_server(() => {
+    log_in("a")
+    store_pieces("a", ["one", "two"])
+    for i, message in ["one", "two"] { expect offer_to("a", 1, i + 1, message) == "CONFIRMED\n" }
+
+    expect send("a", "END ann 2\nSTATUS ann\nGET ann 1\n") == "OK\nWHOLE 2\n" + download_of("one")
+    for i, message in ["two", "one"] { expect offer_to("a", 2, i + 1, message) == "CONFIRMED\n" }
+
+    expect send("a", "GET ann 2\nSTATUS ann\n") == download_of("two") + "ERR old_client\n"
   })
 }
 

@@ -10,16 +10,16 @@ import /share/outline { Outline, Part }
 import ./offers { Verified }
 import ./refusal { Refusal }
 import ./ruling
-import ./state { Company, Mailbox, MessageKey, MessageNumber, Piece, State, Version, VersionNumber }
+import ./state { Company, Mailbox, MessageKey, Number, Piece, State, Version }
 
 // ## Reads
 
 // These are all that talk.stet makes. Add a case for each new one.
 pub type Read =
-  | review(MailboxName, MessageNumber, Outline)
+  | review(MailboxName, Number, Number, Outline)
   | mailbox(MailboxName)
-  | version(MailboxName, VersionNumber)
-  | message(MailboxName, MessageNumber)
+  | version(MailboxName, Number)
+  | message(MailboxName, Number, Number)
   | part(Part)
 
 type Outcome =
@@ -34,14 +34,18 @@ type Outcome =
 
 fn read_of(state: State, company: Company, request: Read) -> Outcome {
   match request {
-    :review(name, number, offered) => match offers.review(state, (company, name, number), offered) {
+    :review(name, series, number, offered) => match offers.review(
+      state,
+      (company, name, series, number),
+      offered,
+    ) {
       :already_confirmed => :done
       :needs(names) => :needs(names)
       :complete(verified) => :verified(verified.outline)
     }
     :mailbox(name) => :mailbox(state.mailbox(company, name))
     :version(name, number) => :version(state.version(company, name, number))
-    :message(name, number) => :message(state.message((company, name, number)))
+    :message(name, series, number) => :message(state.message((company, name, series, number)))
     :part(part) => :bytes(state.restore_part(company, part))
   }
 }
@@ -58,8 +62,8 @@ pub fn a_read_depends_on_no_other_company(
 ) -> Bool fails nothing {
   claim if one.agrees_with(two, company) { result }
 
-  proof if request is :review(name, number, offered) and one.agrees_with(two, company) {
-    same_ruling(one, two, (company, name, number), offered)
+  proof if request is :review(name, series, number, offered) and one.agrees_with(two, company) {
+    same_ruling(one, two, (company, name, series, number), offered)
   }
 
   outcome_of(one, company, request) == outcome_of(two, company, request)
@@ -131,11 +135,12 @@ pub fn ending_depends_on_no_other_company(
   edit two: State,
   company: Company,
   name: MailboxName,
+  series: Number,
   count: Int,
   quota: Size,
 ) -> Bool fails nothing {
   claim if are_alike(old one, old two, company) { result and one.agrees_with(two, company) }
 
-  first = refusal_of(() => one.end_version(company, name, count, quota))
-  first == refusal_of(() => two.end_version(company, name, count, quota))
+  first = refusal_of(() => one.end_version(company, name, series, count, quota))
+  first == refusal_of(() => two.end_version(company, name, series, count, quota))
 }

@@ -3,34 +3,54 @@ must only panic explicitly
 
 import /share/fingerprint { Fingerprint }
 import /share/limits { MailboxName, OutlineSize, PieceSize }
-import ./state { MessageNumber }
+import ./state { Company, MessageKey, Number }
 
 pub type Request =
   | piece(Fingerprint, PieceSize)
-  | offer(MailboxName, MessageNumber, OutlineSize)
-  | end(MailboxName, Size)
+  | offer(Place, OutlineSize)
+  | end(mailbox: MailboxName, series: Number, count: Size)
   | status(MailboxName)
   | versions(MailboxName)
-  | get(MailboxName, MessageNumber)
+  | get(Place)
+
+// Which message a request means.
+pub data Place { mailbox: MailboxName, series: Number, number: Number }
+
+pub fn Place.key(self, company: Company) -> MessageKey { (company, @mailbox, @series, @number) }
 
 // Returns the token of the line that has to begin a connection.
 pub fn parse_login(line: [u8]) -> Str? { (try line.utf8()).strip_prefix("LOGIN ") }
 
 pub fn parse(line: [u8]) -> Request? {
-  match (try line.utf8()).words().list() {
+  var words = (try line.utf8()).words().list()
+
+  // A client from before there were versions names no series, and means the first.
+  if words is ["OFFER", _, _, _] | ["END" | "GET", _, _] { words.push("1") }
+  match words {
     ["PIECE", name, size] =>
       :piece(try fingerprint.parse(name), try PieceSize.of(try size.parse_digits(10)))
-    ["OFFER", mailbox, number, size] => :offer(
-      try MailboxName.of(mailbox),
-      try MessageNumber.of(try number.parse_digits(10)),
+    ["OFFER", mailbox, number, size, series] => :offer(
+      try parse_place(mailbox, series, number),
       try OutlineSize.of(try size.parse_digits(10)),
     )
-    ["END", mailbox, count] =>
-      :end(try MailboxName.of(mailbox), try Size.of(try count.parse_digits(10)))
+    ["END", mailbox, count, series] => :end(
+      try MailboxName.of(mailbox),
+      try parse_number(series),
+      try Size.of(try count.parse_digits(10)),
+    )
     ["STATUS", mailbox] => :status(try MailboxName.of(mailbox))
     ["VERSIONS", mailbox] => :versions(try MailboxName.of(mailbox))
-    ["GET", mailbox, number] =>
-      :get(try MailboxName.of(mailbox), try MessageNumber.of(try number.parse_digits(10)))
+    ["GET", mailbox, number, series] => :get(try parse_place(mailbox, series, number))
     else => none
   }
 }
+
+fn parse_place(mailbox: Str, series: Str, number: Str) -> Place? {
+  Place {
+    mailbox: try MailboxName.of(mailbox),
+    series: try parse_number(series),
+    number: try parse_number(number),
+  }
+}
+
+fn parse_number(word: [u8]) -> Number? { Number.of(try word.parse_digits(10)) }

@@ -1,8 +1,9 @@
 // Why a request was refused. The reply is `ERR` and the case's name, and nothing was changed.
 pub type Refusal =
   | mismatch  // The bytes don't have the fingerprint that the client gave.
-  | outline   // The outline is malformed, or describes more than the limits allow.
-  | conflict  // The mailbox has another message under that number, or another count of them.
-  | gap       // The message before that one hasn't been confirmed.
-  | missing   // There's no such mailbox, version or message.
-  | quota     // The company has no room left.
+  | outline  // The outline is malformed, or describes more than the limits allow.
+  | conflict  // The series has another message under that number or another count, or is overtaken.
+  | gap  // The message before that one hasn't been confirmed.
+  | missing  // There's no such mailbox, version or message.
+  | quota  // The company has no room left.
+  | old_client  // STATUS can't describe a mailbox that has done anything but grow.

@@ -16,6 +16,7 @@ pub spec fn on_offer(state: State, key: MessageKey, offered: Outline) -> Ruling 
     return if saved.message == offered.message { :already_confirmed } else { :refuses(:conflict) }
   }
 
+  if state.is_overtaken(key) { return :refuses(:conflict) }
   if not state.is_next(key) { return :refuses(:gap) }
   parts = parts_to_use(state, key.0, offered.parts)
   missing = missing_pieces(state, key.0, parts)

@@ -18,26 +18,45 @@ pub type Company = Text
 data Entry { place: Int, size: PieceSize }
 data Content { bytes: List<u8> }
 
-// A mailbox's messages are numbered from 1, with no gaps.
-pub type MessageNumber = Int where it >= 1
-pub type MessageKey = (Company, MailboxName, MessageNumber)
+// A mailbox's versions, series and outlines are each numbered from 1, with no gaps, and so are a
+// series' messages.
+pub type Number = Int where it >= 1
 
-// So are its versions.
-pub type VersionNumber = Int where it >= 1
+// A series is a list of messages that only grows. A mailbox's versions share one for as long as
+// each begins with all of the last, and any other change starts the next.
+// It ends with a series and a message.
+pub type MessageKey = (Company, MailboxName, Number, Number)
 
-// A version is the mailbox's first `count` messages, and is whole if its client has said that it
-// ends there. `size` is their bytes, or none if some were stored before sizes were added up.
-pub data Version { number: Int, count: Int, size: Int?, is_whole: Bool }
+// A version is its series' first `count` messages, and is whole if its client has said that it ends
+// there. `size` is their bytes, or none if some were stored before sizes were added up.
+pub data Version { number: Int, series: Int, count: Int, size: Int?, is_whole: Bool }
 
-// `largest_outline` is a size as text, which says how much memory loading one of them may take.
-pub data Mailbox { newest: Version, largest_outline: Size }
+// Says which of its mailbox's outlines a message has, so that several series can share one.
+data Link { outline: Number }
+
+pub data Mailbox {
+  newest: Version,
+  outlines: Int,          // how many it has
+  unlinked: Int,          // how many are from before links. They're the start of series 1.
+  largest_outline: Size,  // a size as text, which says how much memory loading one may take
+}
 
 // A mailbox from before there were versions is version 1.
 pub Mailbox is store.Row {
   version = 2
   fn upgrade(take old: MailboxV1) -> Mailbox {
-    newest = Version { number: 1, count: old.count, size: none, is_whole: old.is_whole }
-    Mailbox { newest, largest_outline: old.largest_outline }
+    Mailbox {
+      newest: Version {
+        number: 1,
+        series: 1,
+        count: old.count,
+        size: none,
+        is_whole: old.is_whole,
+      },
+      outlines: old.count,
+      unlinked: old.count,
+      largest_outline: old.largest_outline,
+    }
   }
 }
 
@@ -46,7 +65,9 @@ pub MailboxV1 is store.Row
 
 // What a mailbox's first version starts from.
 const no_mailbox = Mailbox {
-  newest: Version { number: 0, count: 0, size: 0, is_whole: true },
+  newest: Version { number: 0, series: 0, count: 0, size: 0, is_whole: true },
+  outlines: 0,
+  unlinked: 0,
   largest_outline: 0,
 }
 
@@ -60,13 +81,14 @@ pub type State {
   contents: store.Table<Int, Content, store.OnDisk> = store.Table(),
   next_place: Int = 0,
   mailboxes: store.Table<(Company, MailboxName), Mailbox, store.OnDisk> = store.Table(),
-  earlier_versions: store.Table<(Company, MailboxName, VersionNumber), Version, store.OnDisk> =
+  earlier_versions: store.Table<(Company, MailboxName, Number), Version, store.OnDisk> =
     store.Table(),
-  messages: store.Table<MessageKey, Outline, store.OnDisk> = store.Table(),
+  links: store.Table<MessageKey, Link, store.OnDisk> = store.Table(),
+  outlines: store.Table<(Company, MailboxName, Number), Outline, store.OnDisk> = store.Table(),
   usage: store.Table<Company, Usage> = store.Table(),
 }
 
-pub State is store.Tables
+pub State is store.Tables { outlines as "messages" }
 
 pub const database = saved_state.Database<State>.new()
 
@@ -78,7 +100,8 @@ pub State is saved_state.Stored {
     kept_pieces = tx.keeps_rule("a stored piece is never changed or removed", pieces_are_fixed)
     proved require kept_pieces
 
-    messages_are_fixed = after.messages.all_old_rows(before.messages, _ => false)
+    messages_are_fixed = after.outlines.all_old_rows(before.outlines, _ => false)
+      and after.links.all_old_rows(before.links, _ => false)
     kept_messages =
       tx.keeps_rule("a confirmed message is never changed or removed", messages_are_fixed)
     proved require kept_messages
@@ -86,13 +109,13 @@ pub State is saved_state.Stored {
     versions_are_fixed = after.earlier_versions.all_old_rows(before.earlier_versions, _ => false)
       and after.mailboxes.all_changes(before.mailboxes, ((company, name), old_row, _) => {
         was = old_row?.newest else return true
-        number = VersionNumber.of(was.number) else return true
+        number = Number.of(was.number) else return true
         not was.is_whole or after.find_version(company, name, number) == was
       })
 
     tx.guard_rule("a whole or overtaken version is never changed or removed", versions_are_fixed)
 
-    pieces_come_first = after.messages.all_changes(before.messages, (key, _, saved) => {
+    pieces_come_first = after.outlines.all_changes(before.outlines, (key, _, saved) => {
       message = saved else return true
       message.parts.all(part => after.catalog.has((key.0, part.piece())))
     })
@@ -130,7 +153,7 @@ pub fn Piece.new(name: Fingerprint, take bytes: List<u8>) -> Piece {
 // Does nothing if the company already holds the piece.
 pub fn State.add_piece(edit self, company: Company, piece: Piece, quota: Size) {
   claim if (old self).is_valid() { @differs_only_for(old self, company) }
-  claim identical(@messages, old @messages)  // Only `confirm` saves a message.
+  claim identical(@outlines, old @outlines)  // Only `confirm` saves an outline.
   claim if succeeds { @lists_piece(company, piece.name) }
   claim if succeeds and not (old self).lists_piece(company, piece.name) {
     @stored_piece(company, piece.name) == piece.bytes
@@ -170,7 +193,17 @@ pub fn State.message(self, key: MessageKey) -> Outline {
     none => fails Refusal.missing
   }
 
-  @messages.get(key) else fail Refusal.missing
+  @find_message(key) else fail Refusal.missing
+}
+
+fn State.find_message(self, key: MessageKey) -> Outline? {
+  @outlines.get((key.0, key.1, try @outline_number(key)))
+}
+
+fn State.outline_number(self, key: MessageKey) -> Number? {
+  (company, name, series, number) = key
+  if series == 1 and number <= @mailbox_or_empty(company, name).unlinked { return number }
+  @links.get(key)?.outline
 }
 
 // Returns false if this very message is already confirmed, and fails unless it's that or the next.
@@ -179,17 +212,24 @@ pub fn State.is_new_message(self, key: MessageKey, message: Fingerprint) -> Bool
     some(saved) if saved.message == message => succeeds and not result
     some(_) => fails Refusal.conflict
     none if @is_next(key) => succeeds and result
+    none if @is_overtaken(key) => fails Refusal.conflict
     none => fails Refusal.gap
   }
 
-  if @messages.get(key) is some(confirmed) {
+  if @find_message(key) is some(confirmed) {
     if confirmed.message != message { fail Refusal.conflict }
     return false
   }
 
-  (company, name, number) = key
-  if number - 1 != @mailbox_or_empty(company, name).newest.count { fail Refusal.gap }
+  @fail_unless_next(key)
   true
+}
+
+fn State.fail_unless_next(self, key: MessageKey) {
+  (company, name, series, number) = key
+  newest = @mailbox_or_empty(company, name).newest
+  if series < newest.series { fail Refusal.conflict }
+  if newest.open_count(series) != number - 1 { fail Refusal.gap }
 }
 
 // Shows that a change left a message with this fingerprint under this key.
@@ -230,18 +270,25 @@ pub fn State.confirm(edit self, verified: Verified, quota: Size) -> Receipt {
 
   // Another client may have taken the number since the review.
   if @is_new_message(verified.key, verified.outline.message) {
-    (company, name, number) = verified.key
+    (company, name, series, _) = verified.key
     size = verified.outline.text().size
     @charge_row(company, size, quota)
-    @messages.insert(verified.key, verified.outline)
-    var mailbox = @open_version(company, name, quota)
+    var mailbox = @open_version(company, name, series, quota)
+    mailbox.outlines += 1
     mailbox.largest_outline = max(size, mailbox.largest_outline)
-    mailbox.newest.count = number
-    mailbox.newest.size = mailbox.newest.size.map(bytes => bytes + verified.outline.size())
-    @mailboxes.put((company, name), mailbox)
+    @outlines.insert((company, name, mailbox.outlines), verified.outline)
+    @append(verified.key, mailbox, mailbox.outlines, verified.outline.size())
   }
 
   Receipt { key: verified.key, message: verified.outline.message, saved_in: proof_only(self) }
+}
+
+// Saves the mailbox, with one of its outlines as its newest version's next message.
+fn State.append(edit self, key: MessageKey, take mailbox: Mailbox, outline: Number, size: Int) {
+  mailbox.newest.count += 1
+  mailbox.newest.size = mailbox.newest.size.map(bytes => bytes + size)
+  @links.insert(key, Link { outline })
+  @mailboxes.put((key.0, key.1), mailbox)
 }
 
 // ## Mailboxes
@@ -256,44 +303,62 @@ fn State.mailbox_or_empty(self, company: Company, name: MailboxName) -> Mailbox 
 
 // ## Versions
 
-pub fn State.version(self, company: Company, name: MailboxName, number: VersionNumber) -> Version {
+pub fn State.version(self, company: Company, name: MailboxName, number: Number) -> Version {
   @find_version(company, name, number) else fail Refusal.missing
 }
 
-fn State.find_version(
-  self,
-  company: Company,
-  name: MailboxName,
-  number: VersionNumber,
-) -> Version? {
+fn State.find_version(self, company: Company, name: MailboxName, number: Number) -> Version? {
   newest = @mailbox_or_empty(company, name).newest
   if number > newest.number { return none }
   if number == newest.number { newest } else { @earlier_versions.get((company, name, number)) }
 }
 
-// Returns the mailbox with a partial version as its newest, which is a new one if the last was
-// whole. The caller adds to it or ends it, and saves it.
-fn State.open_version(edit self, company: Company, name: MailboxName, quota: Size) -> Mailbox {
+// While this is the newest version, only its series and the next can be added to or ended. Returns
+// how many messages such a series has, or none for any other.
+fn Version.open_count(self, series: Number) -> Int? {
+  if series == @series { @count } else if series - 1 == @series { 0 } else { none }
+}
+
+// Returns the mailbox with a partial version of this series as its newest, which is a new version
+// unless it already had one. The caller adds to it or ends it, and saves it.
+fn State.open_version(
+  edit self,
+  company: Company,
+  name: MailboxName,
+  series: Number,
+  quota: Size,
+) -> Mailbox {
   mailbox = @mailbox_or_empty(company, name)
   last = mailbox.newest
-  if not last.is_whole { return mailbox }
-  if VersionNumber.of(last.number) is some(number) {
+  if series == last.series and not last.is_whole { return mailbox }
+  if Number.of(last.number) is some(number) {
     @charge_row(company, 0, quota)
     @earlier_versions.insert((company, name, number), last)
   }
 
-  Mailbox { ..mailbox, newest: Version { ..last, number: last.number + 1, is_whole: false } }
+  (count, size) = if series == last.series { (last.count, last.size) } else { (0, some(0)) }
+  newest = Version { number: last.number + 1, series, count, size, is_whole: false }
+  Mailbox { ..mailbox, newest }
 }
 
-// Marks the newest version as whole, if it has just as many messages as its client counted.
-pub fn State.end_version(edit self, company: Company, name: MailboxName, count: Int, quota: Size) {
+// Leaves a whole version of this series as the newest, if the series has just as many messages as
+// its client counted.
+pub fn State.end_version(
+  edit self,
+  company: Company,
+  name: MailboxName,
+  series: Number,
+  count: Int,
+  quota: Size,
+) {
   claim if (old self).is_valid() { @differs_only_for(old self, company) }
-  claim identical(@messages, old @messages)  // Only `confirm` saves a message.
+  claim identical(@outlines, old @outlines)  // Only `confirm` saves an outline.
 
   last = @mailbox_or_empty(company, name).newest
-  if count != last.count { fail Refusal.conflict }
-  if last.number == 0 { @charge_row(company, 0, quota) } else if last.is_whole { return }
-  var mailbox = @open_version(company, name, quota)
+  if last.open_count(series) != count { fail Refusal.conflict }
+  if series == last.series and last.is_whole { return }
+  if last.number == 0 { @charge_row(company, 0, quota) }
+  var mailbox = @open_version(company, name, series, quota)
   mailbox.newest.is_whole = true
   @mailboxes.put((company, name), mailbox)
 }

@@ -8,13 +8,14 @@ fn message_of(piece: Str) -> Outline {
   Outline { message: name, parts: [Part { size: 3, written: name }] }
 }
 
-const second = Version { number: 2, count: 1, size: 3, is_whole: true }
+const second = Version { number: 2, series: 1, count: 1, size: 3, is_whole: true }
 
 // Acme holds "tea", which is also the one message of its mailbox's second version.
 fn is_allowed(make_edit: fn(edit State)) -> Bool {
   var before = State {}
   before.add_piece("acme", Piece(tea, concat(["tea"])), 1 << 20)
-  before.messages.insert(("acme", "ann", 1), message_of("tea"))
+  before.outlines.insert(("acme", "ann", 1), message_of("tea"))
+  before.links.insert(("acme", "ann", 1, 1), Link { outline: 1 })
   before.earlier_versions.insert(("acme", "ann", 1), Version { ..second, number: 1, count: 0 })
   before.mailboxes.insert(("acme", "ann"), Mailbox { ..no_mailbox, newest: second })
 
@@ -33,8 +34,10 @@ test "a stored piece can't be changed or removed" {
 
 test "a confirmed message can't be changed or removed" {
   empty = Outline { message: fingerprint.of(""), parts: [] }
-  expect not is_allowed(state => state.messages.put(("acme", "ann", 1), empty))
-  expect not is_allowed(state => state.messages.remove(("acme", "ann", 1)))
+  expect not is_allowed(state => state.outlines.put(("acme", "ann", 1), empty))
+  expect not is_allowed(state => state.outlines.remove(("acme", "ann", 1)))
+  expect not is_allowed(state => state.links.put(("acme", "ann", 1, 1), Link { outline: 2 }))
+  expect not is_allowed(state => state.links.remove(("acme", "ann", 1, 1)))
 }
 
 test "a whole version can't be changed or removed" {
@@ -53,7 +56,7 @@ test "a whole version can't be changed or removed" {
 }
 
 test "a message can be saved only if its own company holds its pieces" {
-  expect is_allowed(state => state.messages.put(("acme", "ann", 2), message_of("tea")))
-  expect not is_allowed(state => state.messages.put(("acme", "ann", 2), message_of("jam")))
-  expect not is_allowed(state => state.messages.put(("rival", "ann", 1), message_of("tea")))
+  expect is_allowed(state => state.outlines.put(("acme", "ann", 2), message_of("tea")))
+  expect not is_allowed(state => state.outlines.put(("acme", "ann", 2), message_of("jam")))
+  expect not is_allowed(state => state.outlines.put(("rival", "ann", 1), message_of("tea")))
 }

@@ -84,30 +84,30 @@ fn respond(edit connection: listener.Connection, company: Company, quota: Size, 
   }
 
   claim before State.confirm(_, verified, _) { verified.key.0 == company }
-  claim before State.end_version(_, owner, _, _, _) { owner == company }
+  claim before State.end_version(_, owner, _, _, _, _) { owner == company }
   claim before State.mailbox(_, owner, _) { owner == company }
   claim before State.version(_, owner, _, _) { owner == company }
   claim before State.message(_, key) { key.0 == company }
   claim before State.restore_part(_, owner, _) { owner == company }
   claim before offers.review(_, key, _) { key.0 == company }
 
-  // An offer is answered for the mailbox and number that it named, and the outline that followed.
+  // An offer is answered for the place that it named, and the outline that followed.
   claim before answer_offer(key, offered, _) {
-    request is :offer(mailbox, number, _)
-      and key == (company, mailbox, number)
+    request is :offer(place, _)
+      and key == (company, place.mailbox, place.series, place.number)
       and last read_outline returned offered
   }
 
   claim before send_message(_, key) {
-    request is :get(mailbox, number) and key == (company, mailbox, number)
+    request is :get(place) and key == (company, place.mailbox, place.series, place.number)
   }
 
   // A write gets its reply only after it's done.
   claim before listener.Connection.send(_, reply) {
     match request {
-      :piece(_, _) | :end(_, _) => saved_state.Database.change returned _
-      :offer(_, _, _) => any answer_offer returned answer { reply == answer }
-      :status(_) | :versions(_) | :get(_, _) => true
+      :piece(_, _) | :end(_, _, _) => saved_state.Database.change returned _
+      :offer(_, _) => any answer_offer returned answer { reply == answer }
+      :status(_) | :versions(_) | :get(_) => true
     }
   }
 
@@ -117,24 +117,27 @@ fn respond(edit connection: listener.Connection, company: Company, quota: Size, 
       database.change(rules.no_caller(), (state, _) => state.add_piece(company, piece, quota))
       connection.send("STORED\n")
     }
-    :offer(mailbox, number, size) => {
-      key = (company, mailbox, number)
+    :offer(place, size) => {
+      key = place.key(company)
       offered = read_outline(edit connection, size, key)
       connection.send(answer_offer(key, offered, quota))
     }
-    :end(mailbox, count) => {
+    :end(mailbox, series, count) => {
       database.change(
         rules.no_caller(),
-        (state, _) => state.end_version(company, mailbox, count, quota),
+        (state, _) => state.end_version(company, mailbox, series, count, quota),
       )
       connection.send("OK\n")
     }
     :status(mailbox) => {
       newest = store.read_state(database.state(), state => state.mailbox(company, mailbox)).newest
+
+      // Its client would go on to pull the first series, which is out of date.
+      if newest.series > 1 { fail Refusal.old_client }
       connection.send("{status_of(newest)}\n")
     }
     :versions(mailbox) => send_versions(edit connection, company, mailbox)
-    :get(mailbox, number) => download(edit connection, (company, mailbox, number))
+    :get(place) => download(edit connection, place.key(company))
   }
 }
 
@@ -146,7 +149,7 @@ fn send_versions(edit connection: listener.Connection, company: Company, name: M
   newest = store.read_state(database.state(), state => state.mailbox(company, name)).newest
   send_list(edit connection, "VERSIONS", newest.number, number => {
     version = store.read_state(database.state(), state => state.version(company, name, number))
-    "{number} {status_of(version)} {version.size.map(size => "{size}") else "?"}"
+    "{number} {status_of(version)} {version.size.map(size => "{size}") else "?"} {version.series}"
   })
 }
 
@@ -168,7 +171,7 @@ fn send_list(
 
 // How much memory it may take to load the message under this key, if there is one.
 fn memory_to_load(key: MessageKey) -> Int {
-  (company, name, number) = key
+  (company, name, series, number) = key
   found = store.read_state(
     database.state(),
     state => state.mailbox(company, name),
@@ -176,7 +179,8 @@ fn memory_to_load(key: MessageKey) -> Int {
     return 0
   }
 
-  if number <= found.newest.count { found.largest_outline * loading_growth } else { 0 }
+  is_new = (series, number) > (found.newest.series, found.newest.count)
+  if is_new { 0 } else { found.largest_outline * loading_growth }
 }
 
 // Also reserves the memory for the offer's review, which loads any message that has its key.

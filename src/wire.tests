@@ -37,6 +37,12 @@ pub fn offer(connection: Str, number: Int, outline: Str, mailbox: Str = "ann") -
   send(connection, "OFFER {mailbox} {number} {outline.size}\n{outline}")
 }
 
+// Offers a message of one part to a series of ann's.
+pub fn offer_to(connection: Str, series: Int, number: Int, message: Str) -> Text {
+  outline = outline_of([message])
+  send(connection, "OFFER ann {number} {outline.size} {series}\n{outline}")
+}
+
 pub fn need(contents: [Str]) -> Text {
   "NEED {contents.size}\n" + contents.map(content => "{name_of(content)}\n").join("")
 }
