@@ -3,8 +3,8 @@ import codec
 import tasks
 import server/scenarios { power_loss, set_disk_fault, start, checkpoint, send_sigterm, write_bytes }
 import ./wire {
-  download_of, log_in, name_of, need, offer, offer_to, outline_of, send, send_piece, store_pieces,
-  with_server,
+  download_of, list_of, log_in, name_of, need, offer, offer_to, outline_of, send, send_piece,
+  store_pieces, with_server,
 }
 
 with scenarios
@@ -156,6 +156,20 @@ test "a new series overtakes the last, which can still be read but not added to 
   })
 }
 
+test "the messages of a version are listed, and so are all that the mailbox holds" {
+  with_server(() => {
+    log_in("a")
+    store_pieces("a", ["tea", "toast", "jam"])
+    expect offer_to("a", 1, 1, "tea") == "CONFIRMED\n" and send("a", "END ann 1\n") == "OK\n"
+    expect offer_to("a", 1, 2, "toast") == "CONFIRMED\n"
+    expect offer_to("a", 2, 1, "jam") == "CONFIRMED\n"
+    expect send("a", "LIST ann 1\n") == list_of(["tea"])
+    expect send("a", "LIST ann 2\n") == list_of(["tea", "toast"])
+    expect send("a", "LIST ann 3\nLIST ann 4\n") == list_of(["jam"]) + "ERR missing\n"
+    expect send("a", "HELD ann\n") == list_of(["tea", "toast", "jam"])
+  })
+}
+
 test "an old client's pull keeps to its version, and a later one is refused" {
   with_server(() => {
     log_in("a")
@@ -176,7 +190,8 @@ test "another company can't read a message, use its pieces or tell that they're 
     expect offer("a", 1, outline_of(["plan"])) == "CONFIRMED\n"
 
     log_in("r", company: "rival")
-    expect send("r", "GET ann 1\nSTATUS ann\nVERSIONS ann\n") == "ERR missing\n".repeat(3)
+    expect send("r", "GET ann 1\nSTATUS ann\nVERSIONS ann\nLIST ann 1\nHELD ann\n")
+      == "ERR missing\n".repeat(5)
     expect offer("r", 1, outline_of(["plan"])) == need(["plan"])
     expect offer("r", 1, outline_of([])) == "CONFIRMED\n"
     expect send("a", "GET ann 1\n") == download_of("plan")

@@ -20,6 +20,7 @@ pub type Read =
   | mailbox(MailboxName)
   | version(MailboxName, Number)
   | message(MailboxName, Number, Number)
+  | outline(MailboxName, Number)
   | part(Part)
 
 type Outcome =
@@ -46,6 +47,7 @@ fn read_of(state: State, company: Company, request: Read) -> Outcome {
     :mailbox(name) => :mailbox(state.mailbox(company, name))
     :version(name, number) => :version(state.version(company, name, number))
     :message(name, series, number) => :message(state.message((company, name, series, number)))
+    :outline(name, number) => :message(state.outline(company, name, number))
     :part(part) => :bytes(state.restore_part(company, part))
   }
 }

@@ -11,6 +11,8 @@ pub type Request =
   | end(mailbox: MailboxName, series: Number, count: Size)
   | status(MailboxName)
   | versions(MailboxName)
+  | list(MailboxName, version: Number)
+  | held(MailboxName)
   | get(Place)
 
 // Which message a request means.
@@ -40,6 +42,8 @@ pub fn parse(line: [u8]) -> Request? {
     )
     ["STATUS", mailbox] => :status(try MailboxName.of(mailbox))
     ["VERSIONS", mailbox] => :versions(try MailboxName.of(mailbox))
+    ["LIST", mailbox, version] => :list(try MailboxName.of(mailbox), try parse_number(version))
+    ["HELD", mailbox] => :held(try MailboxName.of(mailbox))
     ["GET", mailbox, number, series] => :get(try parse_place(mailbox, series, number))
     else => none
   }

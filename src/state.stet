@@ -196,6 +196,10 @@ pub fn State.message(self, key: MessageKey) -> Outline {
   @find_message(key) else fail Refusal.missing
 }
 
+pub fn State.outline(self, company: Company, name: MailboxName, number: Number) -> Outline {
+  @outlines.get((company, name, number)) else fail Refusal.missing
+}
+
 fn State.find_message(self, key: MessageKey) -> Outline? {
   @outlines.get((key.0, key.1, try @outline_number(key)))
 }

@@ -18,7 +18,7 @@ import /share/outline { Outline }
 import ./offers { Verdict }
 import ./protocol { Request }
 import ./refusal { Refusal }
-import ./state { Company, MessageKey, Piece, Receipt, State, Version, database }
+import ./state { Company, Mailbox, MessageKey, Number, Piece, Receipt, State, Version, database }
 
 // How many times its own size an outline may take in memory, by the time that it's saved.
 const outline_growth = 40
@@ -88,6 +88,7 @@ fn respond(edit connection: listener.Connection, company: Company, quota: Size, 
   claim before State.mailbox(_, owner, _) { owner == company }
   claim before State.version(_, owner, _, _) { owner == company }
   claim before State.message(_, key) { key.0 == company }
+  claim before State.outline(_, owner, _, _) { owner == company }
   claim before State.restore_part(_, owner, _) { owner == company }
   claim before offers.review(_, key, _) { key.0 == company }
 
@@ -107,7 +108,7 @@ fn respond(edit connection: listener.Connection, company: Company, quota: Size, 
     match request {
       :piece(_, _) | :end(_, _, _) => saved_state.Database.change returned _
       :offer(_, _) => any answer_offer returned answer { reply == answer }
-      :status(_) | :versions(_) | :get(_) => true
+      :status(_) | :versions(_) | :list(_, _) | :held(_) | :get(_) => true
     }
   }
 
@@ -137,6 +138,8 @@ fn respond(edit connection: listener.Connection, company: Company, quota: Size, 
       connection.send("{status_of(newest)}\n")
     }
     :versions(mailbox) => send_versions(edit connection, company, mailbox)
+    :list(mailbox, version) => send_version(edit connection, company, mailbox, version)
+    :held(mailbox) => send_held(edit connection, company, mailbox)
     :get(place) => download(edit connection, place.key(company))
   }
 }
@@ -147,21 +150,50 @@ fn status_of(version: Version) -> Text {
 
 fn send_versions(edit connection: listener.Connection, company: Company, name: MailboxName) {
   newest = store.read_state(database.state(), state => state.mailbox(company, name)).newest
-  send_list(edit connection, "VERSIONS", newest.number, number => {
+  send_list(edit connection, "VERSIONS", newest.number, memory: 0, number => {
     version = store.read_state(database.state(), state => state.version(company, name, number))
     "{number} {status_of(version)} {version.size.map(size => "{size}") else "?"} {version.series}"
   })
 }
 
-// Sends a heading with the count, and then the line for each number from 1 to that.
+fn send_version(
+  edit connection: listener.Connection,
+  company: Company,
+  name: MailboxName,
+  number: Number,
+) {
+  (version, found) = store.read_state(
+    database.state(),
+    state => (state.version(company, name, number), state.mailbox(company, name)),
+  )
+
+  send_list(edit connection, "MESSAGES", version.count, memory_for_any(found), at => {
+    key = (company, name, version.series, at)
+    store.read_state(database.state(), state => summary_of(state.message(key)))
+  })
+}
+
+fn send_held(edit connection: listener.Connection, company: Company, name: MailboxName) {
+  found = store.read_state(database.state(), state => state.mailbox(company, name))
+  send_list(edit connection, "MESSAGES", found.outlines, memory_for_any(found), number => {
+    store.read_state(database.state(), state => summary_of(state.outline(company, name, number)))
+  })
+}
+
+fn summary_of(message: Outline) -> Text { "{message.size()} {fingerprint.to_hex(message.message)}" }
+
+// Sends a heading with the count, and then the line for each number from 1 to that. `memory` is
+// what it may take to work one line out.
 fn send_list(
   edit connection: listener.Connection,
   heading: Str,
   count: Int,
+  memory: Int,
   line_for: fn(Int) -> Text fails Refusal | error.Error,
 ) {
   connection.send("{heading} {count}\n")
   for done in 0..count by lines_per_send {
+    connection.reserve_memory(memory)
     var lines = ""
     for number in done + 1..=min(done + lines_per_send, count) { lines.add("{line_for(number)}\n") }
 
@@ -180,8 +212,10 @@ fn memory_to_load(key: MessageKey) -> Int {
   }
 
   is_new = (series, number) > (found.newest.series, found.newest.count)
-  if is_new { 0 } else { found.largest_outline * loading_growth }
+  if is_new { 0 } else { memory_for_any(found) }
 }
+
+fn memory_for_any(mailbox: Mailbox) -> Int { mailbox.largest_outline * loading_growth }
 
 // Also reserves the memory for the offer's review, which loads any message that has its key.
 fn read_outline(
@@ -262,7 +296,7 @@ fn send_message(edit connection: listener.Connection, key: MessageKey) {
   }
 
   message = store.read_state(database.state(), state => state.message(key))
-  connection.send("MESSAGE {message.size()} {fingerprint.to_hex(message.message)}\n")
+  connection.send("MESSAGE {summary_of(message)}\n")
   for done, part in message.parts {
     invariant listener.Connection.send.calls.size == done + 1
 

@@ -47,6 +47,11 @@ pub fn need(contents: [Str]) -> Text {
   "NEED {contents.size}\n" + contents.map(content => "{name_of(content)}\n").join("")
 }
 
+pub fn list_of(messages: [Str]) -> Text {
+  lines = messages.map(message => "{message.size} {name_of(message)}\n")
+  "MESSAGES {messages.size}\n{lines.join("")}"
+}
+
 pub fn store_pieces(connection: Str, contents: [Str]) {
   for content in contents { expect send_piece(connection, content) == "STORED\n" }
 }
