@@ -3,7 +3,7 @@ import codec
 import tasks
 import server/scenarios { power_loss, set_disk_fault, start, checkpoint, send_sigterm, write_bytes }
 import ./wire {
-  download_of, list_of, log_in, name_of, need, offer, offer_to, outline_of, send, send_piece,
+  download_of, keep, list_of, log_in, name_of, need, offer, offer_to, outline_of, send, send_piece,
   store_pieces, with_server,
 }
 
@@ -30,7 +30,17 @@ test "a line that isn't a request closes the connection" {
   with_server(() => {
     log_in("a")
     name = name_of("")
-    line = each("HELLO", "PIECE {name} 0", "PIECE {name} 1048577", "PIECE 00 1", "x".repeat(2_000))
+    line = each(
+      "HELLO",
+      "PIECE {name} 0",
+      "PIECE {name} 1048577",
+      "PIECE 00 1",
+      "x".repeat(2_000),
+      "OFFER ann 1 65 1 1",
+      "KEEP ann 1 4097 1",
+      "KEEP ann {Int.max_value()} 2 1",
+      "GET ann 1 0",
+    )
     reply = write_bytes("a", "{line}\n", 1s)
     expect reply.bytes() == "ERR syntax\n" and reply.is_closed()
   })
@@ -170,6 +180,54 @@ test "the messages of a version are listed, and so are all that the mailbox hold
   })
 }
 
+// Ann's first version is tea and toast, which are her outlines 1 and 2.
+fn push_first_version(connection: Str) {
+  log_in(connection)
+  store_pieces(connection, ["tea", "toast"])
+  for i, message in ["tea", "toast"] {
+    expect offer_to(connection, 1, i + 1, message) == "CONFIRMED\n"
+  }
+
+  expect send(connection, "END ann 2\n") == "OK\n"
+}
+
+test "held messages are kept in any order, all or none, and it's safe to repeat that" {
+  with_server(() => {
+    push_first_version("a")
+    expect keep("a", 2, 1, [1, each(0, 3, u64.max_value())]) == "ERR missing\n"
+    expect keep("a", 2, 2, [1]) == "ERR gap\n"
+    expect send("a", "VERSIONS ann\n") == "VERSIONS 1\n1 WHOLE 2 8 1\n"
+    for _ in 0..2 { expect keep("a", 2, 1, [2, 1, 2]) == "OK\n" }
+
+    expect keep("a", 2, 3, [1, 1]) == "ERR conflict\n" and keep("a", 1, 3, [1]) == "ERR conflict\n"
+    expect send("a", "VERSIONS ann\n") == "VERSIONS 2\n1 WHOLE 2 8 1\n2 PARTIAL 3 13 2\n"
+    expect send("a", "LIST ann 2\n") == list_of(["toast", "tea", "toast"])
+    expect send("a", "HELD ann\nGET ann 2 2\n") == list_of(["tea", "toast"]) + download_of("tea")
+  })
+}
+
+test "an offer can keep the messages before it, and is refused if they are" {
+  with_server(() => {
+    push_first_version("a")
+    expect offer_to("a", 2, 2, "jam", kept: [2]) == need(["jam"])
+    store_pieces("a", ["jam"])
+    expect offer_to("a", 2, 2, "jam", kept: [1]) == "ERR conflict\n"
+    expect send("a", "LIST ann 2\n") == list_of(["toast"])
+    expect offer_to("a", 2, 3, "jam", kept: [1]) == "CONFIRMED\n"
+    expect send("a", "LIST ann 2\n") == list_of(["toast", "tea", "jam"])
+  })
+}
+
+test "a later version counts for 512 bytes of quota, and a kept message for 100" {
+  first = 4 * 512 + 8 + outline_of(["tea"]).size + outline_of(["toast"]).size
+  room = each(711, 712)
+  with_server(quota: first + room, () => {
+    push_first_version("a")
+    expect keep("a", 2, 1, [2, 1]) == if room == 712 { "OK\n" } else { "ERR quota\n" }
+    expect send("a", "END ann 2 2\n") == if room == 712 { "OK\n" } else { "ERR conflict\n" }
+  })
+}
+
 test "an old client's pull keeps to its version, and a later one is refused" {
   with_server(() => {
     log_in("a")
@@ -192,6 +250,7 @@ test "another company can't read a message, use its pieces or tell that they're 
     log_in("r", company: "rival")
     expect send("r", "GET ann 1\nSTATUS ann\nVERSIONS ann\nLIST ann 1\nHELD ann\n")
       == "ERR missing\n".repeat(5)
+    expect keep("r", 1, 1, [1]) == "ERR missing\n"
     expect offer("r", 1, outline_of(["plan"])) == need(["plan"])
     expect offer("r", 1, outline_of([])) == "CONFIRMED\n"
     expect send("a", "GET ann 1\n") == download_of("plan")

@@ -132,6 +132,20 @@ pub fn confirming_depends_on_no_other_company(
   first == refusal_of(() => { _ = two.confirm(verified, quota) })
 }
 
+pub fn keeping_depends_on_no_other_company(
+  edit one: State,
+  edit two: State,
+  key: MessageKey,
+  outline: Number,
+  size: Int,
+  quota: Size,
+) -> Bool fails nothing {
+  claim if are_alike(old one, old two, key.0) { result and one.agrees_with(two, key.0) }
+
+  first = refusal_of(() => one.keep(key, outline, size, quota))
+  first == refusal_of(() => two.keep(key, outline, size, quota))
+}
+
 pub fn ending_depends_on_no_other_company(
   edit one: State,
   edit two: State,

@@ -2,12 +2,13 @@
 must only panic explicitly
 
 import /share/fingerprint { Fingerprint }
-import /share/limits { MailboxName, OutlineSize, PieceSize }
+import /share/limits { KeptCount, MailboxName, OutlineSize, PieceSize }
 import ./state { Company, MessageKey, Number }
 
 pub type Request =
   | piece(Fingerprint, PieceSize)
-  | offer(Place, OutlineSize)
+  | offer(Place, OutlineSize, KeptCount)  // The kept messages come just before this one.
+  | keep(first: Place, KeptCount)
   | end(mailbox: MailboxName, series: Number, count: Size)
   | status(MailboxName)
   | versions(MailboxName)
@@ -27,14 +28,23 @@ pub fn parse(line: [u8]) -> Request? {
   var words = (try line.utf8()).words().list()
 
   // A client from before there were versions names no series, and means the first.
-  if words is ["OFFER", _, _, _] | ["END" | "GET", _, _] { words.push("1") }
+  if words is ["END" | "GET", _, _] { words.push("1") }
+  if words is ["OFFER", _, _, _] { words.extend(["1", "0"]) }
   match words {
     ["PIECE", name, size] =>
       :piece(try fingerprint.parse(name), try PieceSize.of(try size.parse_digits(10)))
-    ["OFFER", mailbox, number, size, series] => :offer(
-      try parse_place(mailbox, series, number),
-      try OutlineSize.of(try size.parse_digits(10)),
-    )
+    ["OFFER", mailbox, number, size, series, count] => {
+      place = try parse_place(mailbox, series, number)
+      kept = try KeptCount.of(try count.parse_digits(10))
+      if kept >= place.number { return none }
+      :offer(place, try OutlineSize.of(try size.parse_digits(10)), kept)
+    }
+    ["KEEP", mailbox, number, count, series] => {
+      first = try parse_place(mailbox, series, number)
+      kept = try KeptCount.of(try count.parse_digits(10))
+      if kept > Int.max_value() - first.number { return none }
+      :keep(first, kept)
+    }
     ["END", mailbox, count, series] => :end(
       try MailboxName.of(mailbox),
       try parse_number(series),
@@ -58,3 +68,11 @@ fn parse_place(mailbox: Str, series: Str, number: Str) -> Place? {
 }
 
 fn parse_number(word: [u8]) -> Number? { Number.of(try word.parse_digits(10)) }
+
+// Reads the 8-byte numbers of the outlines to keep. Returns none if one can't be an outline's.
+pub fn parse_kept(bytes: [u8]) -> List<Number>? {
+  var numbers = List<Number>()
+  for field in bytes.chunks(8) { numbers.push(try Number.of(try Int.of(try field.be64(0)))) }
+
+  numbers
+}

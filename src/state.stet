@@ -76,6 +76,9 @@ const no_mailbox = Mailbox {
 data Usage { bytes: Int }
 const row_overhead = 512
 
+// What a message counts for if it shares an outline, and so is only a link.
+const link_cost = 100
+
 pub type State {
   catalog: store.Table<(Company, Fingerprint), Entry, store.OnDisk> = store.Table(),
   contents: store.Table<Int, Content, store.OnDisk> = store.Table(),
@@ -133,7 +136,11 @@ pub State is saved_state.Stored {
 // ## Quotas
 
 fn State.charge_row(edit self, company: Company, size: Size, quota: Size) {
-  bytes = (@usage.get(company)?.bytes else 0) + size + row_overhead
+  @charge(company, size + row_overhead, quota)
+}
+
+fn State.charge(edit self, company: Company, cost: Int, quota: Size) {
+  bytes = (@usage.get(company)?.bytes else 0) + cost
   if bytes > quota { fail Refusal.quota }
   @usage.put(company, Usage { bytes })
 }
@@ -285,6 +292,26 @@ pub fn State.confirm(edit self, verified: Verified, quota: Size) -> Receipt {
   }
 
   Receipt { key: verified.key, message: verified.outline.message, saved_in: proof_only(self) }
+}
+
+// Confirms a message whose outline the mailbox already has, and whose size is `size`. Does nothing
+// if this key already has that outline.
+pub fn State.keep(edit self, key: MessageKey, outline: Number, size: Int, quota: Size) {
+  claim if (old self).is_valid() { @differs_only_for(old self, key.0) }
+  claim identical(@outlines, old @outlines)  // Only `confirm` saves an outline.
+  claim if succeeds { @stored_link(key) == outline }
+
+  (company, name, series, _) = key
+  if outline > @mailbox_or_empty(company, name).outlines { fail Refusal.missing }
+  if @outline_number(key) is some(present) {
+    if present != outline { fail Refusal.conflict }
+    return
+  }
+
+  @fail_unless_next(key)
+  @charge(company, link_cost, quota)
+  mailbox = @open_version(company, name, series, quota)
+  @append(key, mailbox, outline, size)
 }
 
 // Saves the mailbox, with one of its outlines as its newest version's next message.

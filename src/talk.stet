@@ -13,10 +13,10 @@ import server/saved_state
 import server/slots
 import server/store
 import /share/fingerprint
-import /share/limits { MailboxName, OutlineSize, max_line_size }
+import /share/limits { MailboxName, max_line_size }
 import /share/outline { Outline }
 import ./offers { Verdict }
-import ./protocol { Request }
+import ./protocol { Place, Request }
 import ./refusal { Refusal }
 import ./state { Company, Mailbox, MessageKey, Number, Piece, Receipt, State, Version, database }
 
@@ -84,6 +84,7 @@ fn respond(edit connection: listener.Connection, company: Company, quota: Size, 
   }
 
   claim before State.confirm(_, verified, _) { verified.key.0 == company }
+  claim before State.keep(_, key, _, _, _) { key.0 == company }
   claim before State.end_version(_, owner, _, _, _, _) { owner == company }
   claim before State.mailbox(_, owner, _) { owner == company }
   claim before State.version(_, owner, _, _) { owner == company }
@@ -94,9 +95,9 @@ fn respond(edit connection: listener.Connection, company: Company, quota: Size, 
 
   // An offer is answered for the place that it named, and the outline that followed.
   claim before answer_offer(key, offered, _) {
-    request is :offer(place, _)
+    request is :offer(place, _, _)
       and key == (company, place.mailbox, place.series, place.number)
-      and last read_outline returned offered
+      and last parse_outline returned offered
   }
 
   claim before send_message(_, key) {
@@ -107,7 +108,8 @@ fn respond(edit connection: listener.Connection, company: Company, quota: Size, 
   claim before listener.Connection.send(_, reply) {
     match request {
       :piece(_, _) | :end(_, _, _) => saved_state.Database.change returned _
-      :offer(_, _) => any answer_offer returned answer { reply == answer }
+      :keep(_, _) => keep returned _
+      :offer(_, _, _) => any answer_offer returned answer { reply == answer }
       :status(_) | :versions(_) | :list(_, _) | :held(_) | :get(_) => true
     }
   }
@@ -118,10 +120,23 @@ fn respond(edit connection: listener.Connection, company: Company, quota: Size, 
       database.change(rules.no_caller(), (state, _) => state.add_piece(company, piece, quota))
       connection.send("STORED\n")
     }
-    :offer(place, size) => {
+    :offer(place, size, count) => {
+      kept = connection.read_exact(count * 8)
+      text = connection.read_exact(size)
+      keep(
+        edit connection,
+        Place { ..place, number: place.number - count }.key(company),
+        kept,
+        quota,
+      )
       key = place.key(company)
-      offered = read_outline(edit connection, size, key)
+      offered = parse_outline(edit connection, text, key)
       connection.send(answer_offer(key, offered, quota))
+    }
+    :keep(first, count) => {
+      kept = connection.read_exact(count * 8)
+      keep(edit connection, first.key(company), kept, quota)
+      connection.send("OK\n")
     }
     :end(mailbox, series, count) => {
       database.change(
@@ -217,14 +232,29 @@ fn memory_to_load(key: MessageKey) -> Int {
 
 fn memory_for_any(mailbox: Mailbox) -> Int { mailbox.largest_outline * loading_growth }
 
+// Confirms the outlines with these numbers as the messages from `first` on, in one change.
+fn keep(edit connection: listener.Connection, first: MessageKey, kept: [u8], quota: Size) {
+  if kept.is_empty() { return }
+  (company, name, series, start) = first
+  outlines = protocol.parse_kept(kept) else fail Refusal.missing
+
+  // They're measured first, since every other change would wait while this one loaded them.
+  found = store.read_state(database.state(), state => state.mailbox(company, name))
+  connection.reserve_memory(memory_for_any(found))
+  sizes = outlines.map(number => {
+    store.read_state(database.state(), state => state.outline(company, name, number).size())
+  })
+
+  database.change(rules.no_caller(), (state, _) => {
+    for i, number in outlines {
+      state.keep((company, name, series, start + i), number, sizes[i], quota)
+    }
+  })
+}
+
 // Also reserves the memory for the offer's review, which loads any message that has its key.
-fn read_outline(
-  edit connection: listener.Connection,
-  size: OutlineSize,
-  key: MessageKey,
-) -> Outline {
-  text = connection.read_exact(size)
-  connection.reserve_memory(max(size * outline_growth, memory_to_load(key)))
+fn parse_outline(edit connection: listener.Connection, text: [u8], key: MessageKey) -> Outline {
+  connection.reserve_memory(max(text.size * outline_growth, memory_to_load(key)))
 
   // The largest take a tenth of a second to parse, which other connections shouldn't wait for.
   parsed = cores.compute(() => outline.parse(text) else fail Refusal.outline)

@@ -37,10 +37,22 @@ pub fn offer(connection: Str, number: Int, outline: Str, mailbox: Str = "ann") -
   send(connection, "OFFER {mailbox} {number} {outline.size}\n{outline}")
 }
 
-// Offers a message of one part to a series of ann's.
-pub fn offer_to(connection: Str, series: Int, number: Int, message: Str) -> Text {
+// Offers a message of one part to a series of ann's, after the held messages in `kept`.
+pub fn offer_to(connection: Str, series: Int, number: Int, message: Str, kept: [u64] = []) -> Text {
   outline = outline_of([message])
-  send(connection, "OFFER ann {number} {outline.size} {series}\n{outline}")
+  line = "OFFER ann {number} {outline.size} {series} {kept.size}\n"
+  send(connection, concat([line, numbers_of(kept), outline]))
+}
+
+pub fn keep(connection: Str, series: Int, number: Int, kept: [u64], mailbox: Str = "ann") -> Text {
+  send(connection, concat(["KEEP {mailbox} {number} {kept.size} {series}\n", numbers_of(kept)]))
+}
+
+fn numbers_of(kept: [u64]) -> List<u8> {
+  var bytes = List<u8>()
+  for number in kept { bytes.put_be64(number) }
+
+  bytes
 }
 
 pub fn need(contents: [Str]) -> Text {
