@@ -167,6 +167,19 @@ test "one message can be pulled by its number" {
   })
 }
 
+test "each version is listed, and can be pulled by its number" {
+  with_server(() => {
+    (one, two) = (in_mbox("Subject: 1\n"), in_mbox("Subject: 2\n"))
+    for file in [one, one + two] { expect push("ann", file).exit_code == 0 }
+
+    expect run_client("versions ann").stdout == "1 whole 1 58\n2 whole 2 116\n"
+    expect pull("ann", "--version 1") == one and pull("ann", "--version 2") == one + two
+    expect pull("ann", "--message 2") == two and pull("ann", "--version 1 --message 2") is none
+    expect run_client(each("versions bo", "pull ann --out out --version 3")).exit_code == 1
+    expect run_client("pull ann --out out --version {each("0", "x")}").exit_code == 2
+  })
+}
+
 test "a broken push resumes from its stored pieces, and isn't taken for a whole mailbox" {
   set_time_limit(120s)
   with_server(() => {
@@ -188,6 +201,7 @@ test "a broken push resumes from its stored pieces, and isn't taken for a whole 
     start([])
     expect broken.exit_code == 1 and broken.stderr.contains("run this again")
     expect pull("ann") is none and pull("ann", "--partial") == first + second
+    expect run_client("pull ann --out out").stderr.contains("version 1")
 
     expect 10_000 < bytes_sent(push("ann", file)) < 300_000
     expect pull("ann") == file
@@ -225,7 +239,9 @@ test "a message that arrives damaged or cut short doesn't replace the file" {
     header = "MESSAGE 3 {fingerprint.to_hex(fingerprint.of("tea"))}\n"
     body = each("tea", "sea", "te")
     _ = write_bytes("server", "", 1s)
-    for reply in ["OK\n", "WHOLE 1\n", "{header}{body}"] { _ = write_bytes("server", reply, 1s) }
+    for reply in ["OK\n", "VERSIONS 1\n1 WHOLE 1 3 1\n", "{header}{body}"] {
+      _ = write_bytes("server", reply, 1s)
+    }
 
     scenarios.close("server")
     expect pulling.wait_for_exit(1s) == if body == "tea" { 0 } else { 1 }

@@ -7,7 +7,7 @@ import system
 import server/listener
 import /share/limits { MailboxName }
 import ./mailbox_file
-import ./session { Session }
+import ./session { Session, Version }
 
 // Moves mailboxes to and from a server. TOKEN holds your company's token.
 data Options {
@@ -17,12 +17,14 @@ data Options {
 
 type Action =
   | push(mailbox: MailboxName, file: cli.File)  // send an mbox file, or carry on sending one
-  | pull(mailbox: MailboxName, Pull)            // restore a mailbox to a file
+  | pull(mailbox: MailboxName, Pull)  // restore a mailbox to a file
+  | versions(mailbox: MailboxName)  // list each version, with its messages and its bytes
 
 data Pull {
   out: cli.File,     // the file to write
+  version: Number?,  // restore this version, and not the newest
   message: Number?,  // restore just this message, counting from 1
-  partial: Bool,     // restore what there is of a mailbox whose push didn't finish
+  partial: Bool,     // restore what there is of a version whose push didn't finish
 }
 
 type Number = Int where it >= 1
@@ -44,6 +46,7 @@ fn run(options: Options, token: settings.Secret) {
   match options.action {
     :push(mailbox, file) => push(edit server, mailbox, file.path())
     :pull(mailbox, wanted) => pull(edit server, mailbox, wanted)
+    :versions(mailbox) => list_versions(edit server, mailbox)
   }
 }
 
@@ -63,15 +66,46 @@ fn push(edit server: Session, mailbox: MailboxName, path: Path) {
 
 // The file is replaced only once every message has arrived intact.
 fn pull(edit server: Session, mailbox: MailboxName, wanted: Pull) {
-  status = server.status(mailbox)
-  if not status.is_whole and not wanted.partial and wanted.message is none {
-    fail error.other("that mailbox's push didn't finish, so push it again or pass --partial")
-  }
+  version = version_to_pull(server.versions(mailbox), wanted)
 
-  (first, last) = if wanted.message is some(number) { (number, number) } else { (1, status.count) }
+  (first, last) = if wanted.message is some(number) { (number, number) } else { (1, version.count) }
   io.save_with(wanted.out.path(), write => {
-    for number in first..=last { server.pull(mailbox, number, bytes => write(bytes)) }
+    for number in first..=last { server.pull(mailbox, version, number, bytes => write(bytes)) }
   })
 
   Console.print("{(last - first + 1).with_noun("message", "messages")} restored")
+}
+
+fn version_to_pull(versions: [Version], wanted: Pull) -> Version {
+  newest = versions.last() else fail session.missing()
+  number = wanted.version else newest.number
+  version = versions.first_where(each => each.number == number)
+    else fail error.other("that mailbox has no version {number}")
+  if version.is_whole or wanted.partial or wanted.message is not none { return version }
+
+  advice: LogLine = if number == newest.number {
+    "that mailbox's push didn't finish, so push it again or pass --partial"
+  } else {
+    "that version's push didn't finish, so pass --partial"
+  }
+
+  whole = versions.last_where(each => each.is_whole) else fail error.other(advice)
+  fail error.other("{advice} (the newest whole one is version {whole.number})")
+}
+
+fn list_versions(edit server: Session, mailbox: MailboxName) {
+  versions = server.versions(mailbox)
+  if versions.is_empty() { fail session.missing() }
+
+  // The versions with no size are all of the first series, so the last has the others' messages.
+  unmeasured = match versions.last_where(version => version.size is none) {
+    some(last) => server.messages(mailbox, last)
+    none => []
+  }
+
+  for version in versions {
+    size = version.size else unmeasured[..version.count].sum(message => message.size)
+    state = if version.is_whole { "whole" } else { "partial" }
+    Console.print("{version.number} {state} {version.count} {size}")
+  }
 }

@@ -54,7 +54,7 @@ pub fn Session.push(edit self, mailbox: MailboxName, number: Int, message: [u8])
 fn Session.read_needs(edit self) -> List<Fingerprint>? {
   reply = @read_reply()
   if reply == "CONFIRMED" { return none }
-  count = reply.strip_prefix("NEED ")?.parse_digits(10) else fail bad_reply()
+  count = count_after("NEED ", reply)
   if not 1 <= count <= limits.max_parts { fail bad_reply() }
   var needed = List<Fingerprint>()
   for _ in 0..count {
@@ -69,27 +69,68 @@ pub fn Session.end_mailbox(edit self, mailbox: MailboxName, count: Int) {
   @read_exactly("OK")
 }
 
-pub data Status { count: Int, is_whole: Bool }
+// The server doesn't know the size of a version that has mail from before there were versions.
+pub data Version { number: Int, is_whole: Bool, count: Int, size: Int?, series: Int }
 
-pub fn Session.status(edit self, mailbox: MailboxName) -> Status {
-  @send("STATUS {mailbox}")
-  reply = @read_reply()
-  [word, count] = reply.words().list() else fail bad_reply()
-  if word is not "WHOLE" | "PARTIAL" { fail bad_reply() }
-  Status { count: count.parse_digits(10) else fail bad_reply(), is_whole: word == "WHOLE" }
+// Returns them oldest first, and none at all if there's no such mailbox.
+pub fn Session.versions(edit self, mailbox: MailboxName) -> List<Version> {
+  @send("VERSIONS {mailbox}")
+  heading = @read_line()
+  var versions = List<Version>()
+  if heading == "ERR missing" { return versions }
+  for _ in 0..count_after("VERSIONS ", unless_refused(heading)) {
+    reply = @read_reply()
+    [number, state, count, size, series] = reply.words().list() else fail bad_reply()
+    if state is not "WHOLE" | "PARTIAL" { fail bad_reply() }
+    versions.push(Version {
+      number: number_in(number),
+      is_whole: state == "WHOLE",
+      count: number_in(count),
+      size: if size == "?" { none } else { number_in(size) },
+      series: number_in(series),
+    })
+  }
+
+  versions
+}
+
+pub data Summary { size: Int, name: Fingerprint }
+
+pub fn Session.messages(edit self, mailbox: MailboxName, version: Version) -> List<Summary> {
+  @send("LIST {mailbox} {version.number}")
+  messages = @read_summaries()
+  if messages.size < version.count { fail bad_reply() }
+  messages
+}
+
+fn Session.read_summaries(edit self) -> List<Summary> {
+  var summaries = List<Summary>()
+  for _ in 0..count_after("MESSAGES ", @read_reply()) {
+    reply = @read_reply()
+    [size, name] = reply.words().list() else fail bad_reply()
+    summaries.push(Summary {
+      size: number_in(size),
+      name: fingerprint.parse(name) else fail bad_reply(),
+    })
+  }
+
+  summaries
 }
 
 // Passes on the message's bytes as they arrive. They can only be trusted if this then succeeds.
 pub fn Session.pull<E>(
   edit self,
   mailbox: MailboxName,
+  version: Version,
   number: Int,
   write: fn([u8]) fails E | error.Error | listener.EndReason,
 ) {
-  @send("GET {mailbox} {number}")
+  // Its series may go on past it.
+  if number > version.count { fail missing() }
+  @send("GET {mailbox} {number} {version.series}")
   reply = @read_reply()
   ["MESSAGE", size, name] = reply.words().list() else fail bad_reply()
-  var left = size.parse_digits(10) else fail bad_reply()
+  var left = number_in(size)
   var hash = sha256.Sha256.new()
   while left > 0 {
     bytes = @connection.read_some(min(left, limits.max_piece_size))
@@ -109,8 +150,11 @@ fn Session.send(edit self, line: Str, payload: [u8] = []) {
   @bytes_sent += request.size
 }
 
-fn Session.read_reply(edit self) -> Text {
-  reply = @connection.read_line(max_line_size).utf8_lossy()
+fn Session.read_line(edit self) -> Text { @connection.read_line(max_line_size).utf8_lossy() }
+
+fn Session.read_reply(edit self) -> Text { unless_refused(@read_line()) }
+
+fn unless_refused(take reply: Text) -> Text {
   if reply.strip_prefix("ERR ") is some(reason) { fail error.other(explanation_of(reason)) }
   reply
 }
@@ -118,6 +162,14 @@ fn Session.read_reply(edit self) -> Text {
 fn Session.read_exactly(edit self, expected: Str) {
   if @read_reply() != expected { fail bad_reply() }
 }
+
+fn count_after(heading: Str, reply: Str) -> Int {
+  number_in(reply.strip_prefix(heading) else fail bad_reply())
+}
+
+fn number_in(word: Str) -> Int { word.parse_digits(10) else fail bad_reply() }
+
+pub fn missing() -> error.Error { error.other(explanation_of("missing")) }
 
 fn bad_reply() -> error.Error {
   error.other("the server's reply doesn't follow the protocol")
