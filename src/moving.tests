@@ -1,4 +1,5 @@
 // These tests run the real client against the real server, on two simulated machines.
+import sim
 import tasks
 import server/scenarios {
   CommandResult, host, kill, listen_at, set_disk_fault, start, wait, write_bytes,
@@ -205,6 +206,17 @@ test "a broken push resumes from its stored pieces, and isn't taken for a whole 
 
     expect 10_000 < bytes_sent(push("ann", file)) < 300_000
     expect pull("ann") == file
+  })
+}
+
+test "the client keeps its connection from idling while it scans a slow file" {
+  with_server(() => {
+    file = in_mbox("Subject: x\n").repeat(50)
+    expect push("ann", file).exit_code == 0
+    usual = bytes_sent(push("ann", file))
+    pushing = "push ann ann.mbox"
+    (slow, _) = sim.pause_at_file_operation(25, 5m, () => run_client(pushing), _ => wait(2m))
+    expect bytes_sent(slow) == usual + "VERSIONS ann\n".size
   })
 }
 

@@ -2,29 +2,59 @@
 // line after it, so that the messages add up to the file exactly.
 import error
 import io
-import sha256
+import system
 import extra/mbox
+import /share/fingerprint { Fingerprint }
 import /share/limits { max_message_size }
 
 // Some editors put this at the top of a file.
 pub const byte_order_mark = "\u{feff}"
 
-// Mail may be delivered to the file meanwhile. After any other change this fails, since what was
-// visited may be only some of the mail, or a mix of two versions of it.
-pub fn each_message<E>(path: Path, visit: fn([u8]) fails E | io.Error | error.Error) {
+pub data Message { start: Size, size: Size, name: Fingerprint }
+
+// An open file, and the messages that it had when it was scanned. Mail may be delivered to it at
+// any time. Any other change is a failure, since those may be only some of the mail, or a mix of
+// two versions of it.
+pub type MailboxFile {
+  file: io.File,
+  before_scan: system.Stat,
+  pub readonly messages: List<Message>,
+}
+
+// This can take long, so it calls `meanwhile` after each message.
+pub fn scan<E>(path: Path, meanwhile: fn() fails E | io.Error | error.Error) -> MailboxFile {
   file = io.open(path)
-  first_size = file.size()
-  var visited = sha256.Sha256.new(), visited_size: Size = 0
+  before_scan = file.stat()
+  var messages = List<Message>(), end: Size = 0
   file.fail_if_changed(() => split(file, message => {
-    visited.add(message)
-    visited_size += message.size
-    visit(message)
-  })) catch io.Error { reason: :changed, .. } {
-    var present = sha256.Sha256.new()
-    file.read_with(max_bytes: visited_size, chunk => present.add(chunk))
-    if visited_size < first_size or present.digest() != visited.digest() { fail changed() }
+    messages.push(Message { start: end, size: message.size, name: fingerprint.of(message) })
+    end += message.size
+    meanwhile()
+  })) catch io.Error { reason: :changed, .. } {}
+
+  scanned = MailboxFile { file, before_scan, messages }
+  if end < before_scan.size and scanned.was_written() { fail changed() }
+  scanned.fail_unless_intact(meanwhile)
+  scanned
+}
+
+pub fn MailboxFile.bytes_of(self, message: Message) -> List<u8> {
+  claim if succeeds { fingerprint.names(message.name, result) }
+
+  bytes = @file.read_exact(message.start, message.size) else fail changed()
+  if fingerprint.of(bytes) != message.name { fail changed() }
+  bytes
+}
+
+pub fn MailboxFile.fail_unless_intact<E>(self, meanwhile: fn() fails E | io.Error | error.Error) {
+  if not @was_written() { return }
+  for message in @messages {
+    _ = @bytes_of(message)
+    meanwhile()
   }
 }
+
+fn MailboxFile.was_written(self) -> Bool { @file.stat() != @before_scan }
 
 // A file that isn't in the mbox format is one message, as an .eml file is.
 fn split<E>(file: io.File, visit: fn([u8]) fails E | io.Error | error.Error) {

@@ -5,8 +5,26 @@ with Fs, Disk, FileInfo, FileControl = FakeDisk.new()
 
 fn messages_of(file: Str) -> List<List<u8>> {
   io.save("mail", file)
+  read_mail(_ => {})
+}
+
+// Reads the file as a push does. It takes a step as it scans each message, and another as it reads
+// each again, and calls `after_step` with the count so far.
+fn read_mail(after_step: fn(Int) fails io.Error | error.Error) -> List<List<u8>> {
+  var steps = 0
+  file = scan("mail", () => {
+    steps += 1
+    after_step(steps)
+  })
+
   var messages = List<List<u8>>()
-  each_message("mail", message => messages.push(copy message))
+  for message in file.messages {
+    messages.push(file.bytes_of(message))
+    steps += 1
+    after_step(steps)
+  }
+
+  file.fail_unless_intact(() => {})
   messages
 }
 
@@ -56,7 +74,7 @@ test "any file's messages add up to it" (scraps: List<Scrap>) {
 
 test "a file that's emptied as it's read doesn't pass for a shorter mailbox" {
   io.save("mail", "{separator}\nSubject: x\n\n".repeat(3))
-  expect each_message("mail", _ => io.open_to_write("mail").resize(0)) fails error.Error { .. }
+  expect read_mail(_ => io.open_to_write("mail").resize(0)) fails error.Error { .. }
 }
 
 // What a mail program may do to a file, at a place that's given in sixteenths of it.
@@ -83,11 +101,9 @@ test "a changing file is refused, unless all its mail was read and is still ther
 ) {
   original = "{separator}\nSubject: x\n\n".repeat(3)
   io.save("mail", original)
-  changes_after = each(1..=3)
-  var messages = List<List<u8>>()
-  each_message("mail", message => {
-    messages.push(copy message)
-    if messages.size == changes_after { change_file(change) }
+  changes_after = each(1..=6)
+  messages = read_mail(step => {
+    if step == changes_after { change_file(change) }
   }) catch _ {
     expect change is not :deliver
     return
@@ -97,14 +113,12 @@ test "a changing file is refused, unless all its mail was read and is still ther
   expect visited.size >= original.size and io.read("mail").starts_with(visited)
 }
 
-// Otherwise the next push would number them differently, and be refused.
+// Otherwise the next push would take them for other messages.
 test "mail that's delivered during a push is split as it will be next time" {
   io.save("mail", "{separator}\nSubject: x\n\n".repeat(3))
-  (changes_after, deliveries) = (each(1..=3), each(1..=3))
-  var messages = List<List<u8>>()
-  each_message("mail", message => {
-    messages.push(copy message)
-    if messages.size == changes_after {
+  (changes_after, deliveries) = (each(1..=6), each(1..=3))
+  messages = read_mail(step => {
+    if step == changes_after {
       for _ in 0..deliveries { change_file(:deliver) }
     }
   })

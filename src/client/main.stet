@@ -51,13 +51,11 @@ fn run(options: Options, token: settings.Secret) {
 }
 
 fn push(edit server: Session, mailbox: MailboxName, path: Path) {
-  var count = 0, size = 0
-  mailbox_file.each_message(path, message => {
-    server.push(mailbox, count + 1, message)
-    count += 1
-    size += message.size
-  })
+  file = mailbox_file.scan(path, () => server.keep_alive(mailbox))
+  for done, message in file.messages { server.push(mailbox, done + 1, file.bytes_of(message)) }
 
+  file.fail_unless_intact(() => server.keep_alive(mailbox))
+  (count, size) = (file.messages.size, file.messages.sum(message => message.size))
   server.end_mailbox(mailbox, count)
   messages = count.with_noun("message", "messages")
   sent = server.bytes_sent.with_commas()

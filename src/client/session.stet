@@ -8,7 +8,8 @@ import /share/fingerprint { Fingerprint }
 import /share/limits { MailboxName, max_line_size }
 import ./outliner { Outlined }
 
-const patience = 2m  // how long the server may be silent
+const patience = 2m   // how long the server may be silent
+const max_quiet = 1m  // how long we may be, which is well within the server's limit
 
 // How many pieces go out before their replies are read. That keeps a slow link busy, and the
 // replies are too small to block the server.
@@ -17,16 +18,22 @@ const pieces_in_flight = 64
 pub unique type Session {
   _socket: net.Conn,  // The connection closes when this is dropped.
   connection: listener.Connection,
+  last_sent: MonotonicTime,
   pub readonly bytes_sent: Int = 0,
 }
 
 pub fn open(server: settings.Peer, token: settings.Secret) -> Session {
   socket = net.connect(server.host, server.port)
   connection = listener.wrap_outgoing(socket.id(), patience)
-  var session = Session { _socket: socket, connection }
+  var session = Session { _socket: socket, connection, last_sent: Clock.monotonic() }
   session.connection.send("LOGIN {token.expose()}\n")
   session.read_exactly("OK")
   session
+}
+
+// Call this during long work, or the server will close the connection as idle.
+pub fn Session.keep_alive(edit self, mailbox: MailboxName) {
+  if Clock.monotonic() - @last_sent > max_quiet { _ = @versions(mailbox) }
 }
 
 // Returns once the server has confirmed the message.
@@ -148,6 +155,7 @@ fn Session.send(edit self, line: Str, payload: [u8] = []) {
   request = concat([line, "\n", payload])
   @connection.send(request)
   @bytes_sent += request.size
+  @last_sent = Clock.monotonic()
 }
 
 fn Session.read_line(edit self) -> Text { @connection.read_line(max_line_size).utf8_lossy() }
