@@ -22,9 +22,9 @@ fn run_client(arguments: Str) -> CommandResult {
   host("desk").run_command("TOKEN={token} --server server:8090 {arguments}", program: "client")
 }
 
-fn push(mailbox: Str, file: [u8]) -> CommandResult {
+fn push(mailbox: Str, file: [u8], options: Str = "") -> CommandResult {
   host("desk").write_file("{mailbox}.mbox", file)
-  run_client("push {mailbox} {mailbox}.mbox")
+  run_client("push {mailbox} {mailbox}.mbox {options}")
 }
 
 // Returns none if the client fails, and then it mustn't have made the file.
@@ -62,14 +62,59 @@ test "a colleague's copy of an attachment isn't sent again" {
   })
 }
 
-test "a mailbox may be sent again or grow, but not change or shrink" {
-  with_server(() => {
-    (one, two) = (in_mbox("Subject: 1\n"), in_mbox("Subject: 2\n"))
-    for file in [one, one, one + two] { expect push("ann", file).exit_code == 0 }
+// A message of 1,000 bytes for each letter.
+fn mailbox_of(letters: Str) -> List<u8> {
+  bodies = letters.char_list().map(letter => "{letter}".repeat(940))
+  bodies.map(body => in_mbox("Subject: x\n\n{body}\n")).join([])
+}
 
-    refused = push("ann", each(one, two + one))
-    expect refused.exit_code == 1 and refused.stderr.contains("use a new name")
-    expect status("ann") == "WHOLE 2"
+// Returns the line that says what changed.
+fn change_of(pushed: CommandResult) -> Text {
+  expect pushed.exit_code == 0
+  [_, line] = pushed.stdout.lines() else panic("a push prints two lines")
+  line
+}
+
+fn versions(mailbox: Str) -> Text { run_client("versions {mailbox}").stdout }
+
+test "each change makes a version, and they all outlast a crash" {
+  with_server(() => {
+    expect change_of(push("ann", mailbox_of("ABC"))) == "version 1: 3 added, 0 removed"
+    expect change_of(push("ann", mailbox_of("ABC"))) == "version 1: unchanged"
+    expect change_of(push("ann", mailbox_of("ACD"))) == "version 2: 1 added, 1 removed"
+    returned = push("ann", mailbox_of("ACDB"))
+    expect change_of(returned) == "version 3: 1 added, 0 removed" and bytes_sent(returned) <= 2_400
+    expect change_of(push("ann", mailbox_of("BDCAA"))) == "version 4: 1 added, 0 removed"
+    expect change_of(push("ann", mailbox_of("ABC"))) == "version 5: 0 added, 2 removed"
+
+    kill()
+    start([])
+    expect versions("ann")
+      == "1 whole 3 3000\n2 whole 3 3000\n3 whole 4 4000\n4 whole 5 5000\n5 whole 3 3000\n"
+    for i, letters in ["ABC", "ACD", "ACDB", "BDCAA", "ABC"] {
+      expect pull("ann", "--version {i + 1}") == mailbox_of(letters)
+    }
+
+    expect pull("ann") == mailbox_of("ABC")
+      and pull("ann", "--version 2 --message 2") == mailbox_of("C")
+    expect pull("ann", "--version 6") is none
+  })
+}
+
+test "a file with none of the mailbox's messages needs --replace, and stores nothing without it" {
+  with_server(() => {
+    expect push("ann", mailbox_of("ABC")).exit_code == 0
+    for file in [mailbox_of("E"), mailbox_of("")] {
+      refused = push("ann", file)
+      expect refused.exit_code == 1 and refused.stderr.contains("--replace")
+    }
+
+    expect versions("ann") == "1 whole 3 3000\n"
+    expect bytes_sent(push("bo", mailbox_of("E"))) > 1_000
+
+    expect change_of(push("ann", [], "--replace")) == "version 2: 0 added, 3 removed"
+    expect versions("ann") == "1 whole 3 3000\n2 whole 0 0\n" and pull("ann") == mailbox_of("")
+    expect change_of(push("ann", mailbox_of("EB"))) == "version 3: 2 added, 0 removed"
   })
 }
 

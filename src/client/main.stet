@@ -6,7 +6,7 @@ import settings
 import system
 import server/listener
 import /share/limits { MailboxName }
-import ./mailbox_file
+import ./pushing
 import ./session { Session, Version }
 
 // Moves mailboxes to and from a server. TOKEN holds your company's token.
@@ -16,9 +16,13 @@ data Options {
 }
 
 type Action =
-  | push(mailbox: MailboxName, file: cli.File)  // send an mbox file, or carry on sending one
+  | push(mailbox: MailboxName, file: cli.File, Push)  // send an mbox file, or catch up with it
   | pull(mailbox: MailboxName, Pull)  // restore a mailbox to a file
   | versions(mailbox: MailboxName)  // list each version, with its messages and its bytes
+
+data Push {
+  replace: Bool,  // push even if the file has none of the mailbox's messages
+}
 
 data Pull {
   out: cli.File,     // the file to write
@@ -44,22 +48,10 @@ fn main() {
 fn run(options: Options, token: settings.Secret) {
   var server = session.open(options.server, token)
   match options.action {
-    :push(mailbox, file) => push(edit server, mailbox, file.path())
+    :push(mailbox, file, how) => pushing.push(edit server, mailbox, file.path(), how.replace)
     :pull(mailbox, wanted) => pull(edit server, mailbox, wanted)
     :versions(mailbox) => list_versions(edit server, mailbox)
   }
-}
-
-fn push(edit server: Session, mailbox: MailboxName, path: Path) {
-  file = mailbox_file.scan(path, () => server.keep_alive(mailbox))
-  for done, message in file.messages { server.push(mailbox, done + 1, file.bytes_of(message)) }
-
-  file.fail_unless_intact(() => server.keep_alive(mailbox))
-  (count, size) = (file.messages.size, file.messages.sum(message => message.size))
-  server.end_mailbox(mailbox, count)
-  messages = count.with_noun("message", "messages")
-  sent = server.bytes_sent.with_commas()
-  Console.print("{messages} confirmed: sent {sent} bytes for {size.with_commas()}")
 }
 
 // The file is replaced only once every message has arrived intact.

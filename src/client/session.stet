@@ -36,13 +36,22 @@ pub fn Session.keep_alive(edit self, mailbox: MailboxName) {
   if Clock.monotonic() - @last_sent > max_quiet { _ = @versions(mailbox) }
 }
 
-// Returns once the server has confirmed the message.
-pub fn Session.push(edit self, mailbox: MailboxName, number: Int, message: [u8]) {
+// Returns once the server has confirmed the message, and the held ones that come just before it.
+pub fn Session.push(
+  edit self,
+  mailbox: MailboxName,
+  series: Int,
+  number: Int,
+  message: [u8],
+  kept: [u64],
+) {
   outlined = Outlined(message)
   text = outlined.outline.text()
   var sent = Set<Fingerprint>()
   loop {
-    @send("OFFER {mailbox} {number} {text.size}", text)
+    to_keep = if sent.is_empty() { kept } else { [] }
+    line = "OFFER {mailbox} {number} {text.size} {series} {to_keep.size}"
+    @send(line, concat([bytes_of(to_keep), text]))
     needed = @read_needs() else return
     for batch in needed.chunks(pieces_in_flight) {
       for name in batch {
@@ -71,9 +80,32 @@ fn Session.read_needs(edit self) -> List<Fingerprint>? {
   needed
 }
 
-pub fn Session.end_mailbox(edit self, mailbox: MailboxName, count: Int) {
-  @send("END {mailbox} {count}")
+// Has the server confirm held messages, by their outlines' numbers, from message `first` on.
+pub fn Session.keep(edit self, mailbox: MailboxName, series: Int, first: Int, kept: [u64]) {
+  @send("KEEP {mailbox} {first} {kept.size} {series}", bytes_of(kept))
   @read_exactly("OK")
+}
+
+fn bytes_of(kept: [u64]) -> List<u8> {
+  var bytes = List<u8>()
+  for number in kept { bytes.put_be64(number) }
+
+  bytes
+}
+
+// Returns the version that's now whole, and the last whole one before it.
+pub fn Session.end_version(
+  edit self,
+  mailbox: MailboxName,
+  series: Int,
+  count: Int,
+) -> (Version, Version?) {
+  @send("END {mailbox} {count} {series}")
+  @read_exactly("OK")
+  whole = @versions(mailbox).filter(version => version.is_whole)
+  at = whole.find_where(version => version.series == series and version.count == count)
+    else fail bad_reply()
+  (whole[at], whole.get(at - 1))
 }
 
 // The server doesn't know the size of a version that has mail from before there were versions.
@@ -108,6 +140,15 @@ pub fn Session.messages(edit self, mailbox: MailboxName, version: Version) -> Li
   messages = @read_summaries()
   if messages.size < version.count { fail bad_reply() }
   messages
+}
+
+// Returns the number of an outline for each message that's in any of the mailbox's versions.
+pub fn Session.held(edit self, mailbox: MailboxName) -> Map<Fingerprint, u64> {
+  @send("HELD {mailbox}")
+  var numbers = Map<Fingerprint, u64>()
+  for i, message in @read_summaries() { numbers[message.name] = u64(i + 1) }
+
+  numbers
 }
 
 fn Session.read_summaries(edit self) -> List<Summary> {
@@ -186,7 +227,7 @@ fn bad_reply() -> error.Error {
 fn explanation_of(reason: Str) -> LogLine {
   match reason {
     "denied" => "the server doesn't accept this token"
-    "conflict" => "the server has other mail in that mailbox, so use a new name"
+    "conflict" => "another push changed that mailbox meanwhile, so run this again"
     "missing" => "the server has no such mailbox or message"
     "quota" => "your company has used up its quota"
     "busy" | "down" => "the server can't do that now, so try again later"
