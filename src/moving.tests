@@ -1,45 +1,13 @@
-// These tests run the real client against the real server, on two simulated machines.
+// These tests run the real client against the real server.
 import sim
 import tasks
-import server/scenarios {
-  CommandResult, host, kill, listen_at, set_disk_fault, start, wait, write_bytes,
-}
+import server/scenarios { host, kill, listen_at, set_disk_fault, start, wait, write_bytes }
 import /share/fingerprint
 import /share/samples { base64_lines, in_mbox, mail_with, noise }
-import ./main as server
+import ./desk { bytes_sent, pull, push, run_client, token, with_server }
 import ./client/main as client
 
 with scenarios
-
-const token = "acme-0123456789abcdef"
-
-fn with_server(scenario: fn()) {
-  settings: [Str] = ["TOKENS=acme:{token}", "--listen", "0.0.0.0:8090", "--data", "data"]
-  scenarios.run(server.main, settings: settings, other_programs: _ => client.main(), scenario)
-}
-
-fn run_client(arguments: Str) -> CommandResult {
-  host("desk").run_command("TOKEN={token} --server server:8090 {arguments}", program: "client")
-}
-
-fn push(mailbox: Str, file: [u8], options: Str = "") -> CommandResult {
-  host("desk").write_file("{mailbox}.mbox", file)
-  run_client("push {mailbox} {mailbox}.mbox {options}")
-}
-
-// Returns none if the client fails, and then it mustn't have made the file.
-fn pull(mailbox: Str, options: Str = "") -> List<u8>? {
-  name = "restored-{Random.below(1 << 40)}"
-  pulled = run_client("pull {mailbox} --out {name} {options}")
-  file = host("desk").read_file_bytes(name)
-  expect (pulled.exit_code == 0) == (file is not none)
-  file
-}
-
-fn bytes_sent(pushed: CommandResult) -> Int {
-  expect pushed.exit_code == 0
-  pushed.stdout.words().get(4)?.replace(",", "").to_int() else panic("no count of bytes")
-}
 
 fn status(mailbox: Str) -> Text {
   reply = write_bytes("probe", "LOGIN {token}\nSTATUS {mailbox}\n", 10s)
@@ -59,62 +27,6 @@ test "a colleague's copy of an attachment isn't sent again" {
     expect bytes_sent(push("bo", mailbox_with(deck, 61, "\n"))) < 1_000
     expect status("ann") == "WHOLE 2" and status("bo") == "WHOLE 2"
     expect pull("ann") == mailbox_with(deck) and pull("bo") == mailbox_with(deck, 61, "\n")
-  })
-}
-
-// A message of 1,000 bytes for each letter.
-fn mailbox_of(letters: Str) -> List<u8> {
-  bodies = letters.char_list().map(letter => "{letter}".repeat(940))
-  bodies.map(body => in_mbox("Subject: x\n\n{body}\n")).join([])
-}
-
-// Returns the line that says what changed.
-fn change_of(pushed: CommandResult) -> Text {
-  expect pushed.exit_code == 0
-  [_, line] = pushed.stdout.lines() else panic("a push prints two lines")
-  line
-}
-
-fn versions(mailbox: Str) -> Text { run_client("versions {mailbox}").stdout }
-
-test "each change makes a version, and they all outlast a crash" {
-  with_server(() => {
-    expect change_of(push("ann", mailbox_of("ABC"))) == "version 1: 3 added, 0 removed"
-    expect change_of(push("ann", mailbox_of("ABC"))) == "version 1: unchanged"
-    expect change_of(push("ann", mailbox_of("ACD"))) == "version 2: 1 added, 1 removed"
-    returned = push("ann", mailbox_of("ACDB"))
-    expect change_of(returned) == "version 3: 1 added, 0 removed" and bytes_sent(returned) <= 2_400
-    expect change_of(push("ann", mailbox_of("BDCAA"))) == "version 4: 1 added, 0 removed"
-    expect change_of(push("ann", mailbox_of("ABC"))) == "version 5: 0 added, 2 removed"
-
-    kill()
-    start([])
-    expect versions("ann")
-      == "1 whole 3 3000\n2 whole 3 3000\n3 whole 4 4000\n4 whole 5 5000\n5 whole 3 3000\n"
-    for i, letters in ["ABC", "ACD", "ACDB", "BDCAA", "ABC"] {
-      expect pull("ann", "--version {i + 1}") == mailbox_of(letters)
-    }
-
-    expect pull("ann") == mailbox_of("ABC")
-      and pull("ann", "--version 2 --message 2") == mailbox_of("C")
-    expect pull("ann", "--version 6") is none
-  })
-}
-
-test "a file with none of the mailbox's messages needs --replace, and stores nothing without it" {
-  with_server(() => {
-    expect push("ann", mailbox_of("ABC")).exit_code == 0
-    for file in [mailbox_of("E"), mailbox_of("")] {
-      refused = push("ann", file)
-      expect refused.exit_code == 1 and refused.stderr.contains("--replace")
-    }
-
-    expect versions("ann") == "1 whole 3 3000\n"
-    expect bytes_sent(push("bo", mailbox_of("E"))) > 1_000
-
-    expect change_of(push("ann", [], "--replace")) == "version 2: 0 added, 3 removed"
-    expect versions("ann") == "1 whole 3 3000\n2 whole 0 0\n" and pull("ann") == mailbox_of("")
-    expect change_of(push("ann", mailbox_of("EB"))) == "version 3: 2 added, 0 removed"
   })
 }
 
@@ -210,19 +122,6 @@ test "one message can be pulled by its number" {
     expect push("ann", mailbox_with(noise(900))).exit_code == 0
     expect pull("ann", "--message 2") == in_mbox("Subject: Hi\n\n>From me\n")
     expect pull("ann", "--message 3") is none and pull("bo") is none
-  })
-}
-
-test "each version is listed, and can be pulled by its number" {
-  with_server(() => {
-    (one, two) = (in_mbox("Subject: 1\n"), in_mbox("Subject: 2\n"))
-    for file in [one, one + two] { expect push("ann", file).exit_code == 0 }
-
-    expect run_client("versions ann").stdout == "1 whole 1 58\n2 whole 2 116\n"
-    expect pull("ann", "--version 1") == one and pull("ann", "--version 2") == one + two
-    expect pull("ann", "--message 2") == two and pull("ann", "--version 1 --message 2") is none
-    expect run_client(each("versions bo", "pull ann --out out --version 3")).exit_code == 1
-    expect run_client("pull ann --out out --version {each("0", "x")}").exit_code == 2
   })
 }
 

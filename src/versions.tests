@@ -1,0 +1,218 @@
+// These tests push changed mailboxes with the real client, and pull their versions back.
+import tasks
+import server/scenarios {
+  CommandResult, close, host, kill, listen_at, power_loss, start, write_bytes,
+}
+import /share/fingerprint
+import /share/samples { base64_lines, in_mbox, mail_with, noise }
+import ./desk { bytes_sent, pull, push, run_client, token, with_server }
+
+with scenarios
+
+// A message of 1,000 bytes for each letter.
+fn mailbox_of(letters: Str) -> List<u8> {
+  bodies = letters.char_list().map(letter => "{letter}".repeat(940))
+  bodies.map(body => in_mbox("Subject: x\n\n{body}\n")).join([])
+}
+
+// Returns the line that says what changed.
+fn change_of(pushed: CommandResult) -> Text {
+  expect pushed.exit_code == 0
+  [_, line] = pushed.stdout.lines() else panic("a push prints two lines")
+  line
+}
+
+fn versions(mailbox: Str) -> Text { run_client("versions {mailbox}").stdout }
+
+test "each change makes a version, and they all outlast a crash" {
+  with_server(() => {
+    expect change_of(push("ann", mailbox_of("ABC"))) == "version 1: 3 added, 0 removed"
+    expect change_of(push("ann", mailbox_of("ABC"))) == "version 1: unchanged"
+    expect change_of(push("ann", mailbox_of("ACD"))) == "version 2: 1 added, 1 removed"
+    returned = push("ann", mailbox_of("ACDB"))
+    expect change_of(returned) == "version 3: 1 added, 0 removed" and bytes_sent(returned) <= 2_400
+    expect change_of(push("ann", mailbox_of("BDCAA"))) == "version 4: 1 added, 0 removed"
+    expect change_of(push("ann", mailbox_of("ABC"))) == "version 5: 0 added, 2 removed"
+
+    kill()
+    start([])
+    expect versions("ann")
+      == "1 whole 3 3000\n2 whole 3 3000\n3 whole 4 4000\n4 whole 5 5000\n5 whole 3 3000\n"
+    for i, letters in ["ABC", "ACD", "ACDB", "BDCAA", "ABC"] {
+      expect pull("ann", "--version {i + 1}") == mailbox_of(letters)
+    }
+
+    expect pull("ann") == mailbox_of("ABC")
+      and pull("ann", "--version 2 --message 2") == mailbox_of("C")
+    expect pull("ann", "--version 6") is none
+  })
+}
+
+test "a file with none of the mailbox's messages needs --replace, and stores nothing without it" {
+  with_server(() => {
+    expect push("ann", mailbox_of("ABC")).exit_code == 0
+    for file in [mailbox_of("E"), mailbox_of("")] {
+      refused = push("ann", file)
+      expect refused.exit_code == 1 and refused.stderr.contains("--replace")
+    }
+
+    expect versions("ann") == "1 whole 3 3000\n"
+    expect bytes_sent(push("bo", mailbox_of("E"))) > 1_000
+
+    expect change_of(push("ann", [], "--replace")) == "version 2: 0 added, 3 removed"
+    expect versions("ann") == "1 whole 3 3000\n2 whole 0 0\n" and pull("ann") == mailbox_of("")
+    expect change_of(push("ann", mailbox_of("EB"))) == "version 3: 2 added, 0 removed"
+  })
+}
+
+test "each version is listed, and can be pulled by its number" {
+  with_server(() => {
+    (one, two) = (in_mbox("Subject: 1\n"), in_mbox("Subject: 2\n"))
+    for file in [one, one + two] { expect push("ann", file).exit_code == 0 }
+
+    expect run_client("versions ann").stdout == "1 whole 1 58\n2 whole 2 116\n"
+    expect pull("ann", "--version 1") == one and pull("ann", "--version 2") == one + two
+    expect pull("ann", "--message 2") == two and pull("ann", "--version 1 --message 2") is none
+    expect run_client(each("versions bo", "pull ann --out out --version 3")).exit_code == 1
+    expect run_client("pull ann --out out --version {each("0", "x")}").exit_code == 2
+  })
+}
+
+// Stands between the two programs, and cuts the link at the first request that `cuts` picks.
+// Returns the number of round trips. The scene has to listen for "client" first.
+fn relay_push(mailbox: Str, file: [u8], cuts: fn(Int, [u8]) -> Bool, options: Str = "") -> Int {
+  host("desk").write_file("relayed", file)
+  command = "TOKEN={token} --server server:9000 push {mailbox} relayed {options}"
+  pushing = host("desk").start_command(command, program: "client")
+  var reply = List<u8>(), trips = 0
+  loop {
+    request = write_bytes("client", reply, 1s).bytes()
+    if request.is_empty() or cuts(trips, request) { break }
+    reply = write_bytes("server", request, 1s).bytes()
+    trips += 1
+  }
+
+  close("client")
+  close("server")
+  expect pushing.wait_for_exit(1s) is not none
+  trips
+}
+
+test "a push that was cut off is carried on, or else overtaken" {
+  with_server(() => {
+    listen_at("client", 9000)
+    expect push("bo", mailbox_of("AB")).exit_code == 0
+    last = fingerprint.to_hex(fingerprint.of(mailbox_of("D")))
+    _ = relay_push("bo", mailbox_of("ACD"), (_, request) => request.contains(last))
+    expect versions("bo") == "1 whole 2 2000\n2 partial 2 2000\n"
+    refused = run_client("pull bo --out out")
+    expect refused.exit_code == 1 and refused.stderr.contains("version 1")
+    expect pull("bo", "--partial") == mailbox_of("AC")
+
+    if each(true, false) {
+      expect change_of(push("bo", mailbox_of("ACD"))) == "version 2: 2 added, 1 removed"
+    } else {
+      expect change_of(push("bo", mailbox_of("AD"))) == "version 3: 1 added, 1 removed"
+      expect pull("bo", "--version 2 --partial") == mailbox_of("AC")
+      expect pull("bo", "--version 2 --message 2") == mailbox_of("C")
+      expect run_client("pull bo --out out --version 2").stderr.contains("version 3")
+    }
+  })
+}
+
+test "a message that's marked as read doesn't send its attachment again" {
+  set_time_limit(120s)
+  with_server(() => {
+    slides = mail_with(base64_lines(noise(3_000_000)))
+    unread = mailbox_of("A") + in_mbox(slides)
+    seen = mailbox_of("A") + in_mbox(concat(["Status: RO\r\n", slides]))
+    expect push("cy", unread).exit_code == 0
+    pushed = push("cy", seen)
+    expect change_of(pushed) == "version 2: 1 added, 1 removed" and bytes_sent(pushed) < 20_000
+    expect pull("cy", "--version 1") == unread and pull("cy") == seen
+  })
+}
+
+test "held messages among new ones cost no round trip and few bytes, even with the longest name" {
+  with_server(() => {
+    listen_at("client", 9000)
+    (sparse, mixed) = ("s".repeat(255), "m".repeat(255))
+    host("desk").write_file("old", mailbox_of("ABCDEFGHIJ"))
+    for name in [sparse, mixed] { expect run_client("push {name} old").exit_code == 0 }
+
+    var sent = [0, 0]
+    few = relay_push(sparse, mailbox_of("Bklmnopqr"), (_, request) => {
+      sent[0] += request.size
+      false
+    })
+
+    many = relay_push(mixed, mailbox_of("BsCtDuEvFwGxHyIz"), (_, request) => {
+      sent[1] += request.size
+      false
+    })
+
+    expect many == few and sent[1] <= sent[0] + 7 * 100
+    expect pull(mixed) == mailbox_of("BsCtDuEvFwGxHyIz")
+  })
+}
+
+test "at the quota, an unchanged file still succeeds, and a changed one leaves the last version" {
+  with_server(() => {
+    expect push("ann", mailbox_of("AB")).exit_code == 0
+    kill()
+    start(["--listen=0.0.0.0:8090", "--data=data", "--quota=1"])
+    expect change_of(push("ann", mailbox_of("AB"))) == "version 1: unchanged"
+    expect push("ann", mailbox_of(each("A", "BA", "ABC"))).stderr.contains("quota")
+    expect pull("ann") == mailbox_of("AB")
+  })
+}
+
+test "pushes that overlap each make their own file's version or fail, and no pull is a mix" {
+  set_time_limit(120s)
+  with_server(() => {
+    expect push("ed", mailbox_of("A")).exit_code == 0
+    files: [Str] = ["ABC", each("ADE", "AB", "CBA")]
+    for letters in files { host("desk").write_file(letters, mailbox_of(letters)) }
+
+    (pushes, pulls) = simulate(
+      only: [],
+      () => tasks.all(
+        () => tasks.map(files, letters => List.filled_by(2, _ => run_client("push ed {letters}"))),
+        () => List.filled_by(3, _ => pull("ed")),
+      ),
+    )
+
+    for i, letters in files {
+      for pushed in pushes[i] {
+        if pushed.exit_code != 0 {
+          expect pushed.exit_code == 1 and pushed.stderr.contains("run this again")
+          continue
+        }
+
+        number = change_of(pushed).cut(':').0.trim_prefix("version ")
+        expect pull("ed", "--version {number}") == mailbox_of(letters)
+      }
+    }
+
+    for pulled in pulls {
+      if pulled is some(file) {
+        expect ["A", files[0], files[1]].any(letters => file == mailbox_of(letters))
+      }
+    }
+  })
+}
+
+test "whatever fails during a catch-up, the old version stays, and the new one can be finished" {
+  set_time_limit(120s)
+  with_server(() => {
+    expect push("ann", mailbox_of("AB")).exit_code == 0
+    file = mailbox_of("BCA")
+    host("desk").write_file("ann.mbox", file)
+    pushed = simulate(() => run_client("push ann ann.mbox"))
+    power_loss()
+    start([])
+    if pushed.exit_code != 0 { expect push("ann", file).exit_code == 0 }
+    expect versions("ann") == "1 whole 2 2000\n2 whole 3 3000\n"
+    expect pull("ann", "--version 1") == mailbox_of("AB") and pull("ann") == file
+  })
+}
