@@ -65,6 +65,11 @@ try:
     ask_at_once(offer(name(message) + b"\n"), b"CONFIRMED\n")
     ask_at_once(offer(name(b"") + b"\n"), b"ERR conflict\n")
     ask(offer(name(b"") + b"\n", number=2), b"CONFIRMED\n")  # A smaller message changes nothing.
+    listing = b"MESSAGES 2\n%d %s\n0 %s\n" % (len(message), name(message), name(b""))
+    ask_at_once(b"HELD ann\nLIST ann 2\n", listing * 2)
     ask_at_once(b"GET ann 1\n", b"MESSAGE %d %s\n%s" % (len(message), name(message), message))
+    ask_at_once(b"KEEP ann 1 1 2\n" + (1).to_bytes(8, "big"), b"OK\n")
+    empty = name(b"") + b"\n"
+    ask_at_once(b"OFFER ann 3 65 2 1\n" + (1).to_bytes(8, "big") + empty, b"CONFIRMED\n")
 finally:
     server.kill()

@@ -91,6 +91,7 @@ def move_largest():
     body = base64.encodebytes(b"".join(rng.randbytes(MIB) for _ in range(189)))
     largest = (header + body).ljust(256 * MIB, b"\n")
     push("largest", largest)
+    assert push("largest", SEPARATOR + b"\n" + largest) < 1_000
     with open("too-large", "wb") as file:
         file.write(largest + b"\n")
     assert "over 256 MiB" in client("push", "too-large", "too-large").stderr

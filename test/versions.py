@@ -1,0 +1,145 @@
+#!/usr/bin/env python3
+"""Catches up mailboxes that the server stored before it had versions, and a large one on a slow link.
+
+The test runner starts this in an empty folder, and sets PROGRAM, BIN and PORT.
+"""
+import hashlib
+import os
+import queue
+import socket
+import subprocess
+import tarfile
+import threading
+import time
+from pathlib import Path
+
+PORT = int(os.environ["PORT"])
+SLOW_PORT = PORT + 1
+TOKEN = "acme-0123456789abcdef"
+HEADER = b"From ann@example.com Mon Mar  1 09:00:00 2027\nSubject: x\n\n"
+
+
+def mailbox_of(labels):
+    """Returns a message of 1,000 bytes for each label."""
+    return b"".join(HEADER + (label.encode() * 940)[:940] + b"\n\n" for label in labels)
+
+
+def start_server():
+    command = [os.environ["PROGRAM"], "--listen", f"127.0.0.1:{PORT}", "--data", "data"]
+    environment = {**os.environ, "TOKENS": f"acme:{TOKEN}"}
+    process = subprocess.Popen(command, env=environment, stdout=subprocess.PIPE)
+    assert process.stdout.readline().startswith(b"listening")
+    return process
+
+
+def client(*arguments, port=PORT):
+    command = [f"{os.environ['BIN']}/client", "--server", f"127.0.0.1:{port}", *arguments]
+    done = subprocess.run(command, env={**os.environ, "TOKEN": TOKEN}, capture_output=True, text=True)
+    assert done.returncode == 0, done.stderr
+    return done.stdout.splitlines()
+
+
+def push(name, labels, port=PORT):
+    """Returns the line that says what changed, and the number of bytes sent."""
+    Path("in").write_bytes(mailbox_of(labels))
+    sent, change = client("push", name, "in", port=port)
+    return change, int(sent.split()[4].replace(",", ""))
+
+
+def check_versions(name, versions):
+    listed = [f"{i} {state} {len(labels)} {len(labels) * 1000}" for i, (state, labels) in enumerate(versions, 1)]
+    assert client("versions", name) == listed
+    for number, (_, labels) in enumerate(versions, 1):
+        client("pull", name, "--version", str(number), "--partial", "--out", "out")
+        assert Path("out").read_bytes() == mailbox_of(labels), (name, number)
+
+
+def push_as_old_client(name, labels):
+    """Makes the requests that the client made before versions, and returns its last reply."""
+    with socket.create_connection(("127.0.0.1", PORT), timeout=60) as connection:
+        replies = connection.makefile("rb")
+
+        def ask(request):
+            connection.sendall(request)
+            return replies.readline()
+
+        assert ask(f"LOGIN {TOKEN}\n".encode()) == b"OK\n"
+        for number, label in enumerate(labels, 1):
+            message = mailbox_of([label])
+            digest = hashlib.sha256(message).hexdigest()
+            outline = f"{digest}\n1000 {digest}\n"
+            assert ask(f"PIECE {digest} 1000\n".encode() + message) == b"STORED\n"
+            reply = ask(f"OFFER {name} {number} {len(outline)}\n{outline}".encode())
+            if reply != b"CONFIRMED\n":
+                return reply
+        return ask(f"END {name} {len(labels)}\n".encode())
+
+
+def catch_up_old_mailboxes():
+    check_versions("flo", [("whole", "AB")])
+    assert push("flo", "AB")[0] == "version 1: unchanged"
+    assert push_as_old_client("flo", "ABC") == b"OK\n"
+    check_versions("flo", [("whole", "AB"), ("whole", "ABC")])
+    assert push_as_old_client("flo", "AC") == b"ERR conflict\n"
+    change, sent = push("flo", "AC")
+    assert change == "version 3: 0 added, 1 removed" and sent < 200
+    assert push_as_old_client("flo", "ABC") == b"ERR conflict\n"
+
+    check_versions("gus", [("partial", "A")])
+    assert push("gus", "AB")[0] == "version 1: 2 added, 0 removed"
+    assert push("gus", "ABA")[0] == "version 2: 1 added, 0 removed"
+    assert push_as_old_client("gus", "ABAD") == b"OK\n"
+    assert push("nil", "E")[0] == "version 2: 1 added, 0 removed"
+
+
+def delay(source, target):
+    """Passes bytes on 20 ms after they arrive."""
+    chunks = queue.Queue()
+
+    def receive():
+        while chunk := source.recv(1 << 16):
+            chunks.put((time.monotonic() + 0.02, chunk))
+        chunks.put(None)
+
+    threading.Thread(target=receive, daemon=True).start()
+    for due, chunk in iter(chunks.get, None):
+        time.sleep(max(due - time.monotonic(), 0))
+        target.sendall(chunk)
+    target.shutdown(socket.SHUT_WR)
+
+
+def serve_slow_link(listener):
+    near, far = listener.accept()[0], socket.create_connection(("127.0.0.1", PORT))
+    threading.Thread(target=delay, args=(near, far), daemon=True).start()
+    delay(far, near)
+
+
+def catch_up_over_slow_link():
+    labels = [f"{i} " for i in range(5_000)]
+    assert push("di", labels)[0] == "version 1: 5000 added, 0 removed"
+    with socket.create_server(("127.0.0.1", SLOW_PORT)) as listener:
+        threading.Thread(target=serve_slow_link, args=(listener,), daemon=True).start()
+        began = time.monotonic()
+        change, sent = push("di", labels[1:], port=SLOW_PORT)
+        took = time.monotonic() - began
+    print(f"di: sent {sent} bytes in {took:.1f} s")
+    assert change == "version 2: 0 added, 1 removed" and sent <= 501_900 and took < 10
+    check_versions("di", [("whole", labels), ("whole", labels[1:])])
+
+
+# The last server without versions wrote this, with flo whole as A B, gus partial as A, and nil empty.
+with tarfile.open(Path(__file__).with_name("before-versions.tar.xz")) as archive:
+    archive.extractall()
+
+server = start_server()
+try:
+    catch_up_old_mailboxes()
+    catch_up_over_slow_link()
+    server.kill()
+    server.wait()
+    server = start_server()
+    check_versions("flo", [("whole", "AB"), ("whole", "ABC"), ("whole", "AC")])
+    check_versions("gus", [("whole", "AB"), ("whole", "ABA"), ("whole", "ABAD")])
+    check_versions("nil", [("whole", ""), ("whole", "E")])
+finally:
+    server.kill()
