@@ -44,13 +44,28 @@ pub spec fn State.is_next(self, key: MessageKey) -> Bool {
       or (key.2 == newest.series + 1 and key.3 == 1))
 }
 
+// The messages from `first` on have these outlines, in order.
+pub spec fn State.has_kept(self, first: MessageKey, kept: [(Number, Int)]) -> Bool {
+  every key: MessageKey {
+    if (key.0, key.1, key.2) == (first.0, first.1, first.2)
+        and kept.get(key.3 - first.3) is some((outline, _)) {
+      @stored_link(key) == outline
+    }
+  }
+}
+
 pub spec fn State.is_overtaken(self, key: MessageKey) -> Bool {
   key.2 < @stored_mailbox(key.0, key.1).newest.series
 }
 
 // ## The tables agree
 
-pub spec fn State.is_valid(self) -> Bool { @entries_have_content() and @counts_are_right() }
+pub spec fn State.is_valid(self) -> Bool {
+  @entries_have_content()
+    and @links_have_outlines()
+    and @counts_are_right()
+    and @versions_are_full()
+}
 
 // Whatever the catalog lists is stored, with that size and fingerprint.
 spec fn State.entries_have_content(self) -> Bool {
@@ -63,21 +78,71 @@ spec fn State.entries_have_content(self) -> Bool {
   }
 }
 
-// A client pulls messages 1 to the count, so one that the count left out would be as good as lost.
+spec fn State.links_have_outlines(self) -> Bool {
+  outlines_are_counted = every key: (Company, MailboxName, Number) {
+    (@outlines.row(key) is not none) == (key.2 <= @stored_mailbox(key.0, key.1).outlines)
+  }
+
+  links_are_in_range = every key: MessageKey {
+    if @stored_link(key) is some(number) { number <= @stored_mailbox(key.0, key.1).outlines }
+  }
+
+  outlines_are_counted and links_are_in_range
+}
+
+// A client pulls messages 1 to the count, so one that no version counted would be as good as lost.
 spec fn State.counts_are_right(self) -> Bool {
-  every key: MessageKey {
+  newest_is_right = every key: MessageKey {
     newest = @stored_mailbox(key.0, key.1).newest
-    if key.2 >= newest.series {
-      (@stored_link(key) is not none) == (key.2 == newest.series and key.3 <= newest.count)
+    if key.2 >= newest.series { (@stored_link(key) is not none) == newest.has(key) }
+  }
+
+  none_is_left_out = every key: MessageKey {
+    if @stored_link(key) is not none and key.2 < @stored_mailbox(key.0, key.1).newest.series {
+      any number: Number {
+        @earlier_versions.row((key.0, key.1, number)) is some(version) and version.has(key)
+      }
     }
   }
+
+  newest_is_right and none_is_left_out
 }
+
+// Every version up to the newest is there, and has every message that it counts.
+spec fn State.versions_are_full(self) -> Bool {
+  numbers_are_right = every key: (Company, MailboxName) {
+    if @mailboxes.row(key) is some(found) {
+      found.newest.number >= 1
+        and found.newest.series >= 1
+        and found.newest.count >= 0
+        and found.outlines >= 0
+    }
+  }
+
+  none_is_skipped = every key: (Company, MailboxName, Number) {
+    (@earlier_versions.row(key) is not none)
+      == (key.2 < @stored_mailbox(key.0, key.1).newest.number)
+  }
+
+  have_their_messages = every key: MessageKey {
+    every number: Number {
+      if @earlier_versions.row((key.0, key.1, number)) is some(version) and version.has(key) {
+        @stored_link(key) is not none
+      }
+    }
+  }
+
+  numbers_are_right and none_is_skipped and have_their_messages
+}
+
+pub spec fn Version.has(self, key: MessageKey) -> Bool { key.2 == @series and key.3 <= @count }
 
 pub proof fn new_state_is_valid() { claim State {}.is_valid() }
 
 // ## Nothing is lost
 
-// This state has all of an earlier one's pieces and messages, just as they were.
+// This state has all of an earlier one's pieces, messages and whole versions, just as they were.
+// A partial version may have grown or ended.
 pub spec fn State.follows(self, earlier: State) -> Bool {
   keeps_entries = every key: (Company, Fingerprint) {
     if earlier.catalog.row(key) is some(entry) { @catalog.row(key) == entry }
@@ -87,17 +152,59 @@ pub spec fn State.follows(self, earlier: State) -> Bool {
     if earlier.contents.row(place) is some(content) { @contents.row(place) == content }
   }
 
-  keeps_messages = every key: MessageKey {
-    if earlier.stored_message(key) is some(message) { @stored_message(key) == message }
+  keeps_outlines = every key: (Company, MailboxName, Number) {
+    if earlier.outlines.row(key) is some(message) { @outlines.row(key) == message }
   }
 
-  keeps_entries and keeps_contents and keeps_messages
+  keeps_links = every key: MessageKey {
+    if earlier.links.row(key) is some(link) { @links.row(key) == link }
+  }
+
+  keeps_versions = every key: (Company, MailboxName, Number) {
+    if earlier.stored_version(key.0, key.1, key.2) is some(was) {
+      @stored_version(key.0, key.1, key.2) is some(now)
+        and now.series == was.series
+        and now.count >= was.count
+        and (now == was
+          or (not was.is_whole and key.2 == earlier.stored_mailbox(key.0, key.1).newest.number))
+    }
+  }
+
+  keeps_mailboxes = every key: (Company, MailboxName) {
+    (was, now) = (earlier.stored_mailbox(key.0, key.1), @stored_mailbox(key.0, key.1))
+    now.newest.number >= was.newest.number and now.unlinked == was.unlinked
+  }
+
+  keeps_entries
+    and keeps_contents
+    and keeps_outlines
+    and keeps_links
+    and keeps_versions
+    and keeps_mailboxes
 }
 
 // So what holds across one change holds across any number of them.
 pub proof fn follows_is_transitive(first: State, second: State, third: State) {
   require second.follows(first), third.follows(second)
   claim third.follows(first)
+}
+
+// A confirmed message keeps its outline.
+pub proof fn messages_last(earlier: State, later: State, key: MessageKey) {
+  require later.follows(earlier), earlier.stored_message(key) is not none
+  claim later.stored_message(key) == earlier.stored_message(key)
+}
+
+// Whatever is pushed later, each of a version's messages is there to pull, and is the one that it
+// was. A whole version also gains none.
+pub proof fn versions_last(earlier: State, later: State, number: Number, key: MessageKey) {
+  require earlier.is_valid(), later.follows(earlier)
+  require earlier.stored_version(key.0, key.1, number) is some(was) and was.has(key)
+  claim later.stored_version(key.0, key.1, number) is some(now) and now.has(key)
+  claim later.stored_message(key) is some(message) and earlier.stored_message(key) == message
+  claim if earlier.stored_version(key.0, key.1, number) is some(was) and was.is_whole {
+    later.stored_version(key.0, key.1, number) == was
+  }
 }
 
 // ## Restoring

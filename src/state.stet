@@ -24,7 +24,7 @@ pub type Number = Int where it >= 1
 
 // A series is a list of messages that only grows. A mailbox's versions share one for as long as
 // each begins with all of the last, and any other change starts the next.
-// It ends with a series and a message.
+// A message's key ends with its series and its number there.
 pub type MessageKey = (Company, MailboxName, Number, Number)
 
 // A version is its series' first `count` messages, and is whole if its client has said that it ends
@@ -116,7 +116,7 @@ pub State is saved_state.Stored {
         not was.is_whole or after.find_version(company, name, number) == was
       })
 
-    tx.guard_rule("a whole or overtaken version is never changed or removed", versions_are_fixed)
+    tx.guard_rule("a whole version is never changed or removed", versions_are_fixed)
 
     pieces_come_first = after.outlines.all_changes(before.outlines, (key, _, saved) => {
       message = saved else return true
@@ -208,7 +208,8 @@ pub fn State.outline(self, company: Company, name: MailboxName, number: Number) 
 }
 
 fn State.find_message(self, key: MessageKey) -> Outline? {
-  @outlines.get((key.0, key.1, try @outline_number(key)))
+  number = try @outline_number(key)
+  @outlines.get((key.0, key.1, number)) else panic("a link is only made to a saved outline")
 }
 
 fn State.outline_number(self, key: MessageKey) -> Number? {
@@ -269,6 +270,10 @@ pub fn State.confirm(edit self, verified: Verified, quota: Size) -> Receipt {
     @stored_message(verified.key) == verified.outline
   }
 
+  claim if succeeds and (old self).stored_message(verified.key) is none {
+    @stored_mailbox(verified.key.0, verified.key.1).newest.has(verified.key)
+  }
+
   // All that it relies on is stored, however many changes came between the review and this one.
   claim if succeeds and (old self).follows(verified.reviewed) {
     @restores_message(verified.key.0, verified.outline)
@@ -298,8 +303,13 @@ pub fn State.confirm(edit self, verified: Verified, quota: Size) -> Receipt {
 // if this key already has that outline.
 pub fn State.keep(edit self, key: MessageKey, outline: Number, size: Int, quota: Size) {
   claim if (old self).is_valid() { @differs_only_for(old self, key.0) }
+  claim if succeeds { @follows(old self) }
+  claim if succeeds and (old self).is_valid() { @is_valid() }
   claim identical(@outlines, old @outlines)  // Only `confirm` saves an outline.
   claim if succeeds { @stored_link(key) == outline }
+  claim if succeeds and (old self).stored_link(key) is none {
+    @stored_mailbox(key.0, key.1).newest.has(key)
+  }
 
   (company, name, series, _) = key
   if outline > @mailbox_or_empty(company, name).outlines { fail Refusal.missing }
@@ -312,6 +322,33 @@ pub fn State.keep(edit self, key: MessageKey, outline: Number, size: Int, quota:
   @charge(company, link_cost, quota)
   mailbox = @open_version(company, name, series, quota)
   @append(key, mailbox, outline, size)
+}
+
+// Keeps each of these outlines, which come with their messages' sizes, from `first` on.
+pub fn State.keep_all(edit self, first: MessageKey, kept: [(Number, Int)], quota: Size) {
+  claim if succeeds and (old self).is_valid() {
+    @is_valid() and @differs_only_for(old self, first.0)
+  }
+
+  claim if succeeds { @follows(old self) }
+  claim if succeeds { @has_kept(first, kept) }
+  claim before State.keep(_, key, _, _, _) { key.0 == first.0 }
+  claim identical(@outlines, old @outlines)
+    and identical(@catalog, old @catalog)
+    and identical(@contents, old @contents)
+
+  (company, name, series, start) = first
+  for i, (outline, size) in kept {
+    invariant @follows(old self) and @has_kept(first, kept[..i])
+    invariant if (old self).is_valid() { @is_valid() and @differs_only_for(old self, company) }
+    invariant identical(@outlines, old @outlines)
+      and identical(@catalog, old @catalog)
+      and identical(@contents, old @contents)
+
+    spec before = self
+    @keep((company, name, series, start + i), outline, size, quota)
+    proof follows_is_transitive(old self, before, self)
+  }
 }
 
 // Saves the mailbox, with one of its outlines as its newest version's next message.
@@ -335,6 +372,11 @@ fn State.mailbox_or_empty(self, company: Company, name: MailboxName) -> Mailbox 
 // ## Versions
 
 pub fn State.version(self, company: Company, name: MailboxName, number: Number) -> Version {
+  claim match @stored_version(company, name, number) {
+    some(saved) => succeeds and result == saved
+    none => fails Refusal.missing
+  }
+
   @find_version(company, name, number) else fail Refusal.missing
 }
 
@@ -384,6 +426,11 @@ pub fn State.end_version(
 ) {
   claim if (old self).is_valid() { @differs_only_for(old self, company) }
   claim identical(@outlines, old @outlines)  // Only `confirm` saves an outline.
+  claim identical(@links, old @links)
+  claim if succeeds {
+    newest = @stored_mailbox(company, name).newest
+    newest.is_whole and newest.series == series and newest.count == count
+  }
 
   last = @mailbox_or_empty(company, name).newest
   if last.open_count(series) != count { fail Refusal.conflict }

@@ -85,6 +85,7 @@ fn respond(edit connection: listener.Connection, company: Company, quota: Size, 
 
   claim before State.confirm(_, verified, _) { verified.key.0 == company }
   claim before State.keep(_, key, _, _, _) { key.0 == company }
+  claim before State.keep_all(_, key, _, _) { key.0 == company }
   claim before State.end_version(_, owner, _, _, _, _) { owner == company }
   claim before State.mailbox(_, owner, _) { owner == company }
   claim before State.version(_, owner, _, _) { owner == company }
@@ -123,12 +124,8 @@ fn respond(edit connection: listener.Connection, company: Company, quota: Size, 
     :offer(place, size, count) => {
       kept = connection.read_exact(count * 8)
       text = connection.read_exact(size)
-      keep(
-        edit connection,
-        Place { ..place, number: place.number - count }.key(company),
-        kept,
-        quota,
-      )
+      first = Place { ..place, number: place.number - count }
+      keep(edit connection, first.key(company), kept, quota)
       key = place.key(company)
       offered = parse_outline(edit connection, text, key)
       connection.send(answer_offer(key, offered, quota))
@@ -234,22 +231,25 @@ fn memory_for_any(mailbox: Mailbox) -> Int { mailbox.largest_outline * loading_g
 
 // Confirms the outlines with these numbers as the messages from `first` on, in one change.
 fn keep(edit connection: listener.Connection, first: MessageKey, kept: [u8], quota: Size) {
+  claim before State.keep_all(_, key, _, _) { key == first }
+  claim before State.keep(_, key, _, _, _) { key.0 == first.0 }
+  claim if succeeds and not kept.is_empty() { saved_state.Database.change returned _ }
+
   if kept.is_empty() { return }
-  (company, name, series, start) = first
+  (company, name, _, _) = first
   outlines = protocol.parse_kept(kept) else fail Refusal.missing
 
   // They're measured first, since every other change would wait while this one loaded them.
   found = store.read_state(database.state(), state => state.mailbox(company, name))
   connection.reserve_memory(memory_for_any(found))
-  sizes = outlines.map(number => {
-    store.read_state(database.state(), state => state.outline(company, name, number).size())
+  measured = outlines.map(number => {
+    store.read_state(
+      database.state(),
+      state => (number, state.outline(company, name, number).size()),
+    )
   })
 
-  database.change(rules.no_caller(), (state, _) => {
-    for i, number in outlines {
-      state.keep((company, name, series, start + i), number, sizes[i], quota)
-    }
-  })
+  database.change(rules.no_caller(), (state, _) => state.keep_all(first, measured, quota))
 }
 
 // Also reserves the memory for the offer's review, which loads any message that has its key.

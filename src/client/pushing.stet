@@ -10,6 +10,8 @@ import ./session { Session, Version }
 const no_version = Version { number: 0, is_whole: false, count: 0, size: 0, series: 1 }
 
 pub fn push(edit server: Session, mailbox: MailboxName, path: Path, may_replace: Bool) {
+  claim before Session.end_version { MailboxFile.fail_unless_intact returned _ }
+
   file = mailbox_file.scan(path, () => server.keep_alive(mailbox))
   names = file.messages.map(message => message.name)
   newest = server.versions(mailbox).last() else no_version
