@@ -24,7 +24,7 @@
 - Nothing is deleted, not even a piece whose message was never confirmed.
 - A message's own `Content-Length` is trusted when it ends just at a separator line. So a sender who guesses the next message's size can make the two count as one, though no byte is lost.
 - A message from an mbox file is stored with its `From ` line, its quoting and the blank line after it, so a mailbox's messages add up to its file. Any other file is one message, and a pipe or a device is refused.
-- Mail may be delivered to a file during its push, though what comes near the end is left for the next one. Any other change makes the push fail before it marks its version as whole.
+- A push reads its whole file before it sends any of it. Mail may be delivered meanwhile, and what comes after that reading is left for the next push. Any other change makes the push fail before it marks its version as whole.
 - The client won't pull a partial version unless it's given `--partial` or `--message`, and names the newest whole one when it refuses. A pull replaces its file only if it succeeds.
 - A body of under 512 bytes isn't shared. Quoted-printable isn't decoded in a message's own text, which is plain text or HTML that has no file name and isn't marked as an attachment.
 - An mbox file may begin with a byte order mark and blank lines, but with nothing else. A separator line has a date, or just an address, a dash or nothing, so `From root` isn't one.

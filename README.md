@@ -14,10 +14,21 @@ The client offers each message as an *outline*, which has fingerprints in place 
     out/client --server 127.0.0.1:9000 pull ann --out restored.mbox
     out/client --server 127.0.0.1:9000 pull ann --message 1 --out first.mbox
     cmp ann.mbox restored.mbox
+    out/client --server 127.0.0.1:9000 versions ann
+    out/client --server 127.0.0.1:9000 pull ann --version 1 --out earlier.mbox
 
 If a push is cut off, run it again, and it carries on. Run several at once to move several mailboxes.
 
 TOKENS has a `company:token` pair for each company, with commas between them. Each may store 1 TiB, which `--quota BYTES` changes. **Connections aren't encrypted,** so use a tunnel across any network that you don't trust.
+
+## Versions
+Push a mailbox again after its file has changed, and it gets the next version. Only the messages that are in none of its versions are sent. The push ends by printing `version 2: 1 added, 3 removed`, counted against the previous whole version, or `version 2: unchanged`. If the file has none of the mailbox's messages, the name may be mistyped, so the push fails unless it's given `--replace`.
+
+A version is *partial*, with just the file's first messages, until its push finishes. Then it's *whole*, and never changes. The next push carries a partial version on if its file begins with all of those messages, and otherwise leaves it as it is. If two pushes overlap, one may fail and say to run it again.
+
+`pull` gives the newest version, or the one that `--version` names, and `--message` counts within that. A partial version needs `--partial` or `--message`. `versions` prints each one's number, state, messages and bytes, as in `2 whole 4999 760000000`.
+
+**Upgrading.** Start the new server on the old data, and each mailbox is version 1. Take a backup first, since the old server can't open the data afterward. The old client goes on working with a mailbox that has only grown, and is refused any other. The new client needs the new server.
 
 ## Copies that are sent again
 These are restored exactly, but are sent although the attachment is held.
@@ -28,16 +39,24 @@ These are restored exactly, but are sent although the attachment is held.
 - Lines of uneven length, which take a run each. A piece is literal if its recipe would be over 512 bytes and over half its size, or once a message has 4 MiB of recipes. That's after about 20 MB of uneven base64 or quoted-printable.
 
 ## The protocol
-A request is a line of words, which some bytes may follow, and gets one reply. Requests can be sent without waiting for replies. A fingerprint is a SHA-256 in hex, and a mailbox's messages are numbered from 1, in order.
+A request is a line of words, which some bytes may follow, and gets one reply. Requests can be sent without waiting for replies. A fingerprint is a SHA-256 in hex, and everything is numbered from 1, in order.
+
+Messages are written to a *series*, which is a list that only grows, and a version is the first so many messages of one. A client whose file begins with all of the newest version adds to that version's series, and otherwise it starts the next series. The server makes a version when a series is started, or is added to after an `END`. Once a series has been overtaken by the next, it can only be read.
 
 | Request | Reply |
 |-|-|
 | `LOGIN token`, which has to come first | `OK` |
-| `OFFER mailbox number size`, and then an outline of that size | `CONFIRMED`, or `NEED count` and a line with each missing piece's fingerprint. Send those, and offer it again |
+| `OFFER mailbox number size series kept`, and then `kept` held numbers and an outline of that size | `CONFIRMED`, or `NEED count` and a line with each missing piece's fingerprint. Send those, and offer it again. The held messages come just before this one, and are confirmed first, as by `KEEP`. They stay so even if the outline is refused |
 | `PIECE fingerprint size`, and then the bytes | `STORED`, once they're on disk |
-| `END mailbox count`, after a mailbox's last message | `OK` |
-| `STATUS mailbox` | `WHOLE count` if it was ended and hasn't grown since, or else `PARTIAL count` |
-| `GET mailbox number` | `MESSAGE size fingerprint`, and then the bytes |
+| `KEEP mailbox number count series`, and then `count` held numbers | `OK`, once those held messages are confirmed as message `number` and the ones after it |
+| `END mailbox count series`, after a file's last message | `OK`, once the version with that series and count is whole |
+| `VERSIONS mailbox` | `VERSIONS count`, and a line `version state messages bytes series` for each. The state is `WHOLE` or `PARTIAL`. The bytes are `?` for a version that was stored before there were versions, or that grew from one, so add up its `LIST` |
+| `LIST mailbox version` | `MESSAGES count`, and a line `size fingerprint` for each of its messages |
+| `HELD mailbox` | The same, for the messages of all its versions. A message's place in this list never changes, and is its *held number*, which is sent as 8 bytes, big-endian |
+| `GET mailbox number series` | `MESSAGE size fingerprint`, and then the bytes |
+| `STATUS mailbox`, for old clients | `WHOLE count` or `PARTIAL count` for the newest version, or `ERR old_client` if its series isn't 1 |
+
+An old client leaves out `series` and `kept`, which are then 1 and 0.
 
 Any request may get `ERR word` instead. src/refusal.stet explains the words that leave the connection open. It's closed after `denied`, `syntax`, `busy` and `down`, which means that the store failed and a write may or may not have happened. Every request is safe to repeat.
 
@@ -48,27 +67,31 @@ An outline is a line with the message's fingerprint, and then a line for each of
 
 SIZE and FINGERPRINT describe the part as it's written, and CONTENT is the fingerprint of its decoded bytes. To follow a recipe, the server encodes those with no wrapping or padding, as `base64`, `base64_url` or `quoted_printable` (share/recipe.stet has the exact forms). A RUN is `count,keep,drop,hex`. That many times, it copies `keep` bytes of the encoding, passes over `drop`, and writes the bytes in `hex`. So `52,76,0,0d0a 1,30,0,3d3d` is 52 lines of 76 characters, and then 30 more and `==`. If a recipe doesn't give FINGERPRINT, the server asks for FINGERPRINT itself, which is the literal text.
 
-A message may have 256 MiB and 32,768 parts, a part or a piece 1 MiB, an outline 8 MiB, and a mailbox's name 255 bytes. An offer needs 40 times its outline's size in memory, so a server with under 512 MB may always answer the largest with `ERR busy`.
+A message may have 256 MiB and 32,768 parts, a part or a piece 1 MiB, an outline 8 MiB, and a mailbox's name 255 bytes. A request may have 4,096 held numbers. An offer needs 40 times its outline's size in memory, so a server with under 512 MB may always answer the largest with `ERR busy`.
 
 ## How we know that it works
 **Proved of the server:**
 - It saves an outline only if the company's stored pieces restore every part, and the parts add up to the offered fingerprint. That stays true, with the same bytes, whatever is stored afterward.
 - It says `CONFIRMED` only after finding a message with the offered fingerprint under the offered number, or after a save that succeeded and left one there.
-- No request changes or removes a stored piece or a confirmed message, or leaves a message out of its mailbox's count. A piece is stored only under its own fingerprint.
+- No request changes or removes a stored piece or a confirmed message, or leaves a message that no version counts. A piece is stored only under its own fingerprint.
+- No request changes or removes a whole version, or a partial one that has been overtaken. Every version has each of the messages that it counts, and they stay the same whatever is pushed afterward.
+- A change that keeps held messages gives each the outline that it was asked to, in order, and only one that the same mailbox has. One that ends a version leaves it whole, with the series and count that it was given.
 - After its header, a download sends each of the saved message's parts once, in order, and with that part's fingerprint.
 - It never asks for a piece that the company holds, or for a part that it can already restore. It doesn't accept a part with a wrong recipe until it holds the literal bytes, and it asks for those once no other piece is missing, unless it refuses the offer.
-- A mailbox's next message passes its review if the held pieces restore it, and then only the quota, another client taking its number or a failure of the store can stop the save.
+- The next message of the newest series, or the first of the next series, passes its review if the held pieces restore it, and then only the quota, another client taking its number or starting a series, or a failure of the store can stop the save.
 - Each request reaches the stored data only as the company whose token was accepted. What it reads, what it writes and whether it's refused don't depend on any other company's data.
 - Its code for parsing requests and outlines and for following recipes can't overflow or index out of range. `stet release` proves this one.
 
 **Proved of the client:**
 - A message's outline has that message's fingerprint, and its parts cover all of it, in order. The client has each part's piece and its literal bytes, under the right fingerprints.
 - The runs that it makes for a stretch of base64 or quoted-printable turn the decoded content back into every byte of that stretch, whatever its wrapping, padding or stray characters.
+- Given the newest version's fingerprints and the file's, it decides on `unchanged` just when that version is whole and they're equal. Otherwise it skips that version's messages if the file begins with them all, and else starts the next series from the top. Fetching those lists and acting on the decision are only tested.
 
 **Where the proofs stop:**
 - They compare fingerprints. That the bytes are the same rests on nobody finding two texts with one SHA-256.
 - They take the store's word that a save is on disk, that rows read back as they were written, and that each change or read starts from the changes before it. That's what carries a review's finding over to its save, and to later downloads.
-- They're about the three writes and four reads that src/privacy.stet lists, so a new one has to be added there.
+- They're about the four writes and six reads that src/privacy.stet lists, so a new one has to be added there. A `KEEP` is one of those writes for each message, and a listing is a run of those reads.
+- They start from an empty store. That data from before versions is as sound once it's upgraded is only tested.
 - Companies share one machine. The proof of privacy leaves out timing, panics, a full disk and a busy server.
 - They say nothing of how requests and replies are spelled, of checking a token, or of the client's side of the conversation.
 
@@ -79,8 +102,10 @@ A message may have 256 MiB and 32,768 parts, a part or a piece 1 MiB, an outline
 **Only tested:**
 - Splitting mbox files, noticing that one changed during its push, finding the attachments in a message, and that each way of writing an attachment gives the same pieces. Skipping repeats depends on those.
 - The text of requests, outlines and replies, tokens, and the amounts that count against a quota. A generated test compares two companies' replies with a plain model of each.
-- That `STORED` and `OK` follow the change that was asked for, what `STATUS` says, and a download's header. The proofs only say that some change succeeded before each of the first two.
+- That `STORED` and `OK` follow the change that was asked for, what `STATUS`, `VERSIONS`, `LIST` and `HELD` say, and a download's header. The proofs only say that some change succeeded before each of the first two.
+- That a push's version equals its file, even when pushes overlap, and that a pull asks for just that version's messages. The same goes for `--replace`, the counts of added and removed, and what a catch-up costs. A generated test compares runs of pushes, some cut off, with a plain model of the rules.
+- What an old client gets.
 - That the client resumes, and sends literal bytes when it's asked to.
 - Surviving crashes, power losses, a full disk, and many requests when memory is short.
 
-On one machine, a new message of 256 MiB was pushed in 4.5 s, and again in 2.3 s with 175 KB sent. The server used under 50 MB for that, and the client 780 MB. One connection moves about 1,000 small messages a second. Each new message takes two round trips, so use several over a long link.
+On one machine, a new message of 256 MiB was pushed in 4.5 s, and to another mailbox in 2.4 s with 175 KB sent. The server used under 50 MB for that, and the client 520 MB. One connection moves about 1,000 small messages a second. Each new message takes two round trips, so use several over a long link. A mailbox of 100,000 messages that had lost its first was caught up in 1.4 s, with 800 KB sent. A push receives about 70 bytes for each message that the mailbox holds, and as much for each in its newest version.
