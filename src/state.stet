@@ -278,6 +278,7 @@ pub fn State.confirm(edit self, verified: Verified, quota: Size) -> Receipt {
   claim if succeeds and (old self).follows(verified.reviewed) {
     @restores_message(verified.key.0, verified.outline)
   } by {
+    // The prover finds this by itself, but it's the reason.
     stays_restorable(verified.reviewed, self, verified.key.0, verified.outline)
   }
 
@@ -339,15 +340,7 @@ pub fn State.keep_all(edit self, first: MessageKey, kept: [(Number, Int)], quota
 
   (company, name, series, start) = first
   for i, (outline, size) in kept {
-    invariant @follows(old self) and @has_kept(first, kept[..i])
-    invariant if (old self).is_valid() { @is_valid() and @differs_only_for(old self, company) }
-    invariant identical(@outlines, old @outlines)
-      and identical(@catalog, old @catalog)
-      and identical(@contents, old @contents)
-
-    spec before = self
     @keep((company, name, series, start + i), outline, size, quota)
-    proof follows_is_transitive(old self, before, self)
   }
 }
 
