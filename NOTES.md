@@ -1,7 +1,7 @@
 # Notes
 
 ## Open questions
-- **When has a mailbox "only grown"?** It's taken to mean that each version began with all of the one before it. So once a push of any other file has stored a message, the client from before versions is refused that mailbox for good, even if a later push brings the old mail back.
+None.
 
 ## Rules that must always hold
 1. The message that I download is the one that I sent, byte for byte, with its line endings and padding.
@@ -10,7 +10,9 @@
 4. I don't send an attachment that the server holds, however it's wrapped, and a broken transfer carries on from the pieces that were stored.
 5. An attachment that its recipe doesn't reproduce is asked for literally, and is never restored wrongly.
 6. No other company can read my mail, or find out what I hold or which versions exist.
-7. A whole version never changes. It pulls as exactly the file that its push read, never a mix, whatever is pushed meanwhile and whenever the server crashes.
+7. A whole version never changes. It pulls as exactly the file that its push read, never a mix, whatever is pushed or renamed meanwhile and whenever the server crashes.
+8. A rename happens completely or not at all, even if the server crashes. The mailbox is under just one of the two names, and under the new one if I was told so.
+9. A rename never replaces a mailbox, or joins two.
 
 ## Other rules
 - A push changes nothing if the newest version is whole and equals the file, even at the quota. It carries on a partial newest version if the file begins with all of its messages. Otherwise it makes the next version, and an overtaken partial one stays partial.
@@ -20,6 +22,10 @@
 - A message that the mailbox had before the push costs at most 100 bytes sent, 100 bytes of quota, and no round trip of its own. The push itself may cost 2,000 more of each.
 - Of pushes that overlap, each ends with a whole version that equals its own file, or fails and says to run it again.
 - A mailbox from before versions is version 1. While a mailbox only grows, the client from then gets the replies that it got then, quota aside, and its pushes make versions. It never pulls a mix of versions.
+- A mailbox has only grown if each version began with all of the one before. So once a push of any other file has stored a message, the client from before versions is refused that mailbox for good.
+- A renamed mailbox has all of its versions under the new name, for every client, and pushes go on from them at the usual cost. The old name is then as free as one that was never used.
+- A rename fails as `missing` if the company has no such mailbox, and otherwise as `taken` if it has one with the new name, even an empty one or the same one. Only then does the quota matter. It sends no mail, and takes under a second at any size.
+- A rename doesn't wait for a push or a pull of that mailbox. Those fail at their next request, and never go on with another mailbox that has taken the name. What the push had stored is under the new name.
 - Content is shared within a company, which has one token for all of its mailboxes. Its connections aren't capped, so it can hold them all, of which there are 128 for each GiB of memory.
 - Nothing is deleted, not even a piece whose message was never confirmed.
 - A message's own `Content-Length` is trusted when it ends just at a separator line. So a sender who guesses the next message's size can make the two count as one, though no byte is lost.
@@ -29,5 +35,5 @@
 - A body of under 512 bytes isn't shared. Quoted-printable isn't decoded in a message's own text, which is plain text or HTML that has no file name and isn't marked as an attachment.
 - An mbox file may begin with a byte order mark and blank lines, but with nothing else. A separator line has a date, or just an address, a dash or nothing, so `From root` isn't one.
 - Attachments are looked for in a message's first 10,000 MIME parts, down to 100 levels.
-- Against a quota, each piece and each outline counts for its size plus 512 bytes, and a message that a version takes over from another counts for 100, or for nothing if the mailbox just grew. Each version counts for 512, except a first one that begins with a message. A company at its quota can still download.
+- Against a quota, each piece and each outline counts for its size plus 512 bytes, and a message that a version takes over from another counts for 100, or for nothing if the mailbox just grew. Each version counts for 512, except a first one that begins with a message, and each rename for 1,000. A company at its quota can still download.
 - When memory is short, requests with large outlines wait their turn, and get `ERR busy` if that takes too long. A company's downloads share a third of the memory, and each counts for ten times its mailbox's largest outline.
