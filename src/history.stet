@@ -12,8 +12,8 @@ pub spec fn State.lists_piece(self, company: Company, name: Fingerprint) -> Bool
   @catalog.row((company, name)) is not none
 }
 
-pub spec fn State.stored_mailbox(self, company: Company, name: MailboxName) -> Mailbox {
-  @mailboxes.row((company, name)) else no_mailbox
+pub spec fn State.stored_mailbox(self, company: Company, id: MailboxId) -> Mailbox {
+  @mailboxes.row((company, id)) else no_mailbox
 }
 
 pub spec fn State.stored_link(self, key: MessageKey) -> Number? {
@@ -28,12 +28,12 @@ pub spec fn State.stored_message(self, key: MessageKey) -> Outline? {
 pub spec fn State.stored_version(
   self,
   company: Company,
-  name: MailboxName,
+  id: MailboxId,
   number: Number,
 ) -> Version? {
-  newest = @stored_mailbox(company, name).newest
+  newest = @stored_mailbox(company, id).newest
   if number > newest.number { return none }
-  if number == newest.number { newest } else { @earlier_versions.row((company, name, number)) }
+  if number == newest.number { newest } else { @earlier_versions.row((company, id, number)) }
 }
 
 // It would follow the newest version's last message, or begin the next series.
@@ -79,7 +79,7 @@ spec fn State.entries_have_content(self) -> Bool {
 }
 
 spec fn State.links_have_outlines(self) -> Bool {
-  outlines_are_counted = every key: (Company, MailboxName, Number) {
+  outlines_are_counted = every key: (Company, MailboxId, Number) {
     (@outlines.row(key) is not none) == (key.2 <= @stored_mailbox(key.0, key.1).outlines)
   }
 
@@ -110,7 +110,7 @@ spec fn State.counts_are_right(self) -> Bool {
 
 // Every version up to the newest is there, and has every message that it counts.
 spec fn State.versions_are_full(self) -> Bool {
-  numbers_are_right = every key: (Company, MailboxName) {
+  numbers_are_right = every key: (Company, MailboxId) {
     if @mailboxes.row(key) is some(found) {
       found.newest.number >= 1
         and found.newest.series >= 1
@@ -119,7 +119,7 @@ spec fn State.versions_are_full(self) -> Bool {
     }
   }
 
-  none_is_skipped = every key: (Company, MailboxName, Number) {
+  none_is_skipped = every key: (Company, MailboxId, Number) {
     (@earlier_versions.row(key) is not none)
       == (key.2 < @stored_mailbox(key.0, key.1).newest.number)
   }
@@ -152,7 +152,7 @@ pub spec fn State.follows(self, earlier: State) -> Bool {
     if earlier.contents.row(place) is some(content) { @contents.row(place) == content }
   }
 
-  keeps_outlines = every key: (Company, MailboxName, Number) {
+  keeps_outlines = every key: (Company, MailboxId, Number) {
     if earlier.outlines.row(key) is some(message) { @outlines.row(key) == message }
   }
 
@@ -160,7 +160,7 @@ pub spec fn State.follows(self, earlier: State) -> Bool {
     if earlier.links.row(key) is some(link) { @links.row(key) == link }
   }
 
-  keeps_versions = every key: (Company, MailboxName, Number) {
+  keeps_versions = every key: (Company, MailboxId, Number) {
     if earlier.stored_version(key.0, key.1, key.2) is some(was) {
       @stored_version(key.0, key.1, key.2) is some(now)
         and now.series == was.series
@@ -170,7 +170,7 @@ pub spec fn State.follows(self, earlier: State) -> Bool {
     }
   }
 
-  keeps_mailboxes = every key: (Company, MailboxName) {
+  keeps_mailboxes = every key: (Company, MailboxId) {
     (was, now) = (earlier.stored_mailbox(key.0, key.1), @stored_mailbox(key.0, key.1))
     now.newest.number >= was.newest.number and now.unlinked == was.unlinked
   }
@@ -257,11 +257,11 @@ pub spec fn State.agrees_with(self, other: State, company: Company) -> Bool {
       and @stored_piece(company, name) == other.stored_piece(company, name)
   }
 
-  same_mailboxes = every name: MailboxName {
-    @mailboxes.row((company, name)) == other.mailboxes.row((company, name))
+  same_mailboxes = every id: MailboxId {
+    @mailboxes.row((company, id)) == other.mailboxes.row((company, id))
   }
 
-  same_versions = every key: (Company, MailboxName, Number) {
+  same_versions = every key: (Company, MailboxId, Number) {
     if key.0 == company {
       @earlier_versions.row(key) == other.earlier_versions.row(key)
     }
@@ -271,7 +271,7 @@ pub spec fn State.agrees_with(self, other: State, company: Company) -> Bool {
     if key.0 == company { @links.row(key) == other.links.row(key) }
   }
 
-  same_outlines = every key: (Company, MailboxName, Number) {
+  same_outlines = every key: (Company, MailboxId, Number) {
     if key.0 == company { @outlines.row(key) == other.outlines.row(key) }
   }
 

@@ -5,22 +5,21 @@
 // a write is made on two states that agree on the caller's share. It gives the same answer on both,
 // and they still agree. So a company gets the replies that it would get with the server to itself.
 import /share/fingerprint { Fingerprint }
-import /share/limits { MailboxName }
 import /share/outline { Outline, Part }
 import ./offers { Verified }
 import ./refusal { Refusal }
 import ./ruling
-import ./state { Company, Mailbox, MessageKey, Number, Piece, State, Version }
+import ./state { Company, Mailbox, MailboxId, MessageKey, Number, Piece, State, Version }
 
 // ## Reads
 
 // These are all that talk.stet makes. Add a case for each new one.
 pub type Read =
-  | review(MailboxName, Number, Number, Outline)
-  | mailbox(MailboxName)
-  | version(MailboxName, Number)
-  | message(MailboxName, Number, Number)
-  | outline(MailboxName, Number)
+  | review(MailboxId, Number, Number, Outline)
+  | mailbox(MailboxId)
+  | version(MailboxId, Number)
+  | message(MailboxId, Number, Number)
+  | outline(MailboxId, Number)
   | part(Part)
 
 type Outcome =
@@ -35,19 +34,19 @@ type Outcome =
 
 fn read_of(state: State, company: Company, request: Read) -> Outcome {
   match request {
-    :review(name, series, number, offered) => match offers.review(
+    :review(id, series, number, offered) => match offers.review(
       state,
-      (company, name, series, number),
+      (company, id, series, number),
       offered,
     ) {
       :already_confirmed => :done
       :needs(names) => :needs(names)
       :complete(verified) => :verified(verified.outline)
     }
-    :mailbox(name) => :mailbox(state.mailbox(company, name))
-    :version(name, number) => :version(state.version(company, name, number))
-    :message(name, series, number) => :message(state.message((company, name, series, number)))
-    :outline(name, number) => :message(state.outline(company, name, number))
+    :mailbox(id) => :mailbox(state.mailbox(company, id))
+    :version(id, number) => :version(state.version(company, id, number))
+    :message(id, series, number) => :message(state.message((company, id, series, number)))
+    :outline(id, number) => :message(state.outline(company, id, number))
     :part(part) => :bytes(state.restore_part(company, part))
   }
 }
@@ -64,8 +63,8 @@ pub fn a_read_depends_on_no_other_company(
 ) -> Bool fails nothing {
   claim if one.agrees_with(two, company) { result }
 
-  proof if request is :review(name, series, number, offered) and one.agrees_with(two, company) {
-    same_ruling(one, two, (company, name, series, number), offered)
+  proof if request is :review(id, series, number, offered) and one.agrees_with(two, company) {
+    same_ruling(one, two, (company, id, series, number), offered)
   }
 
   outcome_of(one, company, request) == outcome_of(two, company, request)
@@ -150,13 +149,13 @@ pub fn ending_depends_on_no_other_company(
   edit one: State,
   edit two: State,
   company: Company,
-  name: MailboxName,
+  id: MailboxId,
   series: Number,
   count: Int,
   quota: Size,
 ) -> Bool fails nothing {
   claim if are_alike(old one, old two, company) { result and one.agrees_with(two, company) }
 
-  first = refusal_of(() => one.end_version(company, name, series, count, quota))
-  first == refusal_of(() => two.end_version(company, name, series, count, quota))
+  first = refusal_of(() => one.end_version(company, id, series, count, quota))
+  first == refusal_of(() => two.end_version(company, id, series, count, quota))
 }

@@ -3,7 +3,7 @@ must only panic explicitly
 
 import /share/fingerprint { Fingerprint }
 import /share/limits { KeptCount, MailboxName, OutlineSize, PieceSize }
-import ./state { Company, MessageKey, Number }
+import ./state { Company, MailboxId, MessageKey, Number }
 
 pub type Request =
   | piece(Fingerprint, PieceSize)
@@ -19,7 +19,9 @@ pub type Request =
 // Which message a request means.
 pub data Place { mailbox: MailboxName, series: Number, number: Number }
 
-pub fn Place.key(self, company: Company) -> MessageKey { (company, @mailbox, @series, @number) }
+pub fn Place.key(self, company: Company) -> MessageKey {
+  (company, MailboxId(@mailbox), @series, @number)
+}
 
 // Returns the token of the line that has to begin a connection.
 pub fn parse_login(line: [u8]) -> Str? { (try line.utf8()).strip_prefix("LOGIN ") }

@@ -18,6 +18,9 @@ pub type Company = Text
 data Entry { place: Int, size: PieceSize }
 data Content { bytes: List<u8> }
 
+// What a mailbox's rows are stored under, within its company.
+pub type MailboxId = distinct Text
+
 // A mailbox's versions, series and outlines are each numbered from 1, with no gaps, and so are a
 // series' messages.
 pub type Number = Int where it >= 1
@@ -25,7 +28,7 @@ pub type Number = Int where it >= 1
 // A series is a list of messages that only grows. A mailbox's versions share one for as long as
 // each begins with all of the last, and any other change starts the next.
 // A message's key ends with its series and its number there.
-pub type MessageKey = (Company, MailboxName, Number, Number)
+pub type MessageKey = (Company, MailboxId, Number, Number)
 
 // A version is its series' first `count` messages, and is whole if its client has said that it ends
 // there. `size` is their bytes, or none if some were stored before sizes were added up.
@@ -83,11 +86,11 @@ pub type State {
   catalog: store.Table<(Company, Fingerprint), Entry, store.OnDisk> = store.Table(),
   contents: store.Table<Int, Content, store.OnDisk> = store.Table(),
   next_place: Int = 0,
-  mailboxes: store.Table<(Company, MailboxName), Mailbox, store.OnDisk> = store.Table(),
-  earlier_versions: store.Table<(Company, MailboxName, Number), Version, store.OnDisk> =
+  mailboxes: store.Table<(Company, MailboxId), Mailbox, store.OnDisk> = store.Table(),
+  earlier_versions: store.Table<(Company, MailboxId, Number), Version, store.OnDisk> =
     store.Table(),
   links: store.Table<MessageKey, Link, store.OnDisk> = store.Table(),
-  outlines: store.Table<(Company, MailboxName, Number), Outline, store.OnDisk> = store.Table(),
+  outlines: store.Table<(Company, MailboxId, Number), Outline, store.OnDisk> = store.Table(),
   usage: store.Table<Company, Usage> = store.Table(),
 }
 
@@ -110,10 +113,10 @@ pub State is saved_state.Stored {
     proved require kept_messages
 
     versions_are_fixed = after.earlier_versions.all_old_rows(before.earlier_versions, _ => false)
-      and after.mailboxes.all_changes(before.mailboxes, ((company, name), old_row, _) => {
+      and after.mailboxes.all_changes(before.mailboxes, ((company, id), old_row, _) => {
         was = old_row?.newest else return true
         number = Number.of(was.number) else return true
-        not was.is_whole or after.find_version(company, name, number) == was
+        not was.is_whole or after.find_version(company, id, number) == was
       })
 
     tx.guard_rule("a whole version is never changed or removed", versions_are_fixed)
@@ -203,8 +206,8 @@ pub fn State.message(self, key: MessageKey) -> Outline {
   @find_message(key) else fail Refusal.missing
 }
 
-pub fn State.outline(self, company: Company, name: MailboxName, number: Number) -> Outline {
-  @outlines.get((company, name, number)) else fail Refusal.missing
+pub fn State.outline(self, company: Company, id: MailboxId, number: Number) -> Outline {
+  @outlines.get((company, id, number)) else fail Refusal.missing
 }
 
 fn State.find_message(self, key: MessageKey) -> Outline? {
@@ -213,8 +216,8 @@ fn State.find_message(self, key: MessageKey) -> Outline? {
 }
 
 fn State.outline_number(self, key: MessageKey) -> Number? {
-  (company, name, series, number) = key
-  if series == 1 and number <= @mailbox_or_empty(company, name).unlinked { return number }
+  (company, id, series, number) = key
+  if series == 1 and number <= @mailbox_or_empty(company, id).unlinked { return number }
   @links.get(key)?.outline
 }
 
@@ -238,8 +241,8 @@ pub fn State.is_new_message(self, key: MessageKey, message: Fingerprint) -> Bool
 }
 
 fn State.fail_unless_next(self, key: MessageKey) {
-  (company, name, series, number) = key
-  newest = @mailbox_or_empty(company, name).newest
+  (company, id, series, number) = key
+  newest = @mailbox_or_empty(company, id).newest
   if series < newest.series { fail Refusal.conflict }
   if newest.open_count(series) != number - 1 { fail Refusal.gap }
 }
@@ -287,13 +290,13 @@ pub fn State.confirm(edit self, verified: Verified, quota: Size) -> Receipt {
 
   // Another client may have taken the number since the review.
   if @is_new_message(verified.key, verified.outline.message) {
-    (company, name, series, _) = verified.key
+    (company, id, series, _) = verified.key
     size = verified.outline.text().size
     @charge_row(company, size, quota)
-    var mailbox = @open_version(company, name, series, quota)
+    var mailbox = @open_version(company, id, series, quota)
     mailbox.outlines += 1
     mailbox.largest_outline = max(size, mailbox.largest_outline)
-    @outlines.insert((company, name, mailbox.outlines), verified.outline)
+    @outlines.insert((company, id, mailbox.outlines), verified.outline)
     @append(verified.key, mailbox, mailbox.outlines, verified.outline.size())
   }
 
@@ -312,8 +315,8 @@ pub fn State.keep(edit self, key: MessageKey, outline: Number, size: Int, quota:
     @stored_mailbox(key.0, key.1).newest.has(key)
   }
 
-  (company, name, series, _) = key
-  if outline > @mailbox_or_empty(company, name).outlines { fail Refusal.missing }
+  (company, id, series, _) = key
+  if outline > @mailbox_or_empty(company, id).outlines { fail Refusal.missing }
   if @outline_number(key) is some(present) {
     if present != outline { fail Refusal.conflict }
     return
@@ -321,7 +324,7 @@ pub fn State.keep(edit self, key: MessageKey, outline: Number, size: Int, quota:
 
   @fail_unless_next(key)
   @charge(company, link_cost, quota)
-  mailbox = @open_version(company, name, series, quota)
+  mailbox = @open_version(company, id, series, quota)
   @append(key, mailbox, outline, size)
 }
 
@@ -338,9 +341,9 @@ pub fn State.keep_all(edit self, first: MessageKey, kept: [(Number, Int)], quota
     and identical(@catalog, old @catalog)
     and identical(@contents, old @contents)
 
-  (company, name, series, start) = first
+  (company, id, series, start) = first
   for i, (outline, size) in kept {
-    @keep((company, name, series, start + i), outline, size, quota)
+    @keep((company, id, series, start + i), outline, size, quota)
   }
 }
 
@@ -354,29 +357,29 @@ fn State.append(edit self, key: MessageKey, take mailbox: Mailbox, outline: Numb
 
 // ## Mailboxes
 
-pub fn State.mailbox(self, company: Company, name: MailboxName) -> Mailbox {
-  @mailboxes.get((company, name)) else fail Refusal.missing
+pub fn State.mailbox(self, company: Company, id: MailboxId) -> Mailbox {
+  @mailboxes.get((company, id)) else fail Refusal.missing
 }
 
-fn State.mailbox_or_empty(self, company: Company, name: MailboxName) -> Mailbox {
-  @mailboxes.get((company, name)) else no_mailbox
+fn State.mailbox_or_empty(self, company: Company, id: MailboxId) -> Mailbox {
+  @mailboxes.get((company, id)) else no_mailbox
 }
 
 // ## Versions
 
-pub fn State.version(self, company: Company, name: MailboxName, number: Number) -> Version {
-  claim match @stored_version(company, name, number) {
+pub fn State.version(self, company: Company, id: MailboxId, number: Number) -> Version {
+  claim match @stored_version(company, id, number) {
     some(saved) => succeeds and result == saved
     none => fails Refusal.missing
   }
 
-  @find_version(company, name, number) else fail Refusal.missing
+  @find_version(company, id, number) else fail Refusal.missing
 }
 
-fn State.find_version(self, company: Company, name: MailboxName, number: Number) -> Version? {
-  newest = @mailbox_or_empty(company, name).newest
+fn State.find_version(self, company: Company, id: MailboxId, number: Number) -> Version? {
+  newest = @mailbox_or_empty(company, id).newest
   if number > newest.number { return none }
-  if number == newest.number { newest } else { @earlier_versions.get((company, name, number)) }
+  if number == newest.number { newest } else { @earlier_versions.get((company, id, number)) }
 }
 
 // While this is the newest version, only its series and the next can be added to or ended. Returns
@@ -390,16 +393,16 @@ fn Version.open_count(self, series: Number) -> Int? {
 fn State.open_version(
   edit self,
   company: Company,
-  name: MailboxName,
+  id: MailboxId,
   series: Number,
   quota: Size,
 ) -> Mailbox {
-  mailbox = @mailbox_or_empty(company, name)
+  mailbox = @mailbox_or_empty(company, id)
   last = mailbox.newest
   if series == last.series and not last.is_whole { return mailbox }
   if Number.of(last.number) is some(number) {
     @charge_row(company, 0, quota)
-    @earlier_versions.insert((company, name, number), last)
+    @earlier_versions.insert((company, id, number), last)
   }
 
   (count, size) = if series == last.series { (last.count, last.size) } else { (0, some(0)) }
@@ -412,7 +415,7 @@ fn State.open_version(
 pub fn State.end_version(
   edit self,
   company: Company,
-  name: MailboxName,
+  id: MailboxId,
   series: Number,
   count: Int,
   quota: Size,
@@ -421,15 +424,15 @@ pub fn State.end_version(
   claim identical(@outlines, old @outlines)  // Only `confirm` saves an outline.
   claim identical(@links, old @links)
   claim if succeeds {
-    newest = @stored_mailbox(company, name).newest
+    newest = @stored_mailbox(company, id).newest
     newest.is_whole and newest.series == series and newest.count == count
   }
 
-  last = @mailbox_or_empty(company, name).newest
+  last = @mailbox_or_empty(company, id).newest
   if last.open_count(series) != count { fail Refusal.conflict }
   if series == last.series and last.is_whole { return }
   if last.number == 0 { @charge_row(company, 0, quota) }
-  var mailbox = @open_version(company, name, series, quota)
+  var mailbox = @open_version(company, id, series, quota)
   mailbox.newest.is_whole = true
-  @mailboxes.put((company, name), mailbox)
+  @mailboxes.put((company, id), mailbox)
 }

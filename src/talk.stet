@@ -13,12 +13,14 @@ import server/saved_state
 import server/slots
 import server/store
 import /share/fingerprint
-import /share/limits { MailboxName, max_line_size }
+import /share/limits { max_line_size }
 import /share/outline { Outline }
 import ./offers { Verdict }
 import ./protocol { Place, Request }
 import ./refusal { Refusal }
-import ./state { Company, Mailbox, MessageKey, Number, Piece, Receipt, State, Version, database }
+import ./state {
+  Company, Mailbox, MailboxId, MessageKey, Number, Piece, Receipt, State, Version, database,
+}
 
 // How many times its own size an outline may take in memory, by the time that it's saved.
 const outline_growth = 40
@@ -97,12 +99,13 @@ fn respond(edit connection: listener.Connection, company: Company, quota: Size, 
   // An offer is answered for the place that it named, and the outline that followed.
   claim before answer_offer(key, offered, _) {
     request is :offer(place, _, _)
-      and key == (company, place.mailbox, place.series, place.number)
+      and key == (company, MailboxId(place.mailbox), place.series, place.number)
       and last parse_outline returned offered
   }
 
   claim before send_message(_, key) {
-    request is :get(place) and key == (company, place.mailbox, place.series, place.number)
+    request is :get(place)
+      and key == (company, MailboxId(place.mailbox), place.series, place.number)
   }
 
   // A write gets its reply only after it's done.
@@ -138,20 +141,23 @@ fn respond(edit connection: listener.Connection, company: Company, quota: Size, 
     :end(mailbox, series, count) => {
       database.change(
         rules.no_caller(),
-        (state, _) => state.end_version(company, mailbox, series, count, quota),
+        (state, _) => state.end_version(company, MailboxId(mailbox), series, count, quota),
       )
       connection.send("OK\n")
     }
     :status(mailbox) => {
-      newest = store.read_state(database.state(), state => state.mailbox(company, mailbox)).newest
+      newest = store.read_state(
+        database.state(),
+        state => state.mailbox(company, MailboxId(mailbox)),
+      ).newest
 
       // Its client would go on to pull the first series, which is out of date.
       if newest.series > 1 { fail Refusal.old_client }
       connection.send("{status_of(newest)}\n")
     }
-    :versions(mailbox) => send_versions(edit connection, company, mailbox)
-    :list(mailbox, version) => send_version(edit connection, company, mailbox, version)
-    :held(mailbox) => send_held(edit connection, company, mailbox)
+    :versions(mailbox) => send_versions(edit connection, company, MailboxId(mailbox))
+    :list(mailbox, version) => send_version(edit connection, company, MailboxId(mailbox), version)
+    :held(mailbox) => send_held(edit connection, company, MailboxId(mailbox))
     :get(place) => download(edit connection, place.key(company))
   }
 }
@@ -160,10 +166,10 @@ fn status_of(version: Version) -> Text {
   "{if version.is_whole { "WHOLE" } else { "PARTIAL" }} {version.count}"
 }
 
-fn send_versions(edit connection: listener.Connection, company: Company, name: MailboxName) {
-  newest = store.read_state(database.state(), state => state.mailbox(company, name)).newest
+fn send_versions(edit connection: listener.Connection, company: Company, id: MailboxId) {
+  newest = store.read_state(database.state(), state => state.mailbox(company, id)).newest
   send_list(edit connection, "VERSIONS", newest.number, memory: 0, number => {
-    version = store.read_state(database.state(), state => state.version(company, name, number))
+    version = store.read_state(database.state(), state => state.version(company, id, number))
     "{number} {status_of(version)} {version.size.map(size => "{size}") else "?"} {version.series}"
   })
 }
@@ -171,24 +177,24 @@ fn send_versions(edit connection: listener.Connection, company: Company, name: M
 fn send_version(
   edit connection: listener.Connection,
   company: Company,
-  name: MailboxName,
+  id: MailboxId,
   number: Number,
 ) {
   (version, found) = store.read_state(
     database.state(),
-    state => (state.version(company, name, number), state.mailbox(company, name)),
+    state => (state.version(company, id, number), state.mailbox(company, id)),
   )
 
   send_list(edit connection, "MESSAGES", version.count, memory_for_any(found), at => {
-    key = (company, name, version.series, at)
+    key = (company, id, version.series, at)
     store.read_state(database.state(), state => summary_of(state.message(key)))
   })
 }
 
-fn send_held(edit connection: listener.Connection, company: Company, name: MailboxName) {
-  found = store.read_state(database.state(), state => state.mailbox(company, name))
+fn send_held(edit connection: listener.Connection, company: Company, id: MailboxId) {
+  found = store.read_state(database.state(), state => state.mailbox(company, id))
   send_list(edit connection, "MESSAGES", found.outlines, memory_for_any(found), number => {
-    store.read_state(database.state(), state => summary_of(state.outline(company, name, number)))
+    store.read_state(database.state(), state => summary_of(state.outline(company, id, number)))
   })
 }
 
@@ -215,11 +221,8 @@ fn send_list(
 
 // How much memory it may take to load the message under this key, if there is one.
 fn memory_to_load(key: MessageKey) -> Int {
-  (company, name, series, number) = key
-  found = store.read_state(
-    database.state(),
-    state => state.mailbox(company, name),
-  ) catch Refusal(_) {
+  (company, id, series, number) = key
+  found = store.read_state(database.state(), state => state.mailbox(company, id)) catch Refusal(_) {
     return 0
   }
 
@@ -236,17 +239,14 @@ fn keep(edit connection: listener.Connection, first: MessageKey, kept: [u8], quo
   claim if succeeds and not kept.is_empty() { saved_state.Database.change returned _ }
 
   if kept.is_empty() { return }
-  (company, name, _, _) = first
+  (company, id, _, _) = first
   outlines = protocol.parse_kept(kept) else fail Refusal.missing
 
   // They're measured first, since every other change would wait while this one loaded them.
-  found = store.read_state(database.state(), state => state.mailbox(company, name))
+  found = store.read_state(database.state(), state => state.mailbox(company, id))
   connection.reserve_memory(memory_for_any(found))
   measured = outlines.map(number => {
-    store.read_state(
-      database.state(),
-      state => (number, state.outline(company, name, number).size()),
-    )
+    store.read_state(database.state(), state => (number, state.outline(company, id, number).size()))
   })
 
   database.change(rules.no_caller(), (state, _) => state.keep_all(first, measured, quota))
