@@ -40,6 +40,8 @@ test "a line that isn't a request closes the connection" {
       "KEEP ann 1 4097 1",
       "KEEP ann {Int.max_value()} 2 1",
       "GET ann 1 0",
+      "RENAME ann",
+      "RENAME ann {"x".repeat(256)}",
     )
     reply = write_bytes("a", "{line}\n", 1s)
     expect reply.bytes() == "ERR syntax\n" and reply.is_closed()

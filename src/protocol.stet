@@ -3,7 +3,7 @@ must only panic explicitly
 
 import /share/fingerprint { Fingerprint }
 import /share/limits { KeptCount, MailboxName, OutlineSize, PieceSize }
-import ./state { Company, MailboxId, MessageKey, Number }
+import ./state { Number }
 
 pub type Request =
   | piece(Fingerprint, PieceSize)
@@ -15,13 +15,10 @@ pub type Request =
   | list(MailboxName, version: Number)
   | held(MailboxName)
   | get(Place)
+  | rename(from: MailboxName, to: MailboxName)
 
 // Which message a request means.
 pub data Place { mailbox: MailboxName, series: Number, number: Number }
-
-pub fn Place.key(self, company: Company) -> MessageKey {
-  (company, MailboxId(@mailbox), @series, @number)
-}
 
 // Returns the token of the line that has to begin a connection.
 pub fn parse_login(line: [u8]) -> Str? { (try line.utf8()).strip_prefix("LOGIN ") }
@@ -57,6 +54,7 @@ pub fn parse(line: [u8]) -> Request? {
     ["LIST", mailbox, version] => :list(try MailboxName.of(mailbox), try parse_number(version))
     ["HELD", mailbox] => :held(try MailboxName.of(mailbox))
     ["GET", mailbox, number, series] => :get(try parse_place(mailbox, series, number))
+    ["RENAME", from, to] => :rename(try MailboxName.of(from), try MailboxName.of(to))
     else => none
   }
 }

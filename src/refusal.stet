@@ -5,5 +5,7 @@ pub type Refusal =
   | conflict  // The series has another message under that number or another count, or is overtaken.
   | gap  // The message before that one hasn't been confirmed.
   | missing  // There's no such mailbox, version or message.
+  | taken  // The company already has a mailbox with the new name.
+  | renamed  // A rename has changed which mailbox that name stands for.
   | quota  // The company has no room left.
   | old_client  // STATUS can't describe a mailbox that has done anything but grow.

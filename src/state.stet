@@ -18,8 +18,12 @@ pub type Company = Text
 data Entry { place: Int, size: PieceSize }
 data Content { bytes: List<u8> }
 
-// What a mailbox's rows are stored under, within its company.
+// What a mailbox's rows are stored under, within its company. It stays the same through a rename.
 pub type MailboxId = distinct Text
+
+// Every name leads to an id of its own, which may have no mailbox yet. That's spelled like the name
+// until a rename gives the name one of these rows.
+data Redirect { id: MailboxId }
 
 // A mailbox's versions, series and outlines are each numbered from 1, with no gaps, and so are a
 // series' messages.
@@ -82,10 +86,14 @@ const row_overhead = 512
 // What a message counts for if it shares an outline, and so is only a link.
 const link_cost = 100
 
+// What a rename's two rows count for.
+const rename_cost = 1_000
+
 pub type State {
   catalog: store.Table<(Company, Fingerprint), Entry, store.OnDisk> = store.Table(),
   contents: store.Table<Int, Content, store.OnDisk> = store.Table(),
   next_place: Int = 0,
+  redirects: store.Table<(Company, MailboxName), Redirect, store.OnDisk> = store.Table(),
   mailboxes: store.Table<(Company, MailboxId), Mailbox, store.OnDisk> = store.Table(),
   earlier_versions: store.Table<(Company, MailboxId, Number), Version, store.OnDisk> =
     store.Table(),
@@ -363,6 +371,33 @@ pub fn State.mailbox(self, company: Company, id: MailboxId) -> Mailbox {
 
 fn State.mailbox_or_empty(self, company: Company, id: MailboxId) -> Mailbox {
   @mailboxes.get((company, id)) else no_mailbox
+}
+
+// ## Names
+
+pub fn State.id_of(self, company: Company, name: MailboxName) -> MailboxId {
+  @redirects.get((company, name))?.id else MailboxId(name)
+}
+
+// A name, and the id that it led to when it was looked up.
+pub data Handle { company: Company, name: MailboxName, id: MailboxId }
+
+pub fn Handle.key(self, series: Number, number: Number) -> MessageKey {
+  (@company, @id, series, number)
+}
+
+pub fn State.fail_if_renamed(self, mailbox: Handle) {
+  if @id_of(mailbox.company, mailbox.name) != mailbox.id { fail Refusal.renamed }
+}
+
+// The two names trade ids. So no mail moves, and the old name is left with one that has no mailbox.
+pub fn State.rename(edit self, company: Company, from: MailboxName, to: MailboxName, quota: Size) {
+  (id, unused) = (@id_of(company, from), @id_of(company, to))
+  if not @mailboxes.has((company, id)) { fail Refusal.missing }
+  if @mailboxes.has((company, unused)) { fail Refusal.taken }
+  @charge(company, rename_cost, quota)
+  @redirects.put((company, to), Redirect { id })
+  @redirects.put((company, from), Redirect { id: unused })
 }
 
 // ## Versions

@@ -13,13 +13,13 @@ import server/saved_state
 import server/slots
 import server/store
 import /share/fingerprint
-import /share/limits { max_line_size }
+import /share/limits { MailboxName, max_line_size }
 import /share/outline { Outline }
 import ./offers { Verdict }
-import ./protocol { Place, Request }
+import ./protocol { Request }
 import ./refusal { Refusal }
 import ./state {
-  Company, Mailbox, MailboxId, MessageKey, Number, Piece, Receipt, State, Version, database,
+  Company, Handle, Mailbox, MailboxId, MessageKey, Number, Piece, Receipt, State, Version, database,
 }
 
 // How many times its own size an outline may take in memory, by the time that it's saved.
@@ -89,6 +89,11 @@ fn respond(edit connection: listener.Connection, company: Company, quota: Size, 
   claim before State.keep(_, key, _, _, _) { key.0 == company }
   claim before State.keep_all(_, key, _, _) { key.0 == company }
   claim before State.end_version(_, owner, _, _, _, _) { owner == company }
+  claim before State.rename(_, owner, from, to, _) {
+    owner == company and request == :rename(from, to)
+  }
+
+  claim before State.id_of(_, owner, _) { owner == company }
   claim before State.mailbox(_, owner, _) { owner == company }
   claim before State.version(_, owner, _, _) { owner == company }
   claim before State.message(_, key) { key.0 == company }
@@ -97,21 +102,24 @@ fn respond(edit connection: listener.Connection, company: Company, quota: Size, 
   claim before offers.review(_, key, _) { key.0 == company }
 
   // An offer is answered for the place that it named, and the outline that followed.
-  claim before answer_offer(key, offered, _) {
+  claim before answer_offer(mailbox, key, offered, _) {
     request is :offer(place, _, _)
-      and key == (company, MailboxId(place.mailbox), place.series, place.number)
+      and (mailbox.company, mailbox.name) == (company, place.mailbox)
+      and key == (company, mailbox.id, place.series, place.number)
       and last parse_outline returned offered
   }
 
   claim before send_message(_, key) {
     request is :get(place)
-      and key == (company, MailboxId(place.mailbox), place.series, place.number)
+      and any State.id_of(_, _, name) returned id {
+        name == place.mailbox and key == (company, id, place.series, place.number)
+      }
   }
 
   // A write gets its reply only after it's done.
   claim before listener.Connection.send(_, reply) {
     match request {
-      :piece(_, _) | :end(_, _, _) => saved_state.Database.change returned _
+      :piece(_, _) | :end(_, _, _) | :rename(_, _) => saved_state.Database.change returned _
       :keep(_, _) => keep returned _
       :offer(_, _, _) => any answer_offer returned answer { reply == answer }
       :status(_) | :versions(_) | :list(_, _) | :held(_) | :get(_) => true
@@ -127,48 +135,82 @@ fn respond(edit connection: listener.Connection, company: Company, quota: Size, 
     :offer(place, size, count) => {
       kept = connection.read_exact(count * 8)
       text = connection.read_exact(size)
-      first = Place { ..place, number: place.number - count }
-      keep(edit connection, first.key(company), kept, quota)
-      key = place.key(company)
+      mailbox = open_to_write(company, place.mailbox)
+      keep(edit connection, mailbox, place.series, place.number - count, kept, quota)
+      key = mailbox.key(place.series, place.number)
       offered = parse_outline(edit connection, text, key)
-      connection.send(answer_offer(key, offered, quota))
+      connection.send(answer_offer(mailbox, key, offered, quota))
     }
     :keep(first, count) => {
       kept = connection.read_exact(count * 8)
-      keep(edit connection, first.key(company), kept, quota)
+      mailbox = open_to_write(company, first.mailbox)
+      keep(edit connection, mailbox, first.series, first.number, kept, quota)
       connection.send("OK\n")
     }
-    :end(mailbox, series, count) => {
-      database.change(
-        rules.no_caller(),
-        (state, _) => state.end_version(company, MailboxId(mailbox), series, count, quota),
-      )
+    :end(name, series, count) => {
+      mailbox = open_to_write(company, name)
+      database.change(rules.no_caller(), (state, _) => {
+        state.fail_if_renamed(mailbox)
+        state.end_version(company, mailbox.id, series, count, quota)
+      })
+
       connection.send("OK\n")
     }
-    :status(mailbox) => {
-      newest = store.read_state(
-        database.state(),
-        state => state.mailbox(company, MailboxId(mailbox)),
-      ).newest
+    :rename(from, to) => {
+      database.change(rules.no_caller(), (state, _) => state.rename(company, from, to, quota))
+      connection.send("OK\n")
+    }
+    :status(name) => {
+      (_, found) = open_to_read(company, name)
 
       // Its client would go on to pull the first series, which is out of date.
-      if newest.series > 1 { fail Refusal.old_client }
-      connection.send("{status_of(newest)}\n")
+      if found.newest.series > 1 { fail Refusal.old_client }
+      connection.send("{status_of(found.newest)}\n")
     }
-    :versions(mailbox) => send_versions(edit connection, company, MailboxId(mailbox))
-    :list(mailbox, version) => send_version(edit connection, company, MailboxId(mailbox), version)
-    :held(mailbox) => send_held(edit connection, company, MailboxId(mailbox))
-    :get(place) => download(edit connection, place.key(company))
+    :versions(name) => {
+      (mailbox, found) = open_to_read(company, name)
+      send_versions(edit connection, company, mailbox.id, found)
+    }
+    :list(name, version) => {
+      (mailbox, _) = open_to_read(company, name)
+      send_version(edit connection, company, mailbox.id, version)
+    }
+    :held(name) => {
+      (mailbox, found) = open_to_read(company, name)
+      send_held(edit connection, company, mailbox.id, found)
+    }
+    :get(place) => {
+      (mailbox, found) = open_to_read(company, place.mailbox)
+      download(edit connection, mailbox.key(place.series, place.number), found)
+    }
   }
+}
+
+// There may be no such mailbox yet. A rename may still come first, so the write has to check.
+fn open_to_write(company: Company, name: MailboxName) -> Handle {
+  id = store.read_state(database.state(), state => state.id_of(company, name))
+  Handle { company, name, id }
+}
+
+// The rest of the request reads by the id, so a rename can't change mailboxes partway through it.
+fn open_to_read(company: Company, name: MailboxName) -> (Handle, Mailbox) {
+  store.read_state(database.state(), state => {
+    id = state.id_of(company, name)
+    (Handle { company, name, id }, state.mailbox(company, id))
+  })
 }
 
 fn status_of(version: Version) -> Text {
   "{if version.is_whole { "WHOLE" } else { "PARTIAL" }} {version.count}"
 }
 
-fn send_versions(edit connection: listener.Connection, company: Company, id: MailboxId) {
-  newest = store.read_state(database.state(), state => state.mailbox(company, id)).newest
-  send_list(edit connection, "VERSIONS", newest.number, memory: 0, number => {
+fn send_versions(
+  edit connection: listener.Connection,
+  company: Company,
+  id: MailboxId,
+  found: Mailbox,
+) {
+  send_list(edit connection, "VERSIONS", found.newest.number, memory: 0, number => {
     version = store.read_state(database.state(), state => state.version(company, id, number))
     "{number} {status_of(version)} {version.size.map(size => "{size}") else "?"} {version.series}"
   })
@@ -191,8 +233,12 @@ fn send_version(
   })
 }
 
-fn send_held(edit connection: listener.Connection, company: Company, id: MailboxId) {
-  found = store.read_state(database.state(), state => state.mailbox(company, id))
+fn send_held(
+  edit connection: listener.Connection,
+  company: Company,
+  id: MailboxId,
+  found: Mailbox,
+) {
   send_list(edit connection, "MESSAGES", found.outlines, memory_for_any(found), number => {
     store.read_state(database.state(), state => summary_of(state.outline(company, id, number)))
   })
@@ -219,13 +265,9 @@ fn send_list(
   }
 }
 
-// How much memory it may take to load the message under this key, if there is one.
-fn memory_to_load(key: MessageKey) -> Int {
-  (company, id, series, number) = key
-  found = store.read_state(database.state(), state => state.mailbox(company, id)) catch Refusal(_) {
-    return 0
-  }
-
+// How much memory it may take to load the message under this key, if the mailbox has one.
+fn memory_to_load(key: MessageKey, found: Mailbox) -> Int {
+  (_, _, series, number) = key
   is_new = (series, number) > (found.newest.series, found.newest.count)
   if is_new { 0 } else { memory_for_any(found) }
 }
@@ -233,13 +275,20 @@ fn memory_to_load(key: MessageKey) -> Int {
 fn memory_for_any(mailbox: Mailbox) -> Int { mailbox.largest_outline * loading_growth }
 
 // Confirms the outlines with these numbers as the messages from `first` on, in one change.
-fn keep(edit connection: listener.Connection, first: MessageKey, kept: [u8], quota: Size) {
-  claim before State.keep_all(_, key, _, _) { key == first }
-  claim before State.keep(_, key, _, _, _) { key.0 == first.0 }
+fn keep(
+  edit connection: listener.Connection,
+  mailbox: Handle,
+  series: Number,
+  first: Number,
+  kept: [u8],
+  quota: Size,
+) {
+  claim before State.keep_all(_, key, _, _) { key == mailbox.key(series, first) }
+  claim before State.keep(_, key, _, _, _) { key.0 == mailbox.company }
   claim if succeeds and not kept.is_empty() { saved_state.Database.change returned _ }
 
   if kept.is_empty() { return }
-  (company, id, _, _) = first
+  (company, id) = (mailbox.company, mailbox.id)
   outlines = protocol.parse_kept(kept) else fail Refusal.missing
 
   // They're measured first, since every other change would wait while this one loaded them.
@@ -249,19 +298,29 @@ fn keep(edit connection: listener.Connection, first: MessageKey, kept: [u8], quo
     store.read_state(database.state(), state => (number, state.outline(company, id, number).size()))
   })
 
-  database.change(rules.no_caller(), (state, _) => state.keep_all(first, measured, quota))
+  database.change(rules.no_caller(), (state, _) => {
+    state.fail_if_renamed(mailbox)
+    state.keep_all(mailbox.key(series, first), measured, quota)
+  })
 }
 
 // Also reserves the memory for the offer's review, which loads any message that has its key.
 fn parse_outline(edit connection: listener.Connection, text: [u8], key: MessageKey) -> Outline {
-  connection.reserve_memory(max(text.size * outline_growth, memory_to_load(key)))
+  to_load = store.read_state(
+    database.state(),
+    state => memory_to_load(key, state.mailbox(key.0, key.1)),
+  ) catch Refusal(_) {
+    0
+  }
+
+  connection.reserve_memory(max(text.size * outline_growth, to_load))
 
   // The largest take a tenth of a second to parse, which other connections shouldn't wait for.
   parsed = cores.compute(() => outline.parse(text) else fail Refusal.outline)
   parsed else fail listener.EndReason.aborted
 }
 
-fn answer_offer(key: MessageKey, offered: Outline, quota: Size) -> Text {
+fn answer_offer(mailbox: Handle, key: MessageKey, offered: Outline, quota: Size) -> Text {
   // A confirmation follows either finding this message already saved under this number, or a save
   // that succeeded and left it there.
   claim if succeeds and result == "CONFIRMED\n" {
@@ -278,14 +337,22 @@ fn answer_offer(key: MessageKey, offered: Outline, quota: Size) -> Text {
 
   claim before State.confirm(_, verified, _) { verified.key == key }
 
-  match store.read_state(database.state(), state => offers.review(state, key, offered)) {
+  verdict = store.read_state(database.state(), state => {
+    state.fail_if_renamed(mailbox)
+    offers.review(state, key, offered)
+  })
+
+  match verdict {
     :needs(names) => {
       lines = names.map(name => "{fingerprint.to_hex(name)}\n")
       return "NEED {names.size}\n" + lines.join("")
     }
     :complete(verified) => {
       prove verified.key == key
-      _ = database.change(rules.no_caller(), (state, _) => state.confirm(verified, quota))
+      _ = database.change(rules.no_caller(), (state, _) => {
+        state.fail_if_renamed(mailbox)
+        state.confirm(verified, quota)
+      })
     }
     :already_confirmed => {}
   }
@@ -295,8 +362,8 @@ fn answer_offer(key: MessageKey, offered: Outline, quota: Size) -> Text {
 
 // A download keeps its outline for as long as the client takes, which a reservation doesn't cover.
 // So a company's downloads of large outlines also take turns at a third of the memory.
-fn download(edit connection: listener.Connection, key: MessageKey) {
-  needed = memory_to_load(key)
+fn download(edit connection: listener.Connection, key: MessageKey, found: Mailbox) {
+  needed = memory_to_load(key, found)
   if needed <= limits.max_piece_size { return send_message(edit connection, key) }
   connection.flush()
   share = (runtime.read(:memory_limit) else system.no_limit) / 3

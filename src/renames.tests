@@ -1,0 +1,124 @@
+// These tests rename mailboxes at the protocol.
+import tasks
+import server/scenarios { power_loss, start }
+import ./wire {
+  download_of, keep, list_of, log_in, offer, outline_of, send, store_pieces, with_server,
+}
+
+with scenarios
+
+// Makes a whole mailbox of these messages.
+fn fill(connection: Str, mailbox: Str, messages: [Str]) {
+  store_pieces(connection, messages)
+  for i, message in messages {
+    expect offer(connection, i + 1, outline_of([message]), mailbox) == "CONFIRMED\n"
+  }
+
+  expect send(connection, "END {mailbox} {messages.size}\n") == "OK\n"
+}
+
+test "every request finds a renamed mailbox under its new name, and the old name is free" {
+  with_server(() => {
+    log_in("a")
+    fill("a", "anne", ["tea", "jam"])
+    expect send("a", "RENAME anne ann\n") == "OK\n"
+    expect send("a", "STATUS anne\nVERSIONS anne\nLIST anne 1\nHELD anne\nGET anne 1\n")
+      == "ERR missing\n".repeat(5)
+    expect send("a", "STATUS ann\nLIST ann 1\nHELD ann\nGET ann 2\n")
+      == "WHOLE 2\n" + list_of(["tea", "jam"]).repeat(2) + download_of("jam")
+    expect keep("a", 2, 1, [2]) == "OK\n" and keep("a", 1, 1, [1], "anne") == "ERR missing\n"
+
+    fill("a", "anne", ["toast"])
+    expect send("a", "VERSIONS anne\n") == "VERSIONS 1\n1 WHOLE 1 5 1\n"
+    expect send("a", "VERSIONS ann\n") == "VERSIONS 2\n1 WHOLE 2 6 1\n2 PARTIAL 1 3 2\n"
+  })
+}
+
+test "a rename is refused as missing, then as taken, and then if 1,000 bytes don't fit" {
+  room = each(999, 1_000)
+  with_server(quota: 2 * 512 + room, () => {
+    log_in("a")
+    for name in ["ann", "bo"] { fill("a", name, []) }
+
+    expect send("a", "RENAME cy ann\nRENAME cy cy\nRENAME cy di\n") == "ERR missing\n".repeat(3)
+    expect send("a", "RENAME ann bo\nRENAME ann ann\n") == "ERR taken\n".repeat(2)
+    expect send("a", "RENAME ann cy\nSTATUS ann\nSTATUS cy\n")
+      == if room == 1_000 {
+        "OK\nERR missing\nWHOLE 0\n"
+      } else {
+        "ERR quota\nWHOLE 0\nERR missing\n"
+      }
+
+    expect send("a", "RENAME bo bo\nRENAME bo di\n") == "ERR taken\nERR quota\n"
+  })
+}
+
+test "of the renames from or to one name at once, just one happens" {
+  with_server(() => {
+    for name in ["a", "b", "reader"] { log_in(name) }
+
+    fill("a", "ann", ["tea"])
+    fill("b", "bo", ["jam"])
+    is_same_source = each(true, false)
+    (first, second) = simulate(
+      only: [],
+      () => tasks.all(
+        () => send("a", "RENAME ann cy\n"),
+        () => send("b", if is_same_source { "RENAME ann di\n" } else { "RENAME bo cy\n" }),
+      ),
+    )
+
+    (tea, jam, nothing) = (list_of(["tea"]), list_of(["jam"]), "ERR missing\n")
+    refusal = if is_same_source { "ERR missing\n" } else { "ERR taken\n" }
+    expect [first, second].sorted() == [refusal, "OK\n"]
+    expect send("reader", "HELD ann\nHELD bo\nHELD cy\nHELD di\n")
+      == if first == "OK\n" {
+        nothing + jam + tea + nothing
+      } else if is_same_source {
+        nothing + jam + nothing + tea
+      } else {
+        tea + nothing + jam + nothing
+      }
+  })
+}
+
+test "a write that starts a mailbox and a rename to its name never both succeed" {
+  with_server(() => {
+    for name in ["a", "b", "reader"] { log_in(name) }
+
+    fill("a", "anne", ["tea"])
+    store_pieces("b", ["jam"])
+    is_empty = each(true, false)
+    (renamed, written) = simulate(
+      only: [],
+      () => tasks.all(
+        () => send("a", "RENAME anne ann\n"),
+        () => if is_empty { send("b", "END ann 0\n") } else { offer("b", 1, outline_of(["jam"])) },
+      ),
+    )
+
+    held = send("reader", "HELD anne\nHELD ann\n")
+    if renamed == "OK\n" {
+      expect written is "ERR renamed\n" | "ERR conflict\n"
+      expect held == "ERR missing\n" + list_of(["tea"])
+    } else {
+      expect renamed == "ERR taken\n" and written == if is_empty { "OK\n" } else { "CONFIRMED\n" }
+      expect held == list_of(["tea"]) + if is_empty { list_of([]) } else { list_of(["jam"]) }
+    }
+  })
+}
+
+test "whatever fails, a mailbox is under just one name, which is the new one if I was told so" {
+  with_server(() => {
+    log_in("writer")
+    fill("writer", "anne", ["tea"])
+    reply = simulate(() => send("writer", "RENAME anne ann\n"))
+
+    power_loss()
+    start([])
+    log_in("reader")
+    downloads = send("reader", "GET anne 1\nGET ann 1\n")
+    was_dropped = downloads == download_of("tea") + "ERR missing\n" and reply != "OK\n"
+    expect downloads == "ERR missing\n" + download_of("tea") or was_dropped
+  })
+}
