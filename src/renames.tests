@@ -2,7 +2,7 @@
 import tasks
 import server/scenarios { power_loss, start }
 import ./wire {
-  download_of, keep, list_of, log_in, offer, outline_of, send, store_pieces, with_server,
+  download_of, keep, list_of, log_in, offer, offer_to, outline_of, send, store_pieces, with_server,
 }
 
 with scenarios
@@ -50,6 +50,51 @@ test "a rename is refused as missing, then as taken, and then if 1,000 bytes don
       }
 
     expect send("a", "RENAME bo bo\nRENAME bo di\n") == "ERR taken\nERR quota\n"
+  })
+}
+
+test "a connection that has used a name never reaches another mailbox by it" {
+  with_server(() => {
+    for name in ["owner", "user"] { log_in(name) }
+
+    fill("owner", "ann", ["tea", "jam"])
+    fill("owner", "bo", ["oats", "milk"])
+    if each(true, false) {
+      expect send("user", "GET ann 1\n") == download_of("tea")
+    } else {
+      expect offer("user", 1, outline_of(["tea"])) == "CONFIRMED\n"
+    }
+
+    reads = "STATUS ann\nVERSIONS ann\nLIST ann 1\nHELD ann\nGET ann 2\n"
+    expect send("owner", "RENAME ann cy\n") == "OK\n"
+    expect send("user", reads) == "ERR missing\n".repeat(5)
+    expect send("user", "END ann 0\n") == "ERR renamed\n"
+
+    if each(true, false) {
+      expect send("owner", "RENAME bo ann\n") == "OK\n"
+    } else {
+      fill("owner", "ann", ["oats", "milk"])
+    }
+
+    expect send("user", reads + "END ann 0 2\n") == "ERR renamed\n".repeat(6)
+    expect keep("user", 1, 3, [1]) == "ERR renamed\n"
+    for number in 1..=3 { expect offer_to("user", 1, number, "tea") == "ERR renamed\n" }
+
+    expect send("user", "VERSIONS cy\n") == "VERSIONS 1\n1 WHOLE 2 6 1\n"
+    expect send("owner", "VERSIONS ann\n") == "VERSIONS 1\n1 WHOLE 2 8 1\n"
+  })
+}
+
+test "a connection can use a name that it found missing, or whose mailbox has come back" {
+  with_server(() => {
+    for name in ["owner", "user"] { log_in(name) }
+
+    fill("owner", "anne", ["tea"])
+    expect send("user", "STATUS anne\nSTATUS ann\n") == "WHOLE 1\nERR missing\n"
+    expect send("owner", "RENAME anne ann\n") == "OK\n"
+    expect send("user", "STATUS anne\nSTATUS ann\n") == "ERR missing\nWHOLE 1\n"
+    expect send("owner", "RENAME ann anne\n") == "OK\n"
+    expect send("user", "STATUS anne\nSTATUS ann\n") == "WHOLE 1\nERR missing\n"
   })
 }
 

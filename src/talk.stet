@@ -42,9 +42,13 @@ pub const options: listener.Options = listener.Options {
   memory_per_connection: 4 * limits.max_piece_size,
 }
 
+// The id that each name led to when a connection first used it. A push or a pull is many requests,
+// and mustn't go on with another mailbox that has taken the name meanwhile.
+type Opened = Map<MailboxName, MailboxId>
+
 pub fn handle_connection(edit connection: listener.Connection, tokens: config.Tokens, quota: Size) {
   // Each request is made as the company whose token was accepted.
-  claim before respond(_, caller, _, _) {
+  claim before respond(_, _, caller, _, _) {
     any auth_throttle.verify_token_text(_, _, _) returned :valid(owner) { owner == caller }
   }
 
@@ -52,13 +56,14 @@ pub fn handle_connection(edit connection: listener.Connection, tokens: config.To
 
   company = log_in(edit connection, tokens) else return connection.send("ERR denied\n")
   connection.send("OK\n")
+  var opened = Opened()
   loop {
     connection.mark_idle()  // A shutdown doesn't wait for a connection that is between requests.
 
     // After a line that isn't a request, there's no telling where the next one begins.
     line = connection.read_line(max_line_size)
     request = protocol.parse(line) else return connection.send("ERR syntax\n")
-    respond(edit connection, company, quota, request) catch e {
+    respond(edit connection, edit opened, company, quota, request) catch e {
       match e {
         Refusal(reason) => connection.send("ERR {reason.name}\n")
         listener.EndReason(reason) => fail reason
@@ -79,7 +84,13 @@ fn log_in(edit connection: listener.Connection, tokens: config.Tokens) -> Compan
   }
 }
 
-fn respond(edit connection: listener.Connection, company: Company, quota: Size, request: Request) {
+fn respond(
+  edit connection: listener.Connection,
+  edit opened: Opened,
+  company: Company,
+  quota: Size,
+  request: Request,
+) {
   // The state is only ever asked about the caller's own company.
   claim before State.add_piece(_, owner, piece, _) {
     owner == company and request is :piece(name, _) and piece.name == name
@@ -135,7 +146,7 @@ fn respond(edit connection: listener.Connection, company: Company, quota: Size, 
     :offer(place, size, count) => {
       kept = connection.read_exact(count * 8)
       text = connection.read_exact(size)
-      mailbox = open_to_write(company, place.mailbox)
+      mailbox = open_to_write(edit opened, company, place.mailbox)
       keep(edit connection, mailbox, place.series, place.number - count, kept, quota)
       key = mailbox.key(place.series, place.number)
       offered = parse_outline(edit connection, text, key)
@@ -143,12 +154,12 @@ fn respond(edit connection: listener.Connection, company: Company, quota: Size, 
     }
     :keep(first, count) => {
       kept = connection.read_exact(count * 8)
-      mailbox = open_to_write(company, first.mailbox)
+      mailbox = open_to_write(edit opened, company, first.mailbox)
       keep(edit connection, mailbox, first.series, first.number, kept, quota)
       connection.send("OK\n")
     }
     :end(name, series, count) => {
-      mailbox = open_to_write(company, name)
+      mailbox = open_to_write(edit opened, company, name)
       database.change(rules.no_caller(), (state, _) => {
         state.fail_if_renamed(mailbox)
         state.end_version(company, mailbox.id, series, count, quota)
@@ -158,46 +169,56 @@ fn respond(edit connection: listener.Connection, company: Company, quota: Size, 
     }
     :rename(from, to) => {
       database.change(rules.no_caller(), (state, _) => state.rename(company, from, to, quota))
+
+      // This client knows what the two names stand for now.
+      for name in [from, to] { opened.swap_remove(name) }
+
       connection.send("OK\n")
     }
     :status(name) => {
-      (_, found) = open_to_read(company, name)
+      (_, found) = open_to_read(edit opened, company, name)
 
       // Its client would go on to pull the first series, which is out of date.
       if found.newest.series > 1 { fail Refusal.old_client }
       connection.send("{status_of(found.newest)}\n")
     }
     :versions(name) => {
-      (mailbox, found) = open_to_read(company, name)
+      (mailbox, found) = open_to_read(edit opened, company, name)
       send_versions(edit connection, company, mailbox.id, found)
     }
     :list(name, version) => {
-      (mailbox, _) = open_to_read(company, name)
+      (mailbox, _) = open_to_read(edit opened, company, name)
       send_version(edit connection, company, mailbox.id, version)
     }
     :held(name) => {
-      (mailbox, found) = open_to_read(company, name)
+      (mailbox, found) = open_to_read(edit opened, company, name)
       send_held(edit connection, company, mailbox.id, found)
     }
     :get(place) => {
-      (mailbox, found) = open_to_read(company, place.mailbox)
+      (mailbox, found) = open_to_read(edit opened, company, place.mailbox)
       download(edit connection, mailbox.key(place.series, place.number), found)
     }
   }
 }
 
-// There may be no such mailbox yet. A rename may still come first, so the write has to check.
-fn open_to_write(company: Company, name: MailboxName) -> Handle {
-  id = store.read_state(database.state(), state => state.id_of(company, name))
+// There may be no such mailbox yet. It's for the write to check for a rename, in the same change.
+fn open_to_write(edit opened: Opened, company: Company, name: MailboxName) -> Handle {
+  id = opened.get_or_insert_by(
+    name,
+    () => store.read_state(database.state(), state => state.id_of(company, name)),
+  )
   Handle { company, name, id }
 }
 
 // The rest of the request reads by the id, so a rename can't change mailboxes partway through it.
-fn open_to_read(company: Company, name: MailboxName) -> (Handle, Mailbox) {
-  store.read_state(database.state(), state => {
-    id = state.id_of(company, name)
-    (Handle { company, name, id }, state.mailbox(company, id))
+fn open_to_read(edit opened: Opened, company: Company, name: MailboxName) -> (Handle, Mailbox) {
+  (id, found) = store.read_state(database.state(), state => {
+    current = state.id_of(company, name)
+    (current, state.mailbox(company, current))
   })
+
+  if opened.get_or_insert(name, id) != id { fail Refusal.renamed }
+  (Handle { company, name, id }, found)
 }
 
 fn status_of(version: Version) -> Text {
