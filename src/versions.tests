@@ -1,11 +1,11 @@
-// These tests push changed mailboxes with the real client, and pull their versions back.
+// These tests push and rename mailboxes with the real client, and pull their versions back.
 import tasks
 import server/scenarios {
   CommandResult, close, host, kill, listen_at, power_loss, start, write_bytes,
 }
 import /share/fingerprint
 import /share/samples { base64_lines, in_mbox, mail_with, noise }
-import ./desk { bytes_sent, pull, push, run_client, token, with_server }
+import ./desk { bytes_sent, pull, push, rival_token, run_client, token, with_server }
 
 with scenarios
 
@@ -214,6 +214,85 @@ test "whatever fails during a catch-up, the old version stays, and the new one c
     if pushed.exit_code != 0 { expect push("ann", file).exit_code == 0 }
     expect versions("ann") == "1 whole 2 2000\n2 whole 3 3000\n"
     expect pull("ann", "--version 1") == mailbox_of("AB") and pull("ann") == file
+  })
+}
+
+// ## Renaming
+
+fn rename(from: Str, to: Str) {
+  renamed = run_client("rename {from} {to}")
+  expect renamed.exit_code == 0 and renamed.stdout == "renamed {from} to {to}\n"
+}
+
+fn error_of(arguments: Str, as_token: Str = token) -> Text {
+  failed = run_client(arguments, as_token)
+  expect failed.exit_code == 1 and failed.stdout == ""
+  failed.stderr
+}
+
+test "a renamed mailbox keeps its versions through a crash, and pushes go on from them" {
+  with_server(() => {
+    for letters in ["ABC", "ACD"] { expect push("anne", mailbox_of(letters)).exit_code == 0 }
+
+    rename("anne", "ann")
+    kill()
+    start([])
+    expect versions("ann") == "1 whole 3 3000\n2 whole 3 3000\n"
+    expect pull("ann", "--version 1") == mailbox_of("ABC") and pull("ann") == mailbox_of("ACD")
+    expect error_of("versions anne") == error_of("versions nobody")
+    expect error_of("pull anne --out out") == error_of("pull nobody --out out")
+
+    expect change_of(push("ann", mailbox_of("ACD"))) == "version 2: unchanged"
+    returned = push("ann", mailbox_of("ACDB"))
+    expect change_of(returned) == "version 3: 1 added, 0 removed" and bytes_sent(returned) <= 2_400
+    expect change_of(push("anne", mailbox_of("E"))) == "version 1: 1 added, 0 removed"
+    expect pull("ann") == mailbox_of("ACDB")
+  })
+}
+
+test "a rename from a missing name, to a taken one or with a bad one changes nothing" {
+  with_server(() => {
+    expect push("ann", mailbox_of("AB")).exit_code == 0 and push("anne", []).exit_code == 0
+    for name in ["anne", "ann"] { expect error_of("rename ann {name}").contains("taken") }
+
+    expect error_of("rename nobody ann") == error_of("versions nobody")
+    for bad in ["\"a b\"", "\"\"", "x".repeat(256)] {
+      expect run_client("rename ann {bad}").exit_code == 2
+      expect run_client("rename {bad} bo").exit_code == 2
+    }
+
+    expect versions("ann") == "1 whole 2 2000\n" and versions("anne") == "1 whole 0 0\n"
+  })
+}
+
+test "a push that was cut off is carried on under the new name, and the old one can be given away" {
+  with_server(() => {
+    listen_at("client", 9000)
+    expect push("bo", mailbox_of("AB")).exit_code == 0
+      and push("anne", mailbox_of("E")).exit_code == 0
+    last = fingerprint.to_hex(fingerprint.of(mailbox_of("D")))
+    _ = relay_push("bo", mailbox_of("ACD"), (_, request) => request.contains(last))
+    rename("bo", "bo-left")
+    expect versions("bo-left") == "1 whole 2 2000\n2 partial 2 2000\n"
+    expect change_of(push("bo-left", mailbox_of("ACD"))) == "version 2: 2 added, 1 removed"
+
+    rename("anne", "bo")
+    expect versions("bo") == "1 whole 1 1000\n" and pull("bo") == mailbox_of("E")
+  })
+}
+
+test "another company can't rename my mailbox, and can use its name" {
+  with_server(() => {
+    expect push("ann", mailbox_of("ACDB")).exit_code == 0
+    expect error_of("rename ann x", rival_token) == error_of("rename nobody x", rival_token)
+
+    host("desk").write_file("mine", mailbox_of("B"))
+    for command in ["push mine mine", "rename mine ann", "pull ann --out theirs"] {
+      expect run_client(command, rival_token).exit_code == 0
+    }
+
+    expect host("desk").read_file_bytes("theirs") == mailbox_of("B")
+    expect pull("ann") == mailbox_of("ACDB")
   })
 }
 

@@ -19,6 +19,7 @@ type Action =
   | push(mailbox: MailboxName, file: cli.File, Push)  // send an mbox file, or catch up with it
   | pull(mailbox: MailboxName, Pull)  // restore a mailbox to a file
   | versions(mailbox: MailboxName)  // list each version, with its messages and its bytes
+  | rename(old: MailboxName, new: MailboxName)  // give a mailbox a name that no other has
 
 data Push {
   replace: Bool,  // push even if the file has none of the mailbox's messages
@@ -51,6 +52,10 @@ fn run(options: Options, token: settings.Secret) {
     :push(mailbox, file, how) => pushing.push(edit server, mailbox, file.path(), how.replace)
     :pull(mailbox, wanted) => pull(edit server, mailbox, wanted)
     :versions(mailbox) => list_versions(edit server, mailbox)
+    :rename(from, to) => {
+      server.rename(from, to)
+      Console.print("renamed {from} to {to}")
+    }
   }
 }
 

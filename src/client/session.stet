@@ -102,10 +102,17 @@ pub fn Session.end_version(
 ) -> (Version, Version?) {
   @send("END {mailbox} {count} {series}")
   @read_exactly("OK")
-  whole = @versions(mailbox).filter(version => version.is_whole)
+  versions = @versions(mailbox)
+  if versions.is_empty() { fail error.other(explanation_of("renamed")) }
+  whole = versions.filter(version => version.is_whole)
   at = whole.find_where(version => version.series == series and version.count == count)
     else fail bad_reply()
   (whole[at], whole.get(at - 1))
+}
+
+pub fn Session.rename(edit self, from: MailboxName, to: MailboxName) {
+  @send("RENAME {from} {to}")
+  @read_exactly("OK")
 }
 
 // The server doesn't know the size of a version that has mail from before there were versions.
@@ -229,6 +236,8 @@ fn explanation_of(reason: Str) -> LogLine {
     "denied" => "the server doesn't accept this token"
     "conflict" => "another push changed that mailbox meanwhile, so run this again"
     "missing" => "the server has no such mailbox or message"
+    "taken" => "that name is taken"
+    "renamed" => "a mailbox was renamed meanwhile, so check the name before you run this again"
     "quota" => "your company has used up its quota"
     "busy" | "down" => "the server can't do that now, so try again later"
     else => "the server refused: {reason}"
