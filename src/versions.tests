@@ -79,11 +79,10 @@ test "each version is listed, and can be pulled by its number" {
 }
 
 // Stands between the two programs, and cuts the link at the first request that `cuts` picks.
-// Returns the number of round trips. The scene has to listen for "client" first.
-fn relay_push(mailbox: Str, file: [u8], cuts: fn(Int, [u8]) -> Bool, options: Str = "") -> Int {
-  host("desk").write_file("relayed", file)
-  command = "TOKEN={token} --server server:9000 push {mailbox} relayed {options}"
-  pushing = host("desk").start_command(command, program: "client")
+// Returns the number of round trips and the exit code. The scene has to listen for "client" first.
+fn relay(arguments: Str, cuts: fn(Int, [u8]) -> Bool) -> (Int, Int) {
+  command = "TOKEN={token} --server server:9000 {arguments}"
+  running = host("desk").start_command(command, program: "client")
   var reply = List<u8>(), trips = 0
   loop {
     request = write_bytes("client", reply, 1s).bytes()
@@ -94,8 +93,12 @@ fn relay_push(mailbox: Str, file: [u8], cuts: fn(Int, [u8]) -> Bool, options: St
 
   close("client")
   close("server")
-  expect pushing.wait_for_exit(1s) is not none
-  trips
+  (trips, running.wait_for_exit(1s) else panic("the client didn't exit"))
+}
+
+fn relay_push(mailbox: Str, file: [u8], cuts: fn(Int, [u8]) -> Bool, options: Str = "") -> Int {
+  host("desk").write_file("relayed", file)
+  relay("push {mailbox} relayed {options}", cuts).0
 }
 
 test "a push that was cut off is carried on, or else overtaken" {
@@ -278,6 +281,47 @@ test "a push that was cut off is carried on under the new name, and the old one 
 
     rename("anne", "bo")
     expect versions("bo") == "1 whole 1 1000\n" and pull("bo") == mailbox_of("E")
+  })
+}
+
+// Runs a command on `bo`, which is A B and is renamed after this many round trips. The first two
+// log in and look at it. Its name may then go to a mailbox whose messages are numbered alike.
+fn interrupt_with_rename(arguments: Str, trip: Int) {
+  listen_at("client", 9000)
+  expect push("bo", mailbox_of("AB")).exit_code == 0
+  expect push("cy", mailbox_of("CD")).exit_code == 0
+  is_name_reused = each(true, false)
+  (trips_made, exit_code) = relay(arguments, (trips, _) => {
+    if trips == trip {
+      rename("bo", "bo-left")
+      if is_name_reused { rename("cy", "bo") }
+    }
+
+    false
+  })
+
+  expect trips_made > trip and exit_code == 1
+  expect versions("bo") == if is_name_reused { "1 whole 2 2000\n" } else { "" }
+  expect pull(if is_name_reused { "bo" } else { "cy" }) == mailbox_of("CD")
+}
+
+test "a pull whose mailbox is renamed fails, and never gives a mix of two" {
+  with_server(() => {
+    interrupt_with_rename("pull bo --out out", each(2, 3))
+    expect host("desk").read_file_bytes("out") is none and pull("bo-left") == mailbox_of("AB")
+  })
+}
+
+test "a push whose mailbox is renamed fails, adds to no other, and is finished under the new name" {
+  set_time_limit(120s)
+  with_server(() => {
+    (letters, last_trip) = each(("ABE", 8), ("BEA", 9))
+    file = mailbox_of(letters)
+    host("desk").write_file("file", file)
+
+    interrupt_with_rename("push bo file", each(2..=last_trip))
+    expect push("bo-left", file).exit_code == 0
+    expect versions("bo-left") == "1 whole 2 2000\n2 whole 3 3000\n" and pull("bo-left") == file
   })
 }
 
