@@ -29,6 +29,7 @@ type Step =
   // Offers the first message of the next series, and sends what's asked for.
   | restart(Box, Scraps)
   | finish(Box)  // Ends the newest version.
+  | rename(from: Box, to: Box)
   | lose_power
 
 type Steps = List<(Company, Step)> where it.size <= 14
@@ -148,6 +149,15 @@ fn Model.end(edit self, box: Box, count: Int, series: Int = 1) -> Text {
   if @write(box, series, none, 0) { "OK\n" } else { "ERR quota\n" }
 }
 
+fn Model.rename(edit self, from: Box, to: Box) -> Text {
+  if not @versions.has(from) { return "ERR missing\n" }
+  if @versions.has(to) { return "ERR taken\n" }
+  if not @charge(1_000) { return "ERR quota\n" }
+  if @versions.swap_remove(from) is some(versions) { @versions[to] = versions }
+  if @held.swap_remove(from) is some(held) { @held[to] = held }
+  "OK\n"
+}
+
 fn send_needs(company: Str, scraps: [Scrap], edit model: Model) {
   for _ in 0..2 {
     for content in model.needs(scraps) {
@@ -185,6 +195,8 @@ fn take_step(company: Str, step: Step, edit model: Model) {
       (series, count) = (max(model.newest(box).series, 1), model.newest(box).outlines.size)
       expect send(company, "END {box.name} {count} {series}\n") == model.end(box, count, series)
     }
+    :rename(from, to) =>
+      expect send(company, "RENAME {from.name} {to.name}\n") == model.rename(from, to)
     :lose_power => {
       power_loss()
       start([])

@@ -167,3 +167,33 @@ test "whatever fails, a mailbox is under just one name, which is the new one if 
     expect downloads == "ERR missing\n" + download_of("tea") or was_dropped
   })
 }
+
+type Name = ann | bo | cy | di
+type Moves = [(Name, Name); 20]
+
+// A move from a name that's missing makes a mailbox there instead, of a message of its own.
+test "after any run of renames, each name has the mailbox that was last given it" (moves: Moves) {
+  with_server(() => {
+    log_in("a")
+    var model = Map<Name, Text>()
+    for i, (from, to) in moves {
+      reply = send("a", "RENAME {from.name} {to.name}\n")
+      if not model.has(from) {
+        expect reply == "ERR missing\n"
+        model[from] = "message {i}"
+        fill("a", from.name, [model[from]])
+      } else if model.has(to) {
+        expect reply == "ERR taken\n"
+      } else {
+        expect reply == "OK\n"
+        model[to] = model[from]
+        model.swap_remove(from)
+      }
+
+      for name in Name.all {
+        expected = model.get(name).map(message => list_of([message])) else "ERR missing\n"
+        expect send("a", "HELD {name.name}\n") == expected
+      }
+    }
+  })
+}
