@@ -1,5 +1,5 @@
 #!/usr/bin/env python3
-"""Catches up mailboxes that the server stored before it had versions, and a large one on a slow link.
+"""Catches up and renames mailboxes that the server stored before it had versions, and large ones.
 
 The test runner starts this in an empty folder, and sets PROGRAM, BIN and PORT.
 """
@@ -24,8 +24,8 @@ def mailbox_of(labels):
     return b"".join(HEADER + (label.encode() * 940)[:940] + b"\n\n" for label in labels)
 
 
-def start_server():
-    command = [os.environ["PROGRAM"], "--listen", f"127.0.0.1:{PORT}", "--data", "data"]
+def start_server(data="data"):
+    command = [os.environ["PROGRAM"], "--listen", f"127.0.0.1:{PORT}", "--data", data]
     environment = {**os.environ, "TOKENS": f"acme:{TOKEN}"}
     process = subprocess.Popen(command, env=environment, stdout=subprocess.PIPE)
     assert process.stdout.readline().startswith(b"listening")
@@ -73,6 +73,20 @@ def push_as_old_client(name, labels):
             if reply != b"CONFIRMED\n":
                 return reply
         return ask(f"END {name} {len(labels)}\n".encode())
+
+
+def pull_as_old_client(name):
+    with socket.create_connection(("127.0.0.1", PORT), timeout=60) as connection:
+        replies = connection.makefile("rb")
+        connection.sendall(f"LOGIN {TOKEN}\nSTATUS {name}\n".encode())
+        assert replies.readline() == b"OK\n"
+        state, count = replies.readline().split()
+        assert state == b"WHOLE"
+        file = b""
+        for number in range(1, int(count) + 1):
+            connection.sendall(f"GET {name} {number}\n".encode())
+            file += replies.read(int(replies.readline().split()[1]))
+        return file
 
 
 def catch_up_old_mailboxes():
@@ -127,9 +141,36 @@ def catch_up_over_slow_link():
     check_versions("di", [("whole", labels), ("whole", labels[1:])])
 
 
+def rename_old_mailboxes():
+    assert client("rename", "flo", "florence") == ["renamed flo to florence"]
+    check_versions("florence", [("whole", "AB")])
+    assert pull_as_old_client("florence") == mailbox_of("AB")
+    assert push_as_old_client("florence", "ABC") == b"OK\n"
+    check_versions("florence", [("whole", "AB"), ("whole", "ABC")])
+
+    assert push_as_old_client("flo", "E") == b"OK\n"
+    check_versions("flo", [("whole", "E")])
+    client("rename", "gus", "g" * 255)
+    check_versions("g" * 255, [("partial", "A")])
+
+
+def rename_large_mailbox():
+    """Most of its messages are copies of held ones, since 100,000 new ones take minutes to push."""
+    labels = [f"{i} " for i in range(100)]
+    push("big", labels)
+    assert push("big", labels * 1_000)[0] == "version 2: 99900 added, 0 removed"
+    began = time.monotonic()
+    client("rename", "big", "large")
+    took = time.monotonic() - began
+    print(f"big: renamed in {took:.3f} s")
+    assert took < 1
+    check_versions("large", [("whole", labels), ("whole", labels * 1_000)])
+
+
 # The last server without versions wrote this, with flo whole as A B, gus partial as A, and nil empty.
 with tarfile.open(Path(__file__).with_name("before-versions.tar.xz")) as archive:
     archive.extractall()
+    archive.extractall("to-rename")
 
 server = start_server()
 try:
@@ -141,5 +182,11 @@ try:
     check_versions("flo", [("whole", "AB"), ("whole", "ABC"), ("whole", "AC")])
     check_versions("gus", [("whole", "AB"), ("whole", "ABA"), ("whole", "ABAD")])
     check_versions("nil", [("whole", ""), ("whole", "E")])
+
+    server.kill()
+    server.wait()
+    server = start_server("to-rename/data")
+    rename_old_mailboxes()
+    rename_large_mailbox()
 finally:
     server.kill()
