@@ -2,7 +2,8 @@
 import tasks
 import server/scenarios { power_loss, start }
 import ./wire {
-  download_of, keep, list_of, log_in, offer, offer_to, outline_of, send, store_pieces, with_server,
+  download_of, keep, list_of, log_in, need, offer, offer_to, outline_of, send, store_pieces,
+  with_server,
 }
 
 with scenarios
@@ -85,12 +86,30 @@ test "a connection that has used a name never reaches another mailbox by it" {
   })
 }
 
+test "a connection that has made a mailbox doesn't start another once that's renamed" {
+  with_server(() => {
+    for name in ["owner", "user"] { log_in(name) }
+
+    if each(true, false) {
+      expect offer("user", 1, outline_of([])) == "CONFIRMED\n"
+    } else {
+      expect send("user", "END ann 0\n") == "OK\n"
+    }
+
+    expect send("owner", "RENAME ann cy\n") == "OK\n"
+    expect offer("user", 1, outline_of([])) == "ERR renamed\n"
+    expect send("owner", "STATUS ann\n") == "ERR missing\n"
+  })
+}
+
 test "a connection can use a name that it found missing, or whose mailbox has come back" {
   with_server(() => {
     for name in ["owner", "user"] { log_in(name) }
 
     fill("owner", "anne", ["tea"])
     expect send("user", "STATUS anne\nSTATUS ann\n") == "WHOLE 1\nERR missing\n"
+    expect keep("user", 1, 1, []) == "OK\n" and send("user", "END ann 1\n") == "ERR conflict\n"
+    expect offer("user", 1, outline_of(["jam"])) == need(["jam"])
     expect send("owner", "RENAME anne ann\n") == "OK\n"
     expect send("user", "STATUS anne\nSTATUS ann\n") == "ERR missing\nWHOLE 1\n"
     expect send("owner", "RENAME ann anne\n") == "OK\n"

@@ -369,6 +369,10 @@ pub fn State.mailbox(self, company: Company, id: MailboxId) -> Mailbox {
   @mailboxes.get((company, id)) else fail Refusal.missing
 }
 
+pub fn State.has_mailbox(self, company: Company, id: MailboxId) -> Bool {
+  @mailboxes.has((company, id))
+}
+
 fn State.mailbox_or_empty(self, company: Company, id: MailboxId) -> Mailbox {
   @mailboxes.get((company, id)) else no_mailbox
 }
@@ -393,8 +397,8 @@ pub fn State.fail_if_renamed(self, mailbox: Handle) {
 // The two names trade ids. So no mail moves, and the old name is left with one that has no mailbox.
 pub fn State.rename(edit self, company: Company, from: MailboxName, to: MailboxName, quota: Size) {
   (id, unused) = (@id_of(company, from), @id_of(company, to))
-  if not @mailboxes.has((company, id)) { fail Refusal.missing }
-  if @mailboxes.has((company, unused)) { fail Refusal.taken }
+  if not @has_mailbox(company, id) { fail Refusal.missing }
+  if @has_mailbox(company, unused) { fail Refusal.taken }
   @charge(company, rename_cost, quota)
   @redirects.put((company, to), Redirect { id })
   @redirects.put((company, from), Redirect { id: unused })

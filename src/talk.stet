@@ -42,8 +42,9 @@ pub const options: listener.Options = listener.Options {
   memory_per_connection: 4 * limits.max_piece_size,
 }
 
-// The id that each name led to when a connection first used it. A push or a pull is many requests,
-// and mustn't go on with another mailbox that has taken the name meanwhile.
+// The mailbox that a connection first found or made under each name. A push or a pull is many
+// requests, and mustn't go on with another mailbox that has taken the name meanwhile. Names with no
+// mailbox are left out, since a client could send any number of those.
 type Opened = Map<MailboxName, MailboxId>
 
 pub fn handle_connection(edit connection: listener.Connection, tokens: config.Tokens, quota: Size) {
@@ -105,6 +106,7 @@ fn respond(
   }
 
   claim before State.id_of(_, owner, _) { owner == company }
+  claim before State.has_mailbox(_, owner, _) { owner == company }
   claim before State.mailbox(_, owner, _) { owner == company }
   claim before State.version(_, owner, _, _) { owner == company }
   claim before State.message(_, key) { key.0 == company }
@@ -150,7 +152,9 @@ fn respond(
       keep(edit connection, mailbox, place.series, place.number - count, kept, quota)
       key = mailbox.key(place.series, place.number)
       offered = parse_outline(edit connection, text, key)
-      connection.send(answer_offer(mailbox, key, offered, quota))
+      answer = answer_offer(mailbox, key, offered, quota)
+      if answer == "CONFIRMED\n" { opened[mailbox.name] = mailbox.id }
+      connection.send(answer)
     }
     :keep(first, count) => {
       kept = connection.read_exact(count * 8)
@@ -165,6 +169,7 @@ fn respond(
         state.end_version(company, mailbox.id, series, count, quota)
       })
 
+      opened[name] = mailbox.id
       connection.send("OK\n")
     }
     :rename(from, to) => {
@@ -203,10 +208,13 @@ fn respond(
 
 // There may be no such mailbox yet. It's for the write to check for a rename, in the same change.
 fn open_to_write(edit opened: Opened, company: Company, name: MailboxName) -> Handle {
-  id = opened.get_or_insert_by(
-    name,
-    () => store.read_state(database.state(), state => state.id_of(company, name)),
-  )
+  if opened.get(name) is some(id) { return Handle { company, name, id } }
+  (id, exists) = store.read_state(database.state(), state => {
+    current = state.id_of(company, name)
+    (current, state.has_mailbox(company, current))
+  })
+
+  if exists { opened[name] = id }
   Handle { company, name, id }
 }
 
