@@ -12,6 +12,14 @@ pub spec fn State.lists_piece(self, company: Company, name: Fingerprint) -> Bool
   @catalog.row((company, name)) is not none
 }
 
+pub spec fn State.stored_id(self, company: Company, name: MailboxName) -> MailboxId {
+  @redirects.row((company, name))?.id else MailboxId(name)
+}
+
+pub spec fn State.is_taken(self, company: Company, name: MailboxName) -> Bool {
+  @mailboxes.row((company, @stored_id(company, name))) is not none
+}
+
 pub spec fn State.stored_mailbox(self, company: Company, id: MailboxId) -> Mailbox {
   @mailboxes.row((company, id)) else no_mailbox
 }
@@ -65,6 +73,16 @@ pub spec fn State.is_valid(self) -> Bool {
     and @links_have_outlines()
     and @counts_are_right()
     and @versions_are_full()
+    and @names_are_apart()
+}
+
+// No two names lead to one mailbox, or would once it was made.
+spec fn State.names_are_apart(self) -> Bool {
+  every key: (Company, MailboxName) {
+    every other: MailboxName {
+      if other != key.1 { @stored_id(key.0, other) != @stored_id(key.0, key.1) }
+    }
+  }
 }
 
 // Whatever the catalog lists is stored, with that size and fingerprint.
@@ -142,7 +160,7 @@ pub proof fn new_state_is_valid() { claim State {}.is_valid() }
 // ## Nothing is lost
 
 // This state has all of an earlier one's pieces, messages and whole versions, just as they were.
-// A partial version may have grown or ended.
+// A partial version may have grown or ended, and a mailbox may have another name.
 pub spec fn State.follows(self, earlier: State) -> Bool {
   keeps_entries = every key: (Company, Fingerprint) {
     if earlier.catalog.row(key) is some(entry) { @catalog.row(key) == entry }
@@ -175,12 +193,17 @@ pub spec fn State.follows(self, earlier: State) -> Bool {
     now.newest.number >= was.newest.number and now.unlinked == was.unlinked
   }
 
+  keeps_a_name = every key: (Company, MailboxName) {
+    any name: MailboxName { @stored_id(key.0, name) == earlier.stored_id(key.0, key.1) }
+  }
+
   keeps_entries
     and keeps_contents
     and keeps_outlines
     and keeps_links
     and keeps_versions
     and keeps_mailboxes
+    and keeps_a_name
 }
 
 // So what holds across one change holds across any number of them.
@@ -257,6 +280,10 @@ pub spec fn State.agrees_with(self, other: State, company: Company) -> Bool {
       and @stored_piece(company, name) == other.stored_piece(company, name)
   }
 
+  same_names = every name: MailboxName {
+    @stored_id(company, name) == other.stored_id(company, name)
+  }
+
   same_mailboxes = every id: MailboxId {
     @mailboxes.row((company, id)) == other.mailboxes.row((company, id))
   }
@@ -276,6 +303,7 @@ pub spec fn State.agrees_with(self, other: State, company: Company) -> Bool {
   }
 
   same_pieces
+    and same_names
     and same_mailboxes
     and same_versions
     and same_messages

@@ -5,17 +5,21 @@
 // a write is made on two states that agree on the caller's share. It gives the same answer on both,
 // and they still agree. So a company gets the replies that it would get with the server to itself.
 import /share/fingerprint { Fingerprint }
+import /share/limits { MailboxName }
 import /share/outline { Outline, Part }
 import ./offers { Verified }
 import ./refusal { Refusal }
 import ./ruling
-import ./state { Company, Mailbox, MailboxId, MessageKey, Number, Piece, State, Version }
+import ./state { Company, Handle, Mailbox, MailboxId, MessageKey, Number, Piece, State, Version }
 
 // ## Reads
 
 // These are all that talk.stet makes. Add a case for each new one.
 pub type Read =
   | review(MailboxId, Number, Number, Outline)
+  | id(MailboxName)
+  | renamed(MailboxName, MailboxId)
+  | exists(MailboxId)
   | mailbox(MailboxId)
   | version(MailboxId, Number)
   | message(MailboxId, Number, Number)
@@ -27,6 +31,8 @@ type Outcome =
   | refused(Refusal)
   | needs(List<Fingerprint>)
   | verified(Outline)
+  | id(MailboxId)
+  | exists(Bool)
   | mailbox(Mailbox)
   | version(Version)
   | message(Outline)
@@ -43,6 +49,12 @@ fn read_of(state: State, company: Company, request: Read) -> Outcome {
       :needs(names) => :needs(names)
       :complete(verified) => :verified(verified.outline)
     }
+    :id(name) => :id(state.id_of(company, name))
+    :renamed(name, id) => {
+      state.fail_if_renamed(Handle { company, name, id })
+      :done
+    }
+    :exists(id) => :exists(state.has_mailbox(company, id))
     :mailbox(id) => :mailbox(state.mailbox(company, id))
     :version(id, number) => :version(state.version(company, id, number))
     :message(id, series, number) => :message(state.message((company, id, series, number)))
@@ -158,4 +170,18 @@ pub fn ending_depends_on_no_other_company(
 
   first = refusal_of(() => one.end_version(company, id, series, count, quota))
   first == refusal_of(() => two.end_version(company, id, series, count, quota))
+}
+
+pub fn renaming_depends_on_no_other_company(
+  edit one: State,
+  edit two: State,
+  company: Company,
+  from: MailboxName,
+  to: MailboxName,
+  quota: Size,
+) -> Bool fails nothing {
+  claim if are_alike(old one, old two, company) { result and one.agrees_with(two, company) }
+
+  first = refusal_of(() => one.rename(company, from, to, quota))
+  first == refusal_of(() => two.rename(company, from, to, quota))
 }

@@ -171,7 +171,8 @@ pub fn Piece.new(name: Fingerprint, take bytes: List<u8>) -> Piece {
 // Does nothing if the company already holds the piece.
 pub fn State.add_piece(edit self, company: Company, piece: Piece, quota: Size) {
   claim if (old self).is_valid() { @differs_only_for(old self, company) }
-  claim identical(@outlines, old @outlines)  // Only `confirm` saves an outline.
+  claim identical(@outlines, old @outlines)    // Only `confirm` saves an outline.
+  claim identical(@redirects, old @redirects)  // Only `rename` changes a name.
   claim if succeeds { @lists_piece(company, piece.name) }
   claim if succeeds and not (old self).lists_piece(company, piece.name) {
     @stored_piece(company, piece.name) == piece.bytes
@@ -265,6 +266,7 @@ pub type Receipt {
 
 pub fn State.confirm(edit self, verified: Verified, quota: Size) -> Receipt {
   claim if (old self).is_valid() { @differs_only_for(old self, verified.key.0) }
+  claim identical(@redirects, old @redirects)  // Only `rename` changes a name.
   claim if succeeds {
     result.key == verified.key
       and result.message == verified.outline.message
@@ -317,7 +319,8 @@ pub fn State.keep(edit self, key: MessageKey, outline: Number, size: Int, quota:
   claim if (old self).is_valid() { @differs_only_for(old self, key.0) }
   claim if succeeds { @follows(old self) }
   claim if succeeds and (old self).is_valid() { @is_valid() }
-  claim identical(@outlines, old @outlines)  // Only `confirm` saves an outline.
+  claim identical(@outlines, old @outlines)    // Only `confirm` saves an outline.
+  claim identical(@redirects, old @redirects)  // Only `rename` changes a name.
   claim if succeeds { @stored_link(key) == outline }
   claim if succeeds and (old self).stored_link(key) is none {
     @stored_mailbox(key.0, key.1).newest.has(key)
@@ -348,6 +351,7 @@ pub fn State.keep_all(edit self, first: MessageKey, kept: [(Number, Int)], quota
   claim identical(@outlines, old @outlines)
     and identical(@catalog, old @catalog)
     and identical(@contents, old @contents)
+    and identical(@redirects, old @redirects)
 
   (company, id, series, start) = first
   for i, (outline, size) in kept {
@@ -380,6 +384,8 @@ fn State.mailbox_or_empty(self, company: Company, id: MailboxId) -> Mailbox {
 // ## Names
 
 pub fn State.id_of(self, company: Company, name: MailboxName) -> MailboxId {
+  claim result == @stored_id(company, name)
+
   @redirects.get((company, name))?.id else MailboxId(name)
 }
 
@@ -396,6 +402,28 @@ pub fn State.fail_if_renamed(self, mailbox: Handle) {
 
 // The two names trade ids. So no mail moves, and the old name is left with one that has no mailbox.
 pub fn State.rename(edit self, company: Company, from: MailboxName, to: MailboxName, quota: Size) {
+  claim if (old self).is_valid() { @differs_only_for(old self, company) }
+  claim if not (old self).is_taken(company, from) {
+    fails Refusal.missing
+  } else if (old self).is_taken(company, to) {
+    fails Refusal.taken
+  } else {
+    succeeds or fails Refusal.quota
+  }
+
+  claim if fails { identical(self, old self) }
+  claim if succeeds {
+    @stored_id(company, to) == (old self).stored_id(company, from) and not @is_taken(company, from)
+  }
+
+  // No mailbox's rows change, and every other one keeps its name.
+  claim identical(self, State { ..old self, redirects: @redirects, usage: @usage })
+  claim every name: MailboxName {
+    if name != from and ((old self).is_taken(company, name) or name != to) {
+      @stored_id(company, name) == (old self).stored_id(company, name)
+    }
+  }
+
   (id, unused) = (@id_of(company, from), @id_of(company, to))
   if not @has_mailbox(company, id) { fail Refusal.missing }
   if @has_mailbox(company, unused) { fail Refusal.taken }
@@ -460,7 +488,8 @@ pub fn State.end_version(
   quota: Size,
 ) {
   claim if (old self).is_valid() { @differs_only_for(old self, company) }
-  claim identical(@outlines, old @outlines)  // Only `confirm` saves an outline.
+  claim identical(@outlines, old @outlines)    // Only `confirm` saves an outline.
+  claim identical(@redirects, old @redirects)  // Only `rename` changes a name.
   claim identical(@links, old @links)
   claim if succeeds {
     newest = @stored_mailbox(company, id).newest

@@ -106,6 +106,7 @@ fn respond(
   }
 
   claim before State.id_of(_, owner, _) { owner == company }
+  claim before State.fail_if_renamed(_, mailbox) { mailbox.company == company }
   claim before State.has_mailbox(_, owner, _) { owner == company }
   claim before State.mailbox(_, owner, _) { owner == company }
   claim before State.version(_, owner, _, _) { owner == company }
@@ -113,6 +114,31 @@ fn respond(
   claim before State.outline(_, owner, _, _) { owner == company }
   claim before State.restore_part(_, owner, _) { owner == company }
   claim before offers.review(_, key, _) { key.0 == company }
+
+  // A write goes to the mailbox that has the request's name at the moment of the change.
+  claim before State.confirm(state, verified, _) {
+    request is :offer(place, _, _) and verified.key.1 == state.stored_id(company, place.mailbox)
+  }
+
+  claim before State.keep_all(state, key, _, _) {
+    request is :offer(place, _, _) | :keep(place, _)
+      and key.1 == state.stored_id(company, place.mailbox)
+  }
+
+  claim before State.end_version(state, _, id, _, _, _) {
+    request is :end(name, _, _) and id == state.stored_id(company, name)
+  }
+
+  // A name goes on meaning the mailbox that it first did here, unless this is its rename.
+  claim every name, id in old opened {
+    opened.get(name) == id or (request is :rename(from, to) and (name == from or name == to))
+  }
+
+  claim before send_message(_, key) {
+    request is :get(place) and ((old opened).get(place.mailbox) else key.1) == key.1
+  }
+
+  claim if succeeds and request is :get(place) { opened.has(place.mailbox) }
 
   // An offer is answered for the place that it named, and the outline that followed.
   claim before answer_offer(mailbox, key, offered, _) {
@@ -123,10 +149,9 @@ fn respond(
   }
 
   claim before send_message(_, key) {
-    request is :get(place)
-      and any State.id_of(_, _, name) returned id {
-        name == place.mailbox and key == (company, id, place.series, place.number)
-      }
+    request is :get(place) and any open_to_read(_, _, name) returned found {
+      name == place.mailbox and key == (company, found.0.id, place.series, place.number)
+    }
   }
 
   // A write gets its reply only after it's done.
@@ -208,6 +233,11 @@ fn respond(
 
 // There may be no such mailbox yet. It's for the write to check for a rename, in the same change.
 fn open_to_write(edit opened: Opened, company: Company, name: MailboxName) -> Handle {
+  claim before State.id_of(_, owner, asked) { owner == company and asked == name }
+  claim if succeeds { result.company == company and result.name == name }
+  claim if (old opened).get(name) is some(first) { succeeds and result.id == first }
+  claim every used, id in old opened { opened.get(used) == id }
+
   if opened.get(name) is some(id) { return Handle { company, name, id } }
   (id, exists) = store.read_state(database.state(), state => {
     current = state.id_of(company, name)
@@ -220,6 +250,17 @@ fn open_to_write(edit opened: Opened, company: Company, name: MailboxName) -> Ha
 
 // The rest of the request reads by the id, so a rename can't change mailboxes partway through it.
 fn open_to_read(edit opened: Opened, company: Company, name: MailboxName) -> (Handle, Mailbox) {
+  claim before State.id_of(_, owner, asked) { owner == company and asked == name }
+  claim if succeeds {
+    opened.get(name) == result.0.id and (result.0.company, result.0.name) == (company, name)
+  }
+
+  claim if succeeds {
+    any State.id_of(_, _, _) returned current { result.0.id == current }
+  }
+
+  claim every used, id in old opened { opened.get(used) == id }
+
   (id, found) = store.read_state(database.state(), state => {
     current = state.id_of(company, name)
     (current, state.mailbox(company, current))
@@ -312,7 +353,12 @@ fn keep(
   kept: [u8],
   quota: Size,
 ) {
-  claim before State.keep_all(_, key, _, _) { key == mailbox.key(series, first) }
+  claim before State.keep_all(state, key, _, _) {
+    key == mailbox.key(series, first) and state.stored_id(mailbox.company, mailbox.name) == key.1
+  }
+
+  claim before State.id_of(_, owner, _) { owner == mailbox.company }
+  claim before State.fail_if_renamed(_, checked) { checked == mailbox }
   claim before State.keep(_, key, _, _, _) { key.0 == mailbox.company }
   claim if succeeds and not kept.is_empty() { saved_state.Database.change returned _ }
 
@@ -364,7 +410,12 @@ fn answer_offer(mailbox: Handle, key: MessageKey, offered: Outline, quota: Size)
     was_found or was_saved
   }
 
-  claim before State.confirm(_, verified, _) { verified.key == key }
+  claim before State.confirm(state, verified, _) {
+    verified.key == key and state.stored_id(mailbox.company, mailbox.name) == mailbox.id
+  }
+
+  claim before State.id_of(_, owner, _) { owner == mailbox.company }
+  claim before State.fail_if_renamed(_, checked) { checked == mailbox }
 
   verdict = store.read_state(database.state(), state => {
     state.fail_if_renamed(mailbox)
