@@ -16,6 +16,7 @@ The client offers each message as an *outline*, which has fingerprints in place 
     cmp ann.mbox restored.mbox
     out/client --server 127.0.0.1:9000 versions ann
     out/client --server 127.0.0.1:9000 pull ann --version 1 --out earlier.mbox
+    out/client --server 127.0.0.1:9000 rename ann ann-left
 
 If a push is cut off, run it again, and it carries on. Run several at once to move several mailboxes.
 
@@ -29,6 +30,11 @@ A version is *partial*, with just the file's first messages, until its push fini
 `pull` gives the newest version, or the one that `--version` names, and `--message` counts within that. A partial version needs `--partial` or `--message`. `versions` prints each one's number, state, messages and bytes, as in `2 whole 4999 760000000`.
 
 **Upgrading.** Start the new server on the old data, and each mailbox is version 1. Take a backup first, since the old server can't open the data afterward. The old client goes on working with a mailbox that has only grown, and is refused any other. The new client needs the new server.
+
+## Renaming
+`rename anne ann` prints `renamed anne to ann`. The mailbox keeps all of its versions, and `anne` is free for another. It fails and changes nothing if there's no `anne`, if `ann` is taken, or if the quota lacks room for the 1,000 bytes that it counts for. No mail is sent or moved, so it's as quick for any size. If the connection is lost, `versions` shows which name the mailbox has.
+
+A push or a pull of that mailbox that's still running fails, so run it again with the new name. Earlier clients use a renamed mailbox like any other, but an earlier server won't start on data that has had a rename.
 
 ## Copies that are sent again
 These are restored exactly, but are sent although the attachment is held.
@@ -54,11 +60,14 @@ Messages are written to a *series*, which is a list that only grows, and a versi
 | `LIST mailbox version` | `MESSAGES count`, and a line `size fingerprint` for each of its messages |
 | `HELD mailbox` | The same, for the messages of all its versions. A message's place in this list never changes, and is its *held number*, which is sent as 8 bytes, big-endian |
 | `GET mailbox number series` | `MESSAGE size fingerprint`, and then the bytes |
+| `RENAME old new` | `OK`, once the new name is on disk. It's `ERR missing` if there's no mailbox `old`, and otherwise `ERR taken` if there's a mailbox `new` |
 | `STATUS mailbox`, for old clients | `WHOLE count` or `PARTIAL count` for the newest version, or `ERR old_client` if its series isn't 1 |
 
 An old client leaves out `series` and `kept`, which are then 1 and 0.
 
-Any request may get `ERR word` instead. src/refusal.stet explains the words that leave the connection open. It's closed after `denied`, `syntax`, `busy` and `down`, which means that the store failed and a write may or may not have happened. Every request is safe to repeat.
+Once a connection has found or made a mailbox under a name, it never reaches another by that name. If a different connection renames the mailbox, requests with that name get `ERR renamed`, except that a read gets `ERR missing` while nothing has the name. Connect again to use the name afresh. A `RENAME` takes the names as they stand, and if it succeeds, its own connection can use both.
+
+Any request may get `ERR word` instead. src/refusal.stet explains the words that leave the connection open. It's closed after `denied`, `syntax`, `busy` and `down`, which means that the store failed and a write may or may not have happened. Every request is safe to repeat, though a `RENAME` that has happened is refused the second time.
 
 An outline is a line with the message's fingerprint, and then a line for each of its parts. Each line ends with LF.
 
@@ -76,6 +85,9 @@ A message may have 256 MiB and 32,768 parts, a part or a piece 1 MiB, an outline
 - No request changes or removes a stored piece or a confirmed message, or leaves a message that no version counts. A piece is stored only under its own fingerprint.
 - No request changes or removes a whole version, or a partial one that has been overtaken. Every version has each of the messages that it counts, and they stay the same whatever is pushed afterward.
 - A change that keeps held messages gives each the outline that it was asked to, in order, and only one that the same mailbox has. One that ends a version leaves it whole, with the series and count that it was given.
+- A rename is refused as `missing` just when the old name has no mailbox, and otherwise as `taken` just when the new one has. Else only the quota or a failure of the store can stop it, and one that's refused changes nothing. One that succeeds leaves that very mailbox under the new name and none under the old. It changes no mailbox's contents, and no other mailbox's name.
+- No request leaves a mailbox with no name or with two. A message or an `END` is only saved to the mailbox that has the request's name at that moment.
+- A download is from the mailbox that has its name, and once a connection has downloaded from one, it gets no other's messages by that name, unless it renames from or to that name itself.
 - After its header, a download sends each of the saved message's parts once, in order, and with that part's fingerprint.
 - It never asks for a piece that the company holds, or for a part that it can already restore. It doesn't accept a part with a wrong recipe until it holds the literal bytes, and it asks for those once no other piece is missing, unless it refuses the offer.
 - The next message of the newest series, or the first of the next series, passes its review if the held pieces restore it, and then only the quota, another client taking its number or starting a series, or a failure of the store can stop the save.
@@ -90,7 +102,7 @@ A message may have 256 MiB and 32,768 parts, a part or a piece 1 MiB, an outline
 **Where the proofs stop:**
 - They compare fingerprints. That the bytes are the same rests on nobody finding two texts with one SHA-256.
 - They take the store's word that a save is on disk, that rows read back as they were written, and that each change or read starts from the changes before it. That's what carries a review's finding over to its save, and to later downloads.
-- They're about the four writes and six reads that src/privacy.stet lists, so a new one has to be added there. A `KEEP` is one of those writes for each message, and a listing is a run of those reads.
+- They're about the five writes and nine reads that src/privacy.stet lists, so a new one has to be added there. A `KEEP` is one of those writes for each message, and a listing is a run of those reads.
 - They start from an empty store. That data from before versions is as sound once it's upgraded is only tested.
 - Companies share one machine. The proof of privacy leaves out timing, panics, a full disk and a busy server.
 - They say nothing of how requests and replies are spelled, of checking a token, or of the client's side of the conversation.
@@ -104,8 +116,9 @@ A message may have 256 MiB and 32,768 parts, a part or a piece 1 MiB, an outline
 - The text of requests, outlines and replies, tokens, and the amounts that count against a quota. A generated test compares two companies' replies with a plain model of each.
 - That `STORED` and `OK` follow the change that was asked for, what `STATUS`, `VERSIONS`, `LIST` and `HELD` say, and a download's header. The proofs only say that some change succeeded before each of the first two.
 - That a push's version equals its file, even when pushes overlap, and that a pull asks for just that version's messages. The same goes for `--replace`, the counts of added and removed, and what a catch-up costs. A generated test compares runs of pushes, some cut off, with a plain model of the rules.
+- That a connection's listings and writes keep to the mailbox that it first used, as its downloads do. So it's only tested that a push which meets a rename adds to no other mailbox.
 - What an old client gets.
 - That the client resumes, and sends literal bytes when it's asked to.
-- Surviving crashes, power losses, a full disk, and many requests when memory is short.
+- Surviving crashes, in a rename too, power losses, a full disk, and many requests when memory is short.
 
-On one machine, a new message of 256 MiB was pushed in 4.5 s, and to another mailbox in 2.4 s with 175 KB sent. The server used under 50 MB for that, and the client 520 MB. One connection moves about 1,000 small messages a second. Each new message takes two round trips, so use several over a long link. A mailbox of 100,000 messages that had lost its first was caught up in 1.4 s, with 800 KB sent. A push receives about 70 bytes for each message that the mailbox holds, and as much for each in its newest version.
+On one machine, a new message of 256 MiB was pushed in 4.5 s, and to another mailbox in 2.4 s with 175 KB sent. The server used under 50 MB for that, and the client 520 MB. One connection moves about 1,000 small messages a second. Each new message takes two round trips, so use several over a long link. A mailbox of 100,000 messages that had lost its first was caught up in 1.4 s, with 800 KB sent, and one of that size was renamed in 10 ms. A push receives about 70 bytes for each message that the mailbox holds, and as much for each in its newest version.
