@@ -80,45 +80,45 @@ A message may have 256 MiB and 32,768 parts, a part or a piece 1 MiB, an outline
 
 ## How we know that it works
 **Proved of the server:**
-- It saves an outline only if the company's stored pieces restore every part, and the parts add up to the offered fingerprint. That stays true, with the same bytes, whatever is stored afterward.
-- It says `CONFIRMED` only after finding a message with the offered fingerprint under the offered number, or after a save that succeeded and left one there.
-- No request changes or removes a stored piece or a confirmed message, or leaves a message that no version counts. A piece is stored only under its own fingerprint.
-- No request changes or removes a whole version, or a partial one that has been overtaken. Every version has each of the messages that it counts, and they stay the same whatever is pushed afterward.
-- A change that keeps held messages gives each the outline that it was asked to, in order, and only one that the same mailbox has. One that ends a version leaves it whole, with the series and count that it was given.
-- A rename is refused as `missing` just when the old name has no mailbox, and otherwise as `taken` just when the new one has. Else only the quota or a failure of the store can stop it, and one that's refused changes nothing. One that succeeds leaves that very mailbox under the new name and none under the old. It changes no mailbox's contents, and no other mailbox's name.
-- No request leaves a mailbox with no name or with two. A message or an `END` is only saved to the mailbox that has the request's name at that moment.
-- A download is from the mailbox that has its name, and once a connection has downloaded from one, it gets no other's messages by that name, unless it renames from or to that name itself.
-- After its header, a download sends each of the saved message's parts once, in order, and with that part's fingerprint.
-- It never asks for a piece that the company holds, or for a part that it can already restore. It doesn't accept a part with a wrong recipe until it holds the literal bytes, and it asks for those once no other piece is missing, unless it refuses the offer.
-- The next message of the newest series, or the first of the next series, passes its review if the held pieces restore it, and then only the quota, another client taking its number or starting a series, or a failure of the store can stop the save.
-- Each request reaches the stored data only as the company whose token was accepted. What it reads, what it writes and whether it's refused don't depend on any other company's data.
-- Its code for parsing requests and outlines and for following recipes can't overflow or index out of range. `stet release` proves this one.
+- It saves a message only if the company's stored pieces restore it, with the fingerprint that was offered. It restores to the same bytes whatever is stored afterward.
+- It says `CONFIRMED` only once a message with the offered fingerprint is saved under the offered number.
+- No request changes or removes a stored piece or a confirmed message, and every confirmed message is in some version. A piece is stored only under its own fingerprint.
+- No request changes or removes a whole version, or a partial one that has been overtaken. A version has every message that it counts, and those never change.
+- A rename is refused as `missing` just when the old name has no mailbox, and otherwise as `taken` just when the new one has. Apart from those, only the quota or a failure of the store can stop it. A refused rename changes nothing.
+- A rename that succeeds leaves that very mailbox under the new name, and none under the old. It changes no mail, and no other mailbox's name.
+- Every mailbox always has just one name. A message or an `END` is only saved to the mailbox that has the request's name at that moment.
+- A download is from the mailbox that had the name when it began. If it finishes, it has sent each of the message's parts once, in order, and with the right fingerprint.
+- It never decides that it needs a piece that the company holds, or a part that it can already restore.
+- It doesn't accept a part with a wrong recipe until it holds the literal bytes. Once no other piece is missing, it decides that it needs those, or else refuses the offer.
+- If the held pieces restore the message that's next in order, it decides to save it. Then only the quota, another client's push or rename, or a failure of the store can stop the save.
+- A request reaches only the data of the company whose token was accepted. What it reads, what it writes and whether it's refused don't depend on any other company's data.
+- Parsing requests and outlines and following recipes can't overflow or index out of range. `stet release` proves this one.
 
 **Proved of the client:**
 - A message's outline has that message's fingerprint, and its parts cover all of it, in order. The client has each part's piece and its literal bytes, under the right fingerprints.
-- The runs that it makes for a stretch of base64 or quoted-printable turn the decoded content back into every byte of that stretch, whatever its wrapping, padding or stray characters.
-- Given the newest version's fingerprints and the file's, it decides on `unchanged` just when that version is whole and they're equal. Otherwise it skips that version's messages if the file begins with them all, and else starts the next series from the top. Fetching those lists and acting on the decision are only tested.
+- When it works out a recipe for base64 or quoted-printable, that gives back every byte of the text, whatever its wrapping, padding or stray characters.
+- It decides on `unchanged` just when the newest version is whole and has the same messages as the file. Otherwise it skips that version's messages if the file begins with them all, and else starts the next series from the top. Fetching the two lists of messages and acting on the decision are only tested.
 
 **Where the proofs stop:**
 - They compare fingerprints. That the bytes are the same rests on nobody finding two texts with one SHA-256.
-- They take the store's word that a save is on disk, that rows read back as they were written, and that each change or read starts from the changes before it. That's what carries a review's finding over to its save, and to later downloads.
-- They're about the five writes and nine reads that src/privacy.stet lists, so a new one has to be added there. A `KEEP` is one of those writes for each message, and a listing is a run of those reads.
+- They trust the store: that a save is on disk, that data reads back as it was written, and that each request sees the saves before it.
+- They cover the five kinds of write and nine kinds of read that src/privacy.stet lists, so a new kind has to be added there.
 - They start from an empty store. That data from before versions is as sound once it's upgraded is only tested.
 - Companies share one machine. The proof of privacy leaves out timing, panics, a full disk and a busy server.
-- They say nothing of how requests and replies are spelled, of checking a token, or of the client's side of the conversation.
 
 **Checked as it runs:**
-- The store refuses any change that saves a message whose pieces aren't all held.
+- The store refuses to save a message whose pieces aren't all held.
 - The server compares each part's fingerprint before it sends it, and the client compares each message's before it keeps the file.
 
 **Only tested:**
-- Splitting mbox files, noticing that one changed during its push, finding the attachments in a message, and that each way of writing an attachment gives the same pieces. Skipping repeats depends on those.
-- The text of requests, outlines and replies, tokens, and the amounts that count against a quota. A generated test compares two companies' replies with a plain model of each.
-- That `STORED` and `OK` follow the change that was asked for, what `STATUS`, `VERSIONS`, `LIST` and `HELD` say, and a download's header. The proofs only say that some change succeeded before each of the first two.
+- Splitting mbox files, and noticing that one changed during its push.
+- Finding a message's attachments, and that each way of writing one gives the same pieces. Skipping repeats depends on those.
+- Tokens, the amounts that count against a quota, and the text of requests, outlines and replies. That includes the pieces that a `NEED` lists, a download's header, and what `STATUS`, `VERSIONS`, `LIST` and `HELD` say. A generated test compares two companies' replies with a plain model of each.
+- That a good `PIECE`, `KEEP` or `END` is accepted, and that `STORED` or `OK` means that the request was carried out as it was sent. The code that saves held messages or ends a version is proved to do as it's told, but not to be told the request's numbers.
 - That a push's version equals its file, even when pushes overlap, and that a pull asks for just that version's messages. The same goes for `--replace`, the counts of added and removed, and what a catch-up costs. A generated test compares runs of pushes, some cut off, with a plain model of the rules.
-- That a connection's listings and writes keep to the mailbox that it first used, as its downloads do. So it's only tested that a push which meets a rename adds to no other mailbox.
+- That a push or a pull which meets a rename keeps to its own mailbox. The tests only cover a rename that comes after the client's first request about the mailbox. A download is proved to keep to the mailbox that its connection remembers, but not that the connection goes on remembering it.
 - What an old client gets.
-- That the client resumes, and sends literal bytes when it's asked to.
+- The client's side of the conversation, such as resuming, and sending literal bytes when it's asked to.
 - Surviving crashes, in a rename too, power losses, a full disk, and many requests when memory is short.
 
 On one machine, a new message of 256 MiB was pushed in 4.5 s, and to another mailbox in 2.4 s with 175 KB sent. The server used under 50 MB for that, and the client 520 MB. One connection moves about 1,000 small messages a second. Each new message takes two round trips, so use several over a long link. A mailbox of 100,000 messages that had lost its first was caught up in 1.4 s, with 800 KB sent, and one of that size was renamed in 10 ms. A push receives about 70 bytes for each message that the mailbox holds, and as much for each in its newest version.
