@@ -1,7 +1,7 @@
 // These tests push and rename mailboxes with the real client, and pull their versions back.
 import tasks
 import server/scenarios {
-  CommandResult, close, host, kill, listen_at, power_loss, start, write_bytes,
+  CommandResult, close, host, kill, listen_at, power_loss, start, wait, write_bytes,
 }
 import /share/fingerprint
 import /share/samples { base64_lines, in_mbox, mail_with, noise }
@@ -322,6 +322,48 @@ test "a push whose mailbox is renamed fails, adds to no other, and is finished u
     interrupt_with_rename("push bo file", each(2..=last_trip))
     expect push("bo-left", file).exit_code == 0
     expect versions("bo-left") == "1 whole 2 2000\n2 whole 3 3000\n" and pull("bo-left") == file
+  })
+}
+
+// Holds the push at its file, which is called "file", while another machine renames mailboxes.
+fn push_across_renames(arguments: Str, renames: [Str]) {
+  host("desk").set_disk_fault(:stalled("file"))
+  command = "TOKEN={token} --server server:8090"
+  running = host("desk").start_command("{command} push {arguments}", program: "client")
+  wait(1s)
+  for names in renames {
+    expect host("office").run_command("{command} rename {names}", program: "client").exit_code == 0
+  }
+
+  host("desk").set_disk_fault(:ok)
+  expect running.wait_for_exit(10s) == 1 and running.stderr().contains("check the name")
+}
+
+test "a push that's reading its file doesn't go on with the mailbox that takes its name" {
+  with_server(() => {
+    (theirs, options) = each(("E", "--replace"), ("", ""))
+    expect push("bo", mailbox_of("BCD")).exit_code == 0
+    expect push("new-bo", mailbox_of(theirs)).exit_code == 0
+    host("desk").write_file("file", mailbox_of("BCDA"))
+
+    push_across_renames("bo file {options}", ["bo bo-left", "new-bo bo"])
+    expect versions("bo") == "1 whole {theirs.size} {theirs.size * 1_000}\n"
+    expect versions("bo-left") == "1 whole 3 3000\n"
+    expect change_of(push("bo-left", mailbox_of("BCDA"))) == "version 2: 1 added, 0 removed"
+  })
+}
+
+test "a push that's reading its file doesn't make a second mailbox, or join one at a free name" {
+  with_server(() => {
+    expect push("bo", mailbox_of("BCD")).exit_code == 0
+    host("desk").write_file("file", mailbox_of("BCDA"))
+    push_across_renames("bo file", ["bo bo-left"])
+    expect error_of("versions bo") == error_of("versions nobody")
+    expect change_of(push("bo", mailbox_of("E"))) == "version 1: 1 added, 0 removed"
+
+    expect push("new-cy", mailbox_of("E")).exit_code == 0
+    push_across_renames("cy file --replace", ["new-cy cy"])
+    expect versions("cy") == "1 whole 1 1000\n"
   })
 }
 
