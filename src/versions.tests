@@ -79,8 +79,8 @@ test "each version is listed, and can be pulled by its number" {
 }
 
 // Stands between the two programs, and cuts the link at the first request that `cuts` picks.
-// Returns the number of round trips and the exit code. The scene has to listen for "client" first.
-fn relay(arguments: Str, cuts: fn(Int, [u8]) -> Bool) -> (Int, Int) {
+// Returns the number of round trips and how it ended. The scene has to listen for "client" first.
+fn relay(arguments: Str, cuts: fn(Int, [u8]) -> Bool) -> (Int, CommandResult) {
   command = "TOKEN={token} --server server:9000 {arguments}"
   running = host("desk").start_command(command, program: "client")
   var reply = List<u8>(), trips = 0
@@ -93,7 +93,8 @@ fn relay(arguments: Str, cuts: fn(Int, [u8]) -> Bool) -> (Int, Int) {
 
   close("client")
   close("server")
-  (trips, running.wait_for_exit(1s) else panic("the client didn't exit"))
+  exit_code = running.wait_for_exit(1s) else panic("the client didn't exit")
+  (trips, CommandResult { exit_code, stdout: running.stdout(), stderr: running.stderr() })
 }
 
 fn relay_push(mailbox: Str, file: [u8], cuts: fn(Int, [u8]) -> Bool, options: Str = "") -> Int {
@@ -291,7 +292,7 @@ fn interrupt_with_rename(arguments: Str, trip: Int) {
   expect push("bo", mailbox_of("AB")).exit_code == 0
   expect push("cy", mailbox_of("CD")).exit_code == 0
   is_name_reused = each(true, false)
-  (trips_made, exit_code) = relay(arguments, (trips, _) => {
+  (trips_made, ended) = relay(arguments, (trips, _) => {
     if trips == trip {
       rename("bo", "bo-left")
       if is_name_reused { rename("cy", "bo") }
@@ -300,7 +301,7 @@ fn interrupt_with_rename(arguments: Str, trip: Int) {
     false
   })
 
-  expect trips_made > trip and exit_code == 1
+  expect trips_made > trip and ended.exit_code == 1
   expect versions("bo") == if is_name_reused { "1 whole 2 2000\n" } else { "" }
   expect pull(if is_name_reused { "bo" } else { "cy" }) == mailbox_of("CD")
 }
@@ -364,6 +365,46 @@ test "a push that's reading its file doesn't make a second mailbox, or join one 
     expect push("new-cy", mailbox_of("E")).exit_code == 0
     push_across_renames("cy file --replace", ["new-cy cy"])
     expect versions("cy") == "1 whole 1 1000\n"
+  })
+}
+
+table Mail | letters: Str {
+  empty    | ""
+  kept     | "AB"
+  grown    | "ABE"
+  other    | "CD"
+}
+
+// The server only knows a push by its requests, so a rename before each of them stands for one at
+// any moment after the first reply. `mine` leaves the name `bo`, and `theirs` takes it.
+test "once a push has connected, any rename from or to its name stops it" {
+  set_time_limit(120s)
+  (mine, theirs): (Mail?, Mail?) = each(
+    (:kept, none),
+    (:kept, each(Mail.empty, Mail.kept, Mail.other)),
+    (none, each(Mail.empty, Mail.kept)),
+  )
+  (file, trip) = (each(Mail.empty, Mail.kept, Mail.grown), each(1..=8))
+  with_server(() => {
+    listen_at("client", 9000)
+    for (name, mail) in [("bo", mine), ("cy", theirs)] {
+      if mail is some(held) { expect push(name, mailbox_of(held.letters)).exit_code == 0 }
+    }
+
+    expected = versions("cy")
+    host("desk").write_file("file", mailbox_of(file.letters))
+    (trips_made, ended) = relay("push bo file --replace", (trips, _) => {
+      if trips == trip {
+        if versions("bo") != "" { rename("bo", "bo-left") }
+        if theirs is not none { rename("cy", "bo") }
+      }
+
+      false
+    })
+
+    if trips_made <= trip { return }  // It was over by then.
+    expect ended.exit_code == 1 and ended.stderr.contains("check the name")
+    expect versions("bo") == expected
   })
 }
 
