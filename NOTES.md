@@ -13,6 +13,7 @@ None.
 7. A whole version never changes. It pulls as exactly the file that its push read, never a mix, whatever is pushed or renamed meanwhile and whenever the server crashes.
 8. A rename happens completely or not at all, even if the server crashes. The mailbox is under just one of the two names, and under the new one if I was told so.
 9. A rename never replaces a mailbox, or joins two.
+10. Once my push has connected, it never goes on with another mailbox that has taken my mailbox's name.
 
 ## Other rules
 - A push changes nothing if the newest version is whole and equals the file, even at the quota. It carries on a partial newest version if the file begins with all of its messages. Otherwise it makes the next version, and an overtaken partial one stays partial.
@@ -25,7 +26,7 @@ None.
 - A mailbox has only grown if each version began with all of the one before. So once a push of any other file has stored a message, the client from before versions is refused that mailbox for good.
 - A renamed mailbox has all of its versions under the new name, for every client, and pushes go on from them at the usual cost. The old name is then as free as one that was never used.
 - A rename fails as `missing` if the company has no such mailbox, and otherwise as `taken` if it has one with the new name, even an empty one or the same one. Only then does the quota matter. It sends no mail, and takes under a second at any size.
-- A rename doesn't wait for a push or a pull of that mailbox. Those fail at their next request about it, and never go on with another mailbox that has taken the name. What the push had stored is under the new name.
+- A rename doesn't wait for a push or a pull of that mailbox. Those fail at their next request about it, and never go on with another mailbox that has taken the name. That includes a push that's still reading its file, and one whose name was free until a rename took it. The push says to check the name, and what it had stored is under the new name.
 - Content is shared within a company, which has one token for all of its mailboxes. Its connections aren't capped, so it can hold them all, of which there are 128 for each GiB of memory.
 - Nothing is deleted, not even a piece whose message was never confirmed.
 - A message's own `Content-Length` is trusted when it ends just at a separator line. So a sender who guesses the next message's size can make the two count as one, though no byte is lost.

@@ -34,7 +34,7 @@ A version is *partial*, with just the file's first messages, until its push fini
 ## Renaming
 `rename anne ann` prints `renamed anne to ann`. The mailbox keeps all of its versions, and `anne` is free for another. It fails and changes nothing if there's no `anne`, if `ann` is taken, or if the quota lacks room for the 1,000 bytes that it counts for. No mail is sent or moved, so it's as quick for any size. If the connection is lost, `versions` shows which name the mailbox has.
 
-A push or a pull of that mailbox that's still running fails, so run it again with the new name. Earlier clients use a renamed mailbox like any other, but an earlier server won't start on data that has had a rename.
+A push or a pull of that mailbox that's still running fails, so run it again with the new name. So does a push that was going to make a mailbox under the new name. Earlier clients use a renamed mailbox like any other, but an earlier server won't start on data that has had a rename.
 
 ## Copies that are sent again
 These are restored exactly, but are sent although the attachment is held.
@@ -52,6 +52,7 @@ Messages are written to a *series*, which is a list that only grows, and a versi
 | Request | Reply |
 |-|-|
 | `LOGIN token`, which has to come first | `OK` |
+| `OPEN mailbox`, at most once | `OK`. The connection then keeps to the mailbox that has that name, or to the one that a write makes there if it's free. A push sends this along with its `LOGIN` |
 | `OFFER mailbox number size series kept`, and then `kept` held numbers and an outline of that size | `CONFIRMED`, or `NEED count` and a line with each missing piece's fingerprint. Send those, and offer it again. The held messages come just before this one, and are confirmed first, as by `KEEP`. They stay so even if the outline is refused |
 | `PIECE fingerprint size`, and then the bytes | `STORED`, once they're on disk |
 | `KEEP mailbox number count series`, and then `count` held numbers | `OK`, once those held messages are confirmed as message `number` and the ones after it |
@@ -63,9 +64,9 @@ Messages are written to a *series*, which is a list that only grows, and a versi
 | `RENAME old new` | `OK`, once the new name is on disk. It's `ERR missing` if there's no mailbox `old`, and otherwise `ERR taken` if there's a mailbox `new` |
 | `STATUS mailbox`, for old clients | `WHOLE count` or `PARTIAL count` for the newest version, or `ERR old_client` if its series isn't 1 |
 
-An old client leaves out `series` and `kept`, which are then 1 and 0.
+An old client leaves out `series` and `kept`, which are then 1 and 0. After an `OPEN`, `VERSIONS` may leave out that name.
 
-Once a connection has found or made a mailbox under a name, it never reaches another by that name. If a different connection renames the mailbox, requests with that name get `ERR renamed`, except that a read gets `ERR missing` while nothing has the name. Connect again to use the name afresh. A `RENAME` takes the names as they stand, and if it succeeds, its own connection can use both.
+Once a connection has opened a name, or found or made a mailbox under it, it never reaches another by that name. If a different connection renames a mailbox from or to it, requests with that name get `ERR renamed`, except that a read gets `ERR missing` while nothing has the name. Connect again to use the name afresh. A `RENAME` takes the names as they stand, and if it succeeds, its own connection can use both.
 
 Any request may get `ERR word` instead. src/refusal.stet explains the words that leave the connection open. It's closed after `denied`, `syntax`, `busy` and `down`, which means that the store failed and a write may or may not have happened. Every request is safe to repeat, though a `RENAME` that has happened is refused the second time.
 

@@ -40,6 +40,7 @@ test "a line that isn't a request closes the connection" {
       "KEEP ann 1 4097 1",
       "KEEP ann {Int.max_value()} 2 1",
       "GET ann 1 0",
+      "VERSIONS",
       "RENAME ann",
       "RENAME ann {"x".repeat(256)}",
     )

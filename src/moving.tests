@@ -160,7 +160,7 @@ test "the client keeps its connection from idling while it scans a slow file" {
     usual = bytes_sent(push("ann", file))
     pushing = "push ann ann.mbox"
     (slow, _) = sim.pause_at_file_operation(25, 5m, () => run_client(pushing), _ => wait(2m))
-    expect bytes_sent(slow) == usual + "VERSIONS ann\n".size
+    expect bytes_sent(slow) == usual + "VERSIONS\n".size
   })
 }
 

@@ -6,6 +6,7 @@ import /share/limits { KeptCount, MailboxName, OutlineSize, PieceSize }
 import ./state { Number }
 
 pub type Request =
+  | open(MailboxName)
   | piece(Fingerprint, PieceSize)
   | offer(Place, OutlineSize, KeptCount)  // The kept messages come just before this one.
   | keep(first: Place, KeptCount)
@@ -23,13 +24,15 @@ pub data Place { mailbox: MailboxName, series: Number, number: Number }
 // Returns the token of the line that has to begin a connection.
 pub fn parse_login(line: [u8]) -> Str? { (try line.utf8()).strip_prefix("LOGIN ") }
 
-pub fn parse(line: [u8]) -> Request? {
+// `own` is the name that the connection has given to OPEN, which it may do just once.
+pub fn parse(line: [u8], own: MailboxName?) -> Request? {
   var words = (try line.utf8()).words().list()
 
   // A client from before there were versions names no series, and means the first.
   if words is ["END" | "GET", _, _] { words.push("1") }
   if words is ["OFFER", _, _, _] { words.extend(["1", "0"]) }
   match words {
+    ["OPEN", mailbox] if own is none => :open(try MailboxName.of(mailbox))
     ["PIECE", name, size] =>
       :piece(try fingerprint.parse(name), try PieceSize.of(try size.parse_digits(10)))
     ["OFFER", mailbox, number, size, series, count] => {
@@ -50,6 +53,7 @@ pub fn parse(line: [u8]) -> Request? {
       try Size.of(try count.parse_digits(10)),
     )
     ["STATUS", mailbox] => :status(try MailboxName.of(mailbox))
+    ["VERSIONS"] => :versions(try own)
     ["VERSIONS", mailbox] => :versions(try MailboxName.of(mailbox))
     ["LIST", mailbox, version] => :list(try MailboxName.of(mailbox), try parse_number(version))
     ["HELD", mailbox] => :held(try MailboxName.of(mailbox))

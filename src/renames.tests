@@ -117,6 +117,19 @@ test "a connection can use a name that it found missing, or whose mailbox has co
   })
 }
 
+test "a connection can open just one name, and keeps to that even if it's free" {
+  with_server(() => {
+    for name in ["owner", "user"] { log_in(name) }
+
+    fill("owner", "anne", [])
+    expect send("user", "OPEN ann\nVERSIONS\n") == "OK\nERR missing\n"
+    expect send("owner", "RENAME anne ann\n") == "OK\n"
+    expect send("user", "VERSIONS\nHELD ann\nEND ann 0\n") == "ERR renamed\n".repeat(3)
+    expect offer("user", 1, outline_of([])) == "ERR renamed\n"
+    expect send("user", "OPEN bo\n") == "ERR syntax\n"
+  })
+}
+
 test "of the renames from or to one name at once, just one happens" {
   with_server(() => {
     for name in ["a", "b", "reader"] { log_in(name) }

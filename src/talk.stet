@@ -44,8 +44,12 @@ pub const options: listener.Options = listener.Options {
 
 // The mailbox that a connection first found or made under each name. A push or a pull is many
 // requests, and mustn't go on with another mailbox that has taken the name meanwhile. Names with no
-// mailbox are left out, since a client could send any number of those.
+// mailbox are left out, since a client could send any number of those, except the one from OPEN.
 type Opened = Map<MailboxName, MailboxId>
+
+spec fn may_mean(opened: Opened, name: MailboxName, id: MailboxId) -> Bool {
+  (opened.get(name) else id) == id
+}
 
 pub fn handle_connection(edit connection: listener.Connection, tokens: config.Tokens, quota: Size) {
   // Each request is made as the company whose token was accepted.
@@ -57,13 +61,14 @@ pub fn handle_connection(edit connection: listener.Connection, tokens: config.To
 
   company = log_in(edit connection, tokens) else return connection.send("ERR denied\n")
   connection.send("OK\n")
-  var opened = Opened()
+  var opened = Opened(), own: MailboxName? = none
   loop {
     connection.mark_idle()  // A shutdown doesn't wait for a connection that is between requests.
 
     // After a line that isn't a request, there's no telling where the next one begins.
     line = connection.read_line(max_line_size)
-    request = protocol.parse(line) else return connection.send("ERR syntax\n")
+    request = protocol.parse(line, own) else return connection.send("ERR syntax\n")
+    if request is :open(name) { own = name }
     respond(edit connection, edit opened, company, quota, request) catch e {
       match e {
         Refusal(reason) => connection.send("ERR {reason.name}\n")
@@ -139,6 +144,20 @@ fn respond(
   }
 
   claim if succeeds and request is :get(place) { opened.has(place.mailbox) }
+  claim if succeeds and request is :open(name) { opened.has(name) }
+
+  // So a write by that name is never saved to any other mailbox.
+  claim before State.confirm(_, verified, _) {
+    request is :offer(place, _, _) and may_mean(old opened, place.mailbox, verified.key.1)
+  }
+
+  claim before State.keep_all(_, key, _, _) {
+    request is :offer(place, _, _) | :keep(place, _) and may_mean(old opened, place.mailbox, key.1)
+  }
+
+  claim before State.end_version(_, _, id, _, _, _) {
+    request is :end(name, _, _) and may_mean(old opened, name, id)
+  }
 
   // An offer is answered for the place that it named, and the outline that followed.
   claim before answer_offer(mailbox, key, offered, _) {
@@ -160,11 +179,16 @@ fn respond(
       :piece(_, _) | :end(_, _, _) | :rename(_, _) => saved_state.Database.change returned _
       :keep(_, _) => keep returned _
       :offer(_, _, _) => any answer_offer returned answer { reply == answer }
-      :status(_) | :versions(_) | :list(_, _) | :held(_) | :get(_) => true
+      :open(_) | :status(_) | :versions(_) | :list(_, _) | :held(_) | :get(_) => true
     }
   }
 
   match request {
+    :open(name) => {
+      mailbox = open_to_write(edit opened, company, name)
+      opened[name] = mailbox.id
+      connection.send("OK\n")
+    }
     :piece(name, size) => {
       piece = Piece(name, connection.read_exact(size))
       database.change(rules.no_caller(), (state, _) => state.add_piece(company, piece, quota))

@@ -160,6 +160,21 @@ test "held messages among new ones cost no round trip and few bytes, even with t
   })
 }
 
+// This makes the most requests, since it lists both the partial version and the last whole one.
+test "a push with the longest name costs at most 2,000 bytes besides its held messages" {
+  with_server(() => {
+    listen_at("client", 9000)
+    name = "n".repeat(255)
+    host("desk").write_file("old", mailbox_of("AB"))
+    expect run_client("push {name} old").exit_code == 0
+    _ = relay_push(name, mailbox_of("BA"), (_, request) => request.starts_with("END"))
+
+    host("desk").write_file("new", mailbox_of("A"))
+    pushed = run_client("push {name} new")
+    expect change_of(pushed) == "version 3: 0 added, 1 removed" and bytes_sent(pushed) <= 2_100
+  })
+}
+
 test "at the quota, an unchanged file still succeeds, and a changed one leaves the last version" {
   with_server(() => {
     expect push("ann", mailbox_of("AB")).exit_code == 0

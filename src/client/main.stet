@@ -47,7 +47,8 @@ fn main() {
 }
 
 fn run(options: Options, token: settings.Secret) {
-  var server = session.open(options.server, token)
+  own = if options.action is :push(mailbox, _, _) { some(mailbox) } else { none }
+  var server = session.open(options.server, token, own)
   match options.action {
     :push(mailbox, file, how) => pushing.push(edit server, mailbox, file.path(), how.replace)
     :pull(mailbox, wanted) => pull(edit server, mailbox, wanted)

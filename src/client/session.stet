@@ -18,16 +18,23 @@ const pieces_in_flight = 64
 pub unique type Session {
   _socket: net.Conn,  // The connection closes when this is dropped.
   connection: listener.Connection,
+  own: MailboxName?,  // the mailbox that it's pushing to
   last_sent: MonotonicTime,
   pub readonly bytes_sent: Int = 0,
 }
 
-pub fn open(server: settings.Peer, token: settings.Secret) -> Session {
+// A push gives its mailbox's name as `own`. The server then refuses that name after any rename
+// from or to it, even if it's free now.
+pub fn open(server: settings.Peer, token: settings.Secret, own: MailboxName?) -> Session {
   socket = net.connect(server.host, server.port)
   connection = listener.wrap_outgoing(socket.id(), patience)
-  var session = Session { _socket: socket, connection, last_sent: Clock.monotonic() }
+  var session = Session { _socket: socket, connection, own, last_sent: Clock.monotonic() }
   session.connection.send("LOGIN {token.expose()}\n")
+
+  // This doesn't wait for the first reply, which would leave time for a rename.
+  if own is some(mailbox) { session.send("OPEN {mailbox}") }
   session.read_exactly("OK")
+  if own is not none { session.read_exactly("OK") }
   session
 }
 
@@ -103,7 +110,7 @@ pub fn Session.end_version(
   @send("END {mailbox} {count} {series}")
   @read_exactly("OK")
   versions = @versions(mailbox)
-  if versions.is_empty() { fail error.other(explanation_of("renamed")) }
+  if versions.is_empty() { fail renamed() }
   whole = versions.filter(version => version.is_whole)
   at = whole.find_where(version => version.series == series and version.count == count)
     else fail bad_reply()
@@ -120,7 +127,7 @@ pub data Version { number: Int, is_whole: Bool, count: Int, size: Int?, series: 
 
 // Returns them oldest first, and none at all if there's no such mailbox.
 pub fn Session.versions(edit self, mailbox: MailboxName) -> List<Version> {
-  @send("VERSIONS {mailbox}")
+  @send(if mailbox == @own { "VERSIONS" } else { "VERSIONS {mailbox}" })
   heading = @read_line()
   var versions = List<Version>()
   if heading == "ERR missing" { return versions }
@@ -208,7 +215,13 @@ fn Session.send(edit self, line: Str, payload: [u8] = []) {
 
 fn Session.read_line(edit self) -> Text { @connection.read_line(max_line_size).utf8_lossy() }
 
-fn Session.read_reply(edit self) -> Text { unless_refused(@read_line()) }
+fn Session.read_reply(edit self) -> Text {
+  reply = @read_line()
+
+  // A push only asks for what it has seen, and only a rename takes that away.
+  if reply == "ERR missing" and @own is not none { fail renamed() }
+  unless_refused(reply)
+}
 
 fn unless_refused(take reply: Text) -> Text {
   if reply.strip_prefix("ERR ") is some(reason) { fail error.other(explanation_of(reason)) }
@@ -226,6 +239,8 @@ fn count_after(heading: Str, reply: Str) -> Int {
 fn number_in(word: Str) -> Int { word.parse_digits(10) else fail bad_reply() }
 
 pub fn missing() -> error.Error { error.other(explanation_of("missing")) }
+
+fn renamed() -> error.Error { error.other(explanation_of("renamed")) }
 
 fn bad_reply() -> error.Error {
   error.other("the server's reply doesn't follow the protocol")
