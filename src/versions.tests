@@ -1,4 +1,7 @@
 // These tests push and rename mailboxes with the real client, and pull their versions back.
+import file_details
+import io
+import sim
 import tasks
 import server/scenarios {
   CommandResult, close, host, kill, listen_at, power_loss, start, wait, write_bytes,
@@ -233,6 +236,41 @@ test "whatever fails during a catch-up, the old version stays, and the new one c
     if pushed.exit_code != 0 { expect push("ann", file).exit_code == 0 }
     expect versions("ann") == "1 whole 2 2000\n2 whole 3 3000\n"
     expect pull("ann", "--version 1") == mailbox_of("AB") and pull("ann") == file
+  })
+}
+
+// ## Edits during a push
+
+// Three messages, which have these flags.
+fn flagged(flags: [Str]) -> List<u8> {
+  List.filled_by(3, i => in_mbox("Subject: {i}\nX-Mozilla-Status: {flags[i]}\n\n")).join([])
+}
+
+// Overwrites the desk's file with as many bytes, and puts its time back.
+fn edit_unseen(path: Path, contents: [u8]) {
+  host("desk").run_function(() => {
+    file = io.open_to_write(path)
+    before = file_details.metadata_of(file)
+    file.write_at(0, contents)
+    file_details.set_times(path, before.modified, before.accessed)
+  })
+}
+
+test "an edit that keeps the size and the time fails a push that's halfway through its reading" {
+  with_server(() => {
+    expect push("m", flagged(["0000", "0000", "0000"])).exit_code == 0
+    edited = flagged(["0001", "0000", "0001"])
+    midway = 11  // This file operation comes after the first message is read, and before the last.
+    (pushed, _) = sim.pause_at_file_operation(
+      midway,
+      5s,
+      () => run_client("push m m.mbox"),
+      _ => edit_unseen("m.mbox", edited),
+    )
+
+    expect pushed.exit_code == 1 and pushed.stderr.contains("the file changed")
+    expect change_of(run_client("push m m.mbox")) == "version 2: 2 added, 2 removed"
+    expect pull("m") == edited
   })
 }
 
