@@ -47,6 +47,11 @@ pub fn MailboxFile.bytes_of(self, message: Message) -> List<u8> {
 }
 
 pub fn MailboxFile.fail_unless_intact<E>(self, meanwhile: fn() fails E | io.Error | error.Error) {
+  // Whatever the file's size and time say, each message has been read again and compared.
+  claim if succeeds {
+    every message in @messages { MailboxFile.bytes_of(_, message) returned _ }
+  }
+
   if not @was_written() { return }
   for message in @messages {
     _ = @bytes_of(message)

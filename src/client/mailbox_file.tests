@@ -1,3 +1,4 @@
+import file_details
 import system { FakeDisk }
 import tasks
 
@@ -8,8 +9,8 @@ fn messages_of(file: Str) -> List<List<u8>> {
   read_mail(_ => {})
 }
 
-// Reads the file as a push does. It takes a step as it scans each message, and another as it reads
-// each again, and calls `after_step` with the count so far.
+// Reads the file as a push does. It takes a step each time that it reads a message, and calls
+// `after_step` with the count so far.
 fn read_mail(after_step: fn(Int) fails io.Error | error.Error) -> List<List<u8>> {
   var steps = 0
   file = scan("mail", () => {
@@ -24,7 +25,11 @@ fn read_mail(after_step: fn(Int) fails io.Error | error.Error) -> List<List<u8>>
     after_step(steps)
   }
 
-  file.fail_unless_intact(() => {})
+  file.fail_unless_intact(() => {
+    steps += 1
+    after_step(steps)
+  })
+
   messages
 }
 
@@ -96,14 +101,21 @@ fn change_file(change: Change) {
   }
 }
 
+fn keeping_time(change: fn() fails io.Error) {
+  before = file_details.metadata_of(io.open("mail"))
+  change()
+  file_details.set_times("mail", before.modified, before.accessed)
+}
+
 test "a changing file is refused, unless all its mail was read and is still there" (
   change: Change,
 ) {
   original = "{separator}\nSubject: x\n\n".repeat(3)
   io.save("mail", original)
-  changes_after = each(1..=6)
+  (changes_after, keeps_time) = (each(1..=6), each(false, true))
   messages = read_mail(step => {
-    if step == changes_after { change_file(change) }
+    if step != changes_after { return }
+    if keeps_time { keeping_time(() => change_file(change)) } else { change_file(change) }
   }) catch _ {
     expect change is not :deliver
     return
@@ -111,6 +123,23 @@ test "a changing file is refused, unless all its mail was read and is still ther
 
   visited = messages.join([])
   expect visited.size >= original.size and io.read("mail").starts_with(visited)
+}
+
+// Edits that keep in step with the readings make every one of them see the same mix.
+test "a file that's edited back and forth is refused, unless what was read is a state that it had" {
+  states = ["0000", "0001"].map(flags => "{separator}\nX-Mozilla-Status: {flags}\n\n".repeat(3))
+  turns = [each(0, 1), each(0, 1), each(0, 1)]
+  io.save("mail", states[turns[0]])
+  messages = read_mail(step => {
+    if turns[step % 3] == turns[(step - 1) % 3] { return }
+    _ = tasks.sleep(1s)
+    keeping_time(() => io.open_to_write("mail").write_at(0, states[turns[step % 3]]))
+  }) catch _ {
+    expect turns.has(0) and turns.has(1)
+    return
+  }
+
+  expect states.any(state => state.bytes == messages.join([]))
 }
 
 // Otherwise the next push would take them for other messages.

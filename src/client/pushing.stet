@@ -11,6 +11,7 @@ const no_version = Version { number: 0, is_whole: false, count: 0, size: 0, seri
 
 pub fn push(edit server: Session, mailbox: MailboxName, path: Path, may_replace: Bool) {
   claim before Session.end_version { MailboxFile.fail_unless_intact returned _ }
+  claim if succeeds { MailboxFile.fail_unless_intact returned _ }
 
   file = mailbox_file.scan(path, () => server.keep_alive(mailbox))
   names = file.messages.map(message => message.name)
