@@ -14,6 +14,7 @@ None.
 8. A rename happens completely or not at all, even if the server crashes. The mailbox is under just one of the two names, and under the new one if I was told so.
 9. A rename never replaces a mailbox, or joins two.
 10. Once my push has connected, it never goes on with another mailbox that has taken my mailbox's name.
+11. A whole version is a state that my file really had, even if an edit kept its size and time.
 
 ## Other rules
 - A push changes nothing if the newest version is whole and equals the file, even at the quota. It carries on a partial newest version if the file begins with all of its messages. Otherwise it makes the next version, and an overtaken partial one stays partial.
@@ -31,7 +32,7 @@ None.
 - Nothing is deleted, not even a piece whose message was never confirmed.
 - A message's own `Content-Length` is trusted when it ends just at a separator line. So a sender who guesses the next message's size can make the two count as one, though no byte is lost.
 - A message from an mbox file is stored with its `From ` line, its quoting and the blank line after it, so a mailbox's messages add up to its file. Any other file is one message, and a pipe or a device is refused.
-- A push reads its whole file before it sends any of it. Mail may be delivered meanwhile, and what comes after that reading is left for the next push. Any other change makes the push fail before it marks its version as whole.
+- A push reads its whole file before it sends any of it. Mail may be delivered meanwhile, and what comes after that reading is left for the next push. It reads the file again as it ends, and any other edit makes it fail before it marks its version as whole or says `unchanged`, even one that keeps the size and the time. So does being touched or rewritten in each of three such readings. A file that's deleted or replaced meanwhile gives the version that was read.
 - The client won't pull a partial version unless it's given `--partial` or `--message`, and names the newest whole one when it refuses. A pull replaces its file only if it succeeds.
 - A body of under 512 bytes isn't shared. Quoted-printable isn't decoded in a message's own text, which is plain text or HTML that has no file name and isn't marked as an attachment.
 - An mbox file may begin with a byte order mark and blank lines, but with nothing else. A separator line has a date, or just an address, a dash or nothing, so `From root` isn't one.

@@ -274,6 +274,29 @@ test "an edit that keeps the size and the time fails a push that's halfway throu
   })
 }
 
+// The push has nothing to send, or a held message and a new one.
+test "whenever its file is edited, a push fails or gives a state that the file had" {
+  set_time_limit(120s)
+  (original, edited) = (flagged(["0000", "0000", "0000"]), flagged(["0001", "0000", "0001"]))
+  (stored, moment) = (each(original, flagged(["0000", "0000", "0002"])), each(1..=30))
+  with_server(() => {
+    expect push("m", stored).exit_code == 0
+    host("desk").write_file("file", original)
+    (pushed, _) = sim.pause_at_file_operation(
+      moment,
+      5s,
+      () => run_client("push m file"),
+      _ => edit_unseen("file", edited),
+    )
+
+    if pushed.exit_code == 0 {
+      expect [original, edited].any(state => pull("m") == state)
+    } else {
+      expect pushed.stderr.contains("the file changed") and versions("m").count("whole") == 1
+    }
+  })
+}
+
 // ## Renaming
 
 fn rename(from: Str, to: Str) {

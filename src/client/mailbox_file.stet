@@ -1,6 +1,7 @@
 // Splits a mailbox file into messages. Each keeps its separator line, its quoting and the blank
 // line after it, so that the messages add up to the file exactly.
 import error
+import file_details
 import io
 import system
 import extra/mbox
@@ -10,21 +11,29 @@ import /share/limits { max_message_size }
 // Some editors put this at the top of a file.
 pub const byte_order_mark = "\u{feff}"
 
+// How often a file that keeps being written in place is read again, before it counts as changed.
+const max_checks = 3
+
+// An edit can keep the size and put `modified` back, but not `changed`. Some edits change none of
+// them, such as one through a mapping, so equal stamps don't show that the bytes are the same.
+data Stamp { size: Int, modified: system.FileTime, changed: system.FileTime }
+
+fn stamp_of(file: io.File) -> Stamp {
+  details = file_details.metadata_of(file)
+  Stamp { size: details.size, modified: details.modified, changed: details.changed }
+}
+
 pub data Message { start: Size, size: Size, name: Fingerprint }
 
 // An open file, and the messages that it had when it was scanned. Mail may be delivered to it at
 // any time. Any other change is a failure, since those may be only some of the mail, or a mix of
 // two versions of it.
-pub type MailboxFile {
-  file: io.File,
-  before_scan: system.Stat,
-  pub readonly messages: List<Message>,
-}
+pub type MailboxFile { file: io.File, pub readonly messages: List<Message> }
 
 // This can take long, so it calls `meanwhile` after each message.
 pub fn scan<E>(path: Path, meanwhile: fn() fails E | io.Error | error.Error) -> MailboxFile {
   file = io.open(path)
-  before_scan = file.stat()
+  before_scan = stamp_of(file)
   var messages = List<Message>(), end: Size = 0
   file.fail_if_changed(() => split(file, message => {
     messages.push(Message { start: end, size: message.size, name: fingerprint.of(message) })
@@ -32,9 +41,13 @@ pub fn scan<E>(path: Path, meanwhile: fn() fails E | io.Error | error.Error) -> 
     meanwhile()
   })) catch io.Error { reason: :changed, .. } {}
 
-  scanned = MailboxFile { file, before_scan, messages }
-  if end < before_scan.size and scanned.was_written() { fail changed() }
-  scanned.fail_unless_intact(meanwhile)
+  // A push checks the file as it ends. Checking now too saves it from storing a partial version.
+  scanned = MailboxFile { file, messages }
+  if stamp_of(scanned.file) != before_scan {
+    if end < before_scan.size { fail changed() }
+    scanned.fail_unless_intact(meanwhile)
+  }
+
   scanned
 }
 
@@ -52,14 +65,20 @@ pub fn MailboxFile.fail_unless_intact<E>(self, meanwhile: fn() fails E | io.Erro
     every message in @messages { MailboxFile.bytes_of(_, message) returned _ }
   }
 
-  if not @was_written() { return }
-  for message in @messages {
-    _ = @bytes_of(message)
-    meanwhile()
-  }
-}
+  for _ in 0..max_checks {
+    before = stamp_of(@file)
+    for message in @messages {
+      _ = @bytes_of(message)
+      meanwhile()
+    }
 
-fn MailboxFile.was_written(self) -> Bool { @file.stat() != @before_scan }
+    // A write that delivered nothing may have led this reading to the same mix as the scan.
+    after = stamp_of(@file)
+    if after == before or after.size > before.size { return }
+  }
+
+  fail changed()
+}
 
 // A file that isn't in the mbox format is one message, as an .eml file is.
 fn split<E>(file: io.File, visit: fn([u8]) fails E | io.Error | error.Error) {

@@ -13,6 +13,11 @@ pub fn push(edit server: Session, mailbox: MailboxName, path: Path, may_replace:
   claim before Session.end_version { MailboxFile.fail_unless_intact returned _ }
   claim if succeeds { MailboxFile.fail_unless_intact returned _ }
 
+  // A rename during any reading of the file is noticed.
+  claim if succeeds {
+    after MailboxFile.fail_unless_intact returned _ { Session.own_versions returned _ }
+  }
+
   file = mailbox_file.scan(path, () => server.keep_alive(mailbox))
   names = file.messages.map(message => message.name)
   newest = server.versions(mailbox).last() else no_version
@@ -25,7 +30,11 @@ pub fn push(edit server: Session, mailbox: MailboxName, path: Path, may_replace:
   }
 
   summary = match changes.plan(newest, stored, names) {
-    :unchanged => "version {newest.number}: unchanged"
+    :unchanged => {
+      file.fail_unless_intact(() => server.keep_alive(mailbox))
+      _ = server.own_versions(mailbox)
+      "version {newest.number}: unchanged"
+    }
     :send(series, done) => {
       send_messages(edit server, mailbox, series, done, file, held)
       file.fail_unless_intact(() => server.keep_alive(mailbox))

@@ -109,9 +109,7 @@ pub fn Session.end_version(
 ) -> (Version, Version?) {
   @send("END {mailbox} {count} {series}")
   @read_exactly("OK")
-  versions = @versions(mailbox)
-  if versions.is_empty() { fail renamed() }
-  whole = versions.filter(version => version.is_whole)
+  whole = @own_versions(mailbox).filter(version => version.is_whole)
   at = whole.find_where(version => version.series == series and version.count == count)
     else fail bad_reply()
   (whole[at], whole.get(at - 1))
@@ -144,6 +142,13 @@ pub fn Session.versions(edit self, mailbox: MailboxName) -> List<Version> {
     })
   }
 
+  versions
+}
+
+// The same for a mailbox that this push has found or made, which only a rename takes away.
+pub fn Session.own_versions(edit self, mailbox: MailboxName) -> List<Version> {
+  versions = @versions(mailbox)
+  if versions.is_empty() { fail renamed() }
   versions
 }
 
