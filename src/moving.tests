@@ -30,6 +30,24 @@ test "a colleague's copy of an attachment isn't sent again" {
   })
 }
 
+test "a held attachment isn't sent again under an encoding's name in quotes" {
+  set_time_limit(120s)
+  with_server(() => {
+    (deck, rows) = (noise(600_000), "café,price\n".repeat(21_000))
+    for (name, content) in [("deck", copy deck), ("rows", copy rows.bytes)] {
+      expect push(name, mail_with(base64_lines(content))).exit_code == 0
+    }
+
+    slides = mail_with(base64_lines(deck), encoding: `"base64"`)
+    expect bytes_sent(push("ann", slides)) < 5_000 and pull("ann") == slides
+
+    encoded = rows.replace("é", "=C3=A9")
+    usual = bytes_sent(push("bo", mail_with(encoded, encoding: "Quoted-Printable")))
+    prices = mail_with(encoded, encoding: `"Quoted-Printable"`)
+    expect bytes_sent(push("cy", prices)) <= usual + 100 and pull("cy") == prices
+  })
+}
+
 test "the client says what's wrong with its token or its file" {
   with_server(() => {
     arguments = "--server server:8090 push ann absent.mbox"
