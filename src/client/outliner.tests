@@ -97,6 +97,30 @@ test "an attachment gives the same piece in each encoding, however it's labeled"
   expect pieces_of(concat(["{label}\nContent-Transfer-Encoding: {encoding}\n\n", body])).has(deck)
 }
 
+// The encoding of a forwarded message or a multipart says whether there are parts inside it.
+test "an encoding's name counts however its field is written, on a part or on what holds it" {
+  deck = noise(900)
+  field = each(
+    "Content-Transfer-Encoding:",
+    "content-transfer-encoding: ",
+    "CONTENT-TRANSFER-ENCODING:\r\n\t",
+  )
+  (before, after) = each(("", ""), (`"`, `"`), (`"`, `" (a comment)`))
+  (kind, name, body) = each(
+    ("application/pdf", each("base64", "Base64"), base64_lines(deck)),
+    ("application/pdf", "Quoted-Printable", quoted_lines(deck)),
+    ("application/pdf", "binary", copy deck),
+    ("message/rfc822", each("7bit", "8BIT", "binary"), mail_with(base64_lines(deck))),
+    (
+      "multipart/mixed; boundary=b",
+      "7bit",
+      concat(["--b\n", mail_with(base64_lines(deck)), "--b--"]),
+    ),
+  )
+  part = concat(["{field}{before}{name}{after}\r\nContent-Type: {kind}\r\n\r\n", body])
+  expect pieces_of(each(part, concat(["Content-Type: message/rfc822\n\n", part]))).has(deck)
+}
+
 test "a message's own text gets no recipe" {
   label = each("Subject: x", "Content-Type: text/html", "Content-Disposition: inline")
   message =
