@@ -8,7 +8,7 @@ pub data Body { start: Size, end: Size, form: Form }
 // Returns them in the message's order.
 pub fn find(message: [u8]) -> List<Body> {
   (start, end) = mail_within(message)
-  mail = with_separators_as_fields(message[start..end])
+  mail = without_quoted_encodings(with_separators_as_fields(message[start..end]))
 
   // Malformed MIME can only hide attachments, which are then sent literally, so its problems don't
   // matter here.
@@ -39,6 +39,27 @@ fn with_separators_as_fields(mail: [u8]) -> List<u8> {
   }
 
   fields
+}
+
+// The parser doesn't know an encoding's name in double quotes, so those become spaces. It has to
+// see the name itself, since it doesn't look inside a forwarded message whose encoding is unknown.
+fn without_quoted_encodings(take mail: List<u8>) -> List<u8> {
+  field = "Content-Transfer-Encoding"
+  var at = 0, is_in_field = false
+  while at < mail.size {
+    end = at + mail[at..].find_or_end('\n')
+    is_in_field = (is_in_field and mail[at] is ' ' | '\t')
+      or mail[at..end].first_items(field.size).equals_no_case_ascii(field)
+    if is_in_field {
+      for edit byte in mail[at..end] {
+        if byte == '"' { byte = ' ' }
+      }
+    }
+
+    at = end + 1
+  }
+
+  mail
 }
 
 // The part's positions count from `offset`.
