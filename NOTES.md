@@ -36,7 +36,6 @@ None.
 - The client won't pull a partial version unless it's given `--partial` or `--message`, and names the newest whole one when it refuses. A pull replaces its file only if it succeeds.
 - A body of under 512 bytes isn't shared. Quoted-printable isn't decoded in a message's own text, which is plain text or HTML that has no file name and isn't marked as an attachment.
 - An encoding's name in double quotes counts as that name, on a forwarded message or a multipart too.
-- An mbox file may begin with a byte order mark and blank lines, but with nothing else. A separator line has a date, or just an address, a dash or nothing, so `From root` isn't one.
 - Attachments are looked for in a message's first 10,000 MIME parts, down to 100 levels.
 - Against a quota, each piece and each outline counts for its size plus 512 bytes, and a message that a version takes over from another counts for 100, or for nothing if the mailbox just grew. Each version counts for 512, except a first one that begins with a message, and each rename for 1,000. A company at its quota can still download.
 - When memory is short, requests with large outlines wait their turn, and get `ERR busy` if that takes too long. A company's downloads share a third of the memory, and each counts for ten times its mailbox's largest outline.

@@ -22,6 +22,15 @@ If a push is cut off, run it again, and it carries on. Run several at once to mo
 
 TOKENS has a `company:token` pair for each company, with commas between them. Each may store 1 TiB, which `--quota BYTES` changes. **Connections aren't encrypted,** so use a tunnel across any network that you don't trust.
 
+## Which files are mailboxes
+A mailbox file begins with a separator line, after at most a byte order mark and blank lines. A separator line is `From ` and then one of these:
+- Anything with a time and a four-digit year, as in `From MAILER-DAEMON Mon Mar  1 09:00:00 2027`.
+- Just an address with an `@`, as in `From ann@example.com`.
+- A dash as its first word, as in `From -`.
+- Nothing.
+
+So `From MAILER-DAEMON Mon Mar  1 09:00 PST 99` isn't one, and nor is `From MAILER-DAEMON`. **A file that doesn't begin with a separator line is stored as one message,** with no warning, and is refused if it's over 256 MiB. That suits an .eml file, but it goes for .emlx and MMDF too. Further down a mailbox, a line that isn't recognized stays in the message before it. Either way, the file is restored exactly.
+
 ## Versions
 Push a mailbox again after its file has changed, and it gets the next version. Only the messages that are in none of its versions are sent. The push ends by printing `version 2: 1 added, 3 removed`, counted against the previous whole version, or `version 2: unchanged`. If the file has none of the mailbox's messages, the name may be mistyped, so the push fails unless it's given `--replace`.
 
@@ -42,6 +51,10 @@ These are restored exactly, but are sent although the attachment is held.
 - Base64 with padding in its middle, where it's taken to end.
 - Base64 that needs no padding and is followed by a footer, whose letters count as content. That spoils the last piece.
 - Uuencode, and an attachment inside a forwarded message that's itself encoded.
+- Mail whose lines end with CR alone.
+- A `data:` URL, as for a picture in HTML.
+- Attachments of a message that's inside plain text, as in some bounces, or inside a part that isn't marked as mail. Only `message/rfc822`, `message/global` and a digest's parts are, so `message/news` and an .eml attached as `application/octet-stream` aren't.
+- Attachments in a file that isn't recognized as a mailbox, such as .emlx or MMDF.
 - Lines of uneven length, which take a run each. A piece is literal if its recipe would be over 512 bytes and over half its size, or once a message has 4 MiB of recipes. That's after about 20 MB of uneven base64 or quoted-printable.
 
 ## The protocol

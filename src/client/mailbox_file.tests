@@ -53,6 +53,14 @@ test "a file is split at its separator lines, and nowhere else" (bodies: List<Li
   expect messages_of(messages.join("")) == messages.map(message => copy message.bytes)
 }
 
+test "a file whose separator lines aren't of a form that README.md lists is one message" {
+  (rest, count) = each(
+    (each("MAILER-DAEMON Mon Mar  1 09:00 PST 1999", "ann@example.com", "-", "- x", ""), 2),
+    (each("MAILER-DAEMON Mon Mar  1 09:00 PST 99", "MAILER-DAEMON", "ann Mon Mar  1 2027"), 1),
+  )
+  expect messages_of("From {rest}\nSubject: x\n\n".repeat(2)).size == count
+}
+
 test "what can't be seen at the top of a file goes with its first message" (blank_lines: u8) {
   top = each("", "\u{feff}") + each("\n", "\r\n", " \t\n").repeat(blank_lines)
   message = "{separator}\nSubject: x\n\n"
