@@ -1,5 +1,5 @@
 #!/usr/bin/env python3
-"""Catches up and renames mailboxes that the server stored before it had versions, and large ones.
+"""Catches up, renames and pulls mailboxes that the server stored before it had versions, and large ones.
 
 The test runner starts this in an empty folder, and sets PROGRAM, BIN and PORT.
 """
@@ -32,9 +32,10 @@ def start_server(data="data"):
     return process
 
 
-def client(*arguments, port=PORT):
+def client(*arguments, port=PORT, timeout=None):
     command = [f"{os.environ['BIN']}/client", "--server", f"127.0.0.1:{port}", *arguments]
-    done = subprocess.run(command, env={**os.environ, "TOKEN": TOKEN}, capture_output=True, text=True)
+    environment = {**os.environ, "TOKEN": TOKEN}
+    done = subprocess.run(command, env=environment, capture_output=True, text=True, timeout=timeout)
     assert done.returncode == 0, done.stderr
     return done.stdout.splitlines()
 
@@ -123,22 +124,30 @@ def delay(source, target):
 
 
 def serve_slow_link(listener):
-    near, far = listener.accept()[0], socket.create_connection(("127.0.0.1", PORT))
-    threading.Thread(target=delay, args=(near, far), daemon=True).start()
-    delay(far, near)
+    while True:
+        near, far = listener.accept()[0], socket.create_connection(("127.0.0.1", PORT))
+        for ends in [(near, far), (far, near)]:
+            ends[0].setsockopt(socket.IPPROTO_TCP, socket.TCP_NODELAY, 1)
+            threading.Thread(target=delay, args=ends, daemon=True).start()
 
 
 def catch_up_over_slow_link():
     labels = [f"{i} " for i in range(5_000)]
     assert push("di", labels)[0] == "version 1: 5000 added, 0 removed"
-    with socket.create_server(("127.0.0.1", SLOW_PORT)) as listener:
-        threading.Thread(target=serve_slow_link, args=(listener,), daemon=True).start()
-        began = time.monotonic()
-        change, sent = push("di", labels[1:], port=SLOW_PORT)
-        took = time.monotonic() - began
+    began = time.monotonic()
+    change, sent = push("di", labels[1:], port=SLOW_PORT)
+    took = time.monotonic() - began
     print(f"di: sent {sent} bytes in {took:.1f} s")
     assert change == "version 2: 0 added, 1 removed" and sent <= 501_900 and took < 10
     check_versions("di", [("whole", labels), ("whole", labels[1:])])
+    pull_over_slow_link("di", 1, labels, seconds=5)
+
+
+def pull_over_slow_link(name, version, labels, seconds):
+    began = time.monotonic()
+    client("pull", name, "--version", str(version), "--out", "far", port=SLOW_PORT, timeout=seconds)
+    print(f"{name}: pulled in {time.monotonic() - began:.1f} s")
+    assert Path("far").read_bytes() == mailbox_of(labels)
 
 
 def rename_old_mailboxes():
@@ -165,6 +174,7 @@ def rename_large_mailbox():
     print(f"big: renamed in {took:.3f} s")
     assert took < 1
     check_versions("large", [("whole", labels), ("whole", labels * 1_000)])
+    pull_over_slow_link("large", 2, labels * 1_000, seconds=30)
 
 
 # The last server without versions wrote this, with flo whole as A B, gus partial as A, and nil empty.
@@ -172,6 +182,8 @@ with tarfile.open(Path(__file__).with_name("before-versions.tar.xz")) as archive
     archive.extractall()
     archive.extractall("to-rename")
 
+slow_link = socket.create_server(("127.0.0.1", SLOW_PORT))
+threading.Thread(target=serve_slow_link, args=(slow_link,), daemon=True).start()
 server = start_server()
 try:
     catch_up_old_mailboxes()
