@@ -178,6 +178,59 @@ test "a push with the longest name costs at most 2,000 bytes besides its held me
   })
 }
 
+test "no command takes a round trip for each message that the mailbox holds" {
+  set_time_limit(120s)
+  (name, count) = (each("ann", "n".repeat(255)), each(20, 600))
+  with_server(() => {
+    listen_at("client", 9000)
+    for (path, letters) in [("seed", "AB"), ("first", "AB".repeat(count / 2))] {
+      host("desk").write_file(path, mailbox_of(letters))
+      expect run_client("push {name} {path}").exit_code == 0
+    }
+
+    host("desk").write_file("next", mailbox_of("BA".repeat(count / 2)))
+    commands = [
+      "push {name} first",
+      "push {name} next",
+      "versions {name}",
+      "pull {name} --out newest",
+      "pull {name} --out earlier --version 2",
+      "rename {name} bo",
+    ]
+    for command in commands {
+      (trips, ended) = relay(command, (_, _) => false)
+      expect ended.exit_code == 0 and trips <= 10 + count / 100
+    }
+
+    for (pulled, pushed) in [("newest", "next"), ("earlier", "first")] {
+      expect host("desk").read_file(pulled) == host("desk").read_file(pushed)
+    }
+  })
+}
+
+test "a pull over a link asks for just the messages that were wanted" {
+  with_server(() => {
+    listen_at("client", 9000)
+    for letters in ["AB", "ABCD"] { expect push("ed", mailbox_of(letters)).exit_code == 0 }
+
+    for (options, letters) in [
+      ("--version 1", "AB"),
+      ("--message 3", "C"),
+      ("--version 1 --message 3", ""),
+    ] {
+      var asked = 0
+      (_, ended) = relay("pull ed --out out {options}", (_, request) => {
+        asked += request.utf8_lossy().count("GET")
+        false
+      })
+
+      expect asked == letters.size and ended.exit_code == if letters == "" { 1 } else { 0 }
+      expect host("desk").read_file_bytes("out")
+        == mailbox_of(if letters == "" { "C" } else { letters })
+    }
+  })
+}
+
 test "at the quota, an unchanged file still succeeds, and a changed one leaves the last version" {
   with_server(() => {
     expect push("ann", mailbox_of("AB")).exit_code == 0
