@@ -33,6 +33,7 @@ None.
 - A message's own `Content-Length` is trusted when it ends just at a separator line. So a sender who guesses the next message's size can make the two count as one, though no byte is lost.
 - A message from an mbox file is stored with its `From ` line, its quoting and the blank line after it, so a mailbox's messages add up to its file. Any other file is one message, and a pipe or a device is refused.
 - A push reads its whole file before it sends any of it. Mail may be delivered meanwhile, and what comes after that reading is left for the next push. It reads the file again as it ends, and any other edit makes it fail before it marks its version as whole or says `unchanged`, even one that keeps the size and the time. So does being touched or rewritten in each of three such readings. A file that's deleted or replaced meanwhile gives the version that was read.
+- A pull doesn't cost a round trip for each message. It asks for up to 512 ahead.
 - The client won't pull a partial version unless it's given `--partial` or `--message`, and names the newest whole one when it refuses. A pull replaces its file only if it succeeds.
 - A body of under 512 bytes isn't shared. Quoted-printable isn't decoded in a message's own text, which is plain text or HTML that has no file name and isn't marked as an attachment.
 - An encoding's name in double quotes counts as that name, on a forwarded message or a multipart too.

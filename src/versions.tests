@@ -83,12 +83,23 @@ test "each version is listed, and can be pulled by its number" {
 
 // Stands between the two programs, and cuts the link at the first request that `cuts` picks.
 // Returns the number of round trips and how it ended. The scene has to listen for "client" first.
-fn relay(arguments: Str, cuts: fn(Int, [u8]) -> Bool) -> (Int, CommandResult) {
+// `gets_per_trip` holds back the rest of the GETs that were sent together.
+fn relay(
+  arguments: Str,
+  cuts: fn(Int, [u8]) -> Bool,
+  gets_per_trip: Size? = none,
+) -> (Int, CommandResult) {
   command = "TOKEN={token} --server server:9000 {arguments}"
   running = host("desk").start_command(command, program: "client")
-  var reply = List<u8>(), trips = 0
+  var reply = List<u8>(), waiting = List<u8>(), trips = 0
   loop {
-    request = write_bytes("client", reply, 1s).bytes()
+    var request = waiting + write_bytes("client", reply, 1s).bytes()
+    waiting.clear()
+    if gets_per_trip is some(most) and request.starts_with("GET") {
+      size = request.split('\n').list().first_items(most).sum(line => line.size + 1)
+      waiting = request.split_off(min(size, request.size))
+    }
+
     if request.is_empty() or cuts(trips, request) { break }
     reply = write_bytes("server", request, 1s).bytes()
     trips += 1
@@ -421,7 +432,7 @@ fn interrupt_with_rename(arguments: Str, trip: Int) {
   expect push("bo", mailbox_of("AB")).exit_code == 0
   expect push("cy", mailbox_of("CD")).exit_code == 0
   is_name_reused = each(true, false)
-  (trips_made, ended) = relay(arguments, (trips, _) => {
+  (trips_made, ended) = relay(arguments, gets_per_trip: 1, cuts: (trips, _) => {
     if trips == trip {
       rename("bo", "bo-left")
       if is_name_reused { rename("cy", "bo") }
@@ -439,6 +450,29 @@ test "a pull whose mailbox is renamed fails, and never gives a mix of two" {
   with_server(() => {
     interrupt_with_rename("pull bo --out out", each(2, 3))
     expect host("desk").read_file_bytes("out") is none and pull("bo-left") == mailbox_of("AB")
+  })
+}
+
+test "a pull that meets a rename or a crash halfway leaves an existing file as it was" {
+  with_server(() => {
+    listen_at("client", 9000)
+    for letters in ["AB", "AB".repeat(300)] {
+      expect push("di", mailbox_of(letters)).exit_code == 0
+    }
+
+    host("desk").write_file("out", "old")
+    (_, ended) = relay("pull di --out out", gets_per_trip: 300, cuts: (trips, _) => {
+      if trips != 3 { return false }
+      if each(true, false) {
+        rename("di", "diana")
+        return false
+      }
+
+      kill()
+      true
+    })
+
+    expect ended.exit_code == 1 and host("desk").read_file("out") == "old"
   })
 }
 

@@ -66,7 +66,7 @@ fn pull(edit server: Session, mailbox: MailboxName, wanted: Pull) {
 
   (first, last) = if wanted.message is some(number) { (number, number) } else { (1, version.count) }
   io.save_with(wanted.out.path(), write => {
-    for number in first..=last { server.pull(mailbox, version, number, bytes => write(bytes)) }
+    server.pull(mailbox, version, first, last, bytes => write(bytes))
   })
 
   Console.print("{(last - first + 1).with_noun("message", "messages")} restored")

@@ -15,6 +15,11 @@ const max_quiet = 1m  // how long we may be, which is well within the server's l
 // replies are too small to block the server.
 const pieces_in_flight = 64
 
+// A pull keeps two batches of GETs in flight. The server doesn't read while it waits for us to, so
+// they have to fit in the sockets' buffers.
+const gets_per_batch = 256
+const bytes_per_batch = 32 << 10
+
 pub unique type Session {
   _socket: net.Conn,  // The connection closes when this is dropped.
   connection: listener.Connection,
@@ -184,17 +189,38 @@ fn Session.read_summaries(edit self) -> List<Summary> {
   summaries
 }
 
-// Passes on the message's bytes as they arrive. They can only be trusted if this then succeeds.
+// Passes on the bytes of messages `first` to `last` as they arrive. They can only be trusted if
+// this then succeeds.
 pub fn Session.pull<E>(
   edit self,
   mailbox: MailboxName,
   version: Version,
-  number: Int,
+  first: Int,
+  last: Int,
   write: fn([u8]) fails E | error.Error | listener.EndReason,
 ) {
   // Its series may go on past it.
-  if number > version.count { fail missing() }
-  @send("GET {mailbox} {number} {version.series}")
+  if last > version.count { fail missing() }
+  longest = "GET {mailbox} {last} {version.series}\n"
+  batch = min(gets_per_batch, bytes_per_batch / longest.size)
+  var next = first
+  for number in first..=last {
+    while next <= min(number + batch, last) {
+      count = min(batch, last + 1 - next)
+      @send(List.filled_by(count, i => "GET {mailbox} {next + i} {version.series}").join("\n"))
+      @connection.flush()  // or it would wait until we had read every reply that has arrived
+      next += count
+    }
+
+    @read_message(number, write)
+  }
+}
+
+fn Session.read_message<E>(
+  edit self,
+  number: Int,
+  write: fn([u8]) fails E | error.Error | listener.EndReason,
+) {
   reply = @read_reply()
   ["MESSAGE", size, name] = reply.words().list() else fail bad_reply()
   var left = number_in(size)
