@@ -373,6 +373,40 @@ test "a piece that meets a full disk isn't counted as held" {
   })
 }
 
+// The store ends a read when others' writes have left it too far behind. Here, that's every read
+// about ann.
+fn run_with_slow_reads() {
+  var opened = saved_state_disk.open_in(database, "data", store_options)
+  opened.fail_reads("ann")
+  tokens = config.tokens_from_env("TOKENS")
+  options = cli.read<Options>("server")
+  with saved_state.Store = edit opened {
+    database.upkeep().run(() => run_listener(options.listen, tokens, options.quota))
+  }
+}
+
+fn main_with_slow_reads() -> u8 {
+  run_with_slow_reads() catch _ { return 1 }
+  0
+}
+
+test "a request whose reads keep being ended is told that the server is busy, and not down" {
+  settings: [Str] = ["TOKENS=acme:acme-0123456789abcdef", "--listen=127.0.0.1:8090", "--data=data"]
+  scenarios.run(main_with_slow_reads, settings: settings, () => {
+    log_in("a")
+    reply = match each(0..3) {
+      0 => offer("a", 1, outline_of([]))
+      1 => keep("a", 1, 1, [1])
+      else => send(
+        "a",
+        each("OPEN ann", "END ann 0", "VERSIONS ann", "LIST ann 1", "HELD ann", "GET ann 1") + "\n",
+      )
+    }
+
+    expect reply == "ERR busy\n"
+  })
+}
+
 // The second client's change finds its work done by the first, which may not be on disk yet.
 test "whatever fails, a message that two clients offer at once is kept if either was confirmed" {
   with_server(() => {

@@ -586,6 +586,84 @@ test "another company can't rename my mailbox, and can use its name" {
   })
 }
 
+// ## A busy server
+
+// Stands between the two programs, and ends the connection with `ERR busy` at each request that
+// `is_busy` picks, before or after the server has done it. Then it takes the client's next one.
+fn relay_busy(arguments: Str, is_busy: fn(Int) -> Bool) -> CommandResult {
+  listen_at("client", 9000)
+  command = "TOKEN={token} --server server:9000 {arguments}"
+  running = host("desk").start_command(command, program: "client")
+  is_done_anyway = each(false, true)
+  var reply = List<u8>(), trips = 0
+  loop {
+    request = write_bytes("client", reply, 1m).bytes()
+    if request.is_empty() { break }
+    turns_away = is_busy(trips)
+    reply = write_bytes("server", if turns_away and not is_done_anyway { [] } else { request }, 1s)
+      .bytes()
+    if turns_away {
+      _ = write_bytes("client", "ERR busy\n", 10ms)
+      for name in ["client", "server"] { close(name) }
+
+      reply.clear()
+    }
+
+    trips += 1
+  }
+
+  exit_code = running.wait_for_exit(1s) else panic("the client didn't exit")
+  CommandResult { exit_code, stdout: running.stdout(), stderr: running.stderr() }
+}
+
+test "wherever and however often the server is busy, a push ends as it would have" {
+  set_time_limit(120s)
+  (letters, change) = each(("AB", "version 1: unchanged"), ("BCA", "version 2: 1 added, 0 removed"))
+  (first, times) = (each(0..10), each(1, 20))
+  with_server(() => {
+    expect push("ann", mailbox_of("AB")).exit_code == 0
+    host("desk").write_file("file", mailbox_of(letters))
+    expect change_of(relay_busy("push ann file", trip => first <= trip < first + times)) == change
+    expect pull("ann") == mailbox_of(letters)
+  })
+}
+
+test "a push that waits for a busy server still stops if its mailbox is renamed" {
+  set_time_limit(120s)
+  (moment, is_name_reused) = (each(1..10), each(false, true))
+  with_server(() => {
+    expect push("bo", mailbox_of("AB")).exit_code == 0 and push("cy", []).exit_code == 0
+    host("desk").write_file("file", mailbox_of("BCA"))
+    ended = relay_busy("push bo file", trip => {
+      if trip != moment { return false }
+      rename("bo", "bo-left")
+      if is_name_reused { rename("cy", "bo") }
+      true
+    })
+
+    expect ended.exit_code == 1 and ended.stderr.contains("check the name")
+    expect versions("bo") == if is_name_reused { "1 whole 0 0\n" } else { "" }
+  })
+}
+
+test "a push fails if the store has, and no other command waits for a busy server" {
+  with_server(() => {
+    expect push("ann", mailbox_of("AB")).exit_code == 0
+    failed = if each(true, false) {
+      scenarios.set_disk_fault(each(:full, :error))
+      push("ann", mailbox_of("ABC"))
+    } else {
+      moment = each(0, 1)
+      relay_busy(
+        each("pull ann --out out", "versions ann", "rename ann bo"),
+        trip => trip == moment,
+      )
+    }
+
+    expect failed.exit_code == 1 and failed.stderr.contains("try again later")
+  })
+}
+
 // ## A plain model of the rules for pushing
 
 type Letter = u8 where 'A' <= it <= 'C'
