@@ -1,7 +1,7 @@
 # Notes
 
 ## Open questions
-None.
+- Should a push wait for a server that has no connection free? It does, by rule 12, and says so. But it hasn't connected until it gets one, so rule 10 doesn't cover a rename during that first wait, and the push goes to whichever mailbox has the name by then. The other choice is to fail at once, as the other commands do.
 
 ## Rules that must always hold
 1. The message that I download is the one that I sent, byte for byte, with its line endings and padding.
@@ -15,6 +15,7 @@ None.
 9. A rename never replaces a mailbox, or joins two.
 10. Once my push has connected, it never goes on with another mailbox that has taken my mailbox's name.
 11. A whole version is a state that my file really had, even if an edit kept its size and time.
+12. My push doesn't fail just because other pushes keep a sound server busy.
 
 ## Other rules
 - A push changes nothing if the newest version is whole and equals the file, even at the quota. It carries on a partial newest version if the file begins with all of its messages. Otherwise it makes the next version, and an overtaken partial one stays partial.
@@ -39,4 +40,5 @@ None.
 - An encoding's name in double quotes counts as that name, on a forwarded message or a multipart too.
 - Attachments are looked for in a message's first 10,000 MIME parts, down to 100 levels.
 - Against a quota, each piece and each outline counts for its size plus 512 bytes, and a message that a version takes over from another counts for 100, or for nothing if the mailbox just grew. Each version counts for 512, except a first one that begins with a message, and each rename for 1,000. A company at its quota can still download.
-- When memory is short, requests with large outlines wait their turn, and get `ERR busy` if that takes too long. A company's downloads share a third of the memory, and each counts for ten times its mailbox's largest outline.
+- A push that's told `ERR busy` says so on standard error, connects again and carries on, with no limit on how long it waits. It still fails on `ERR down`, a lost connection or two minutes of silence. The other commands, and earlier clients, fail on `ERR busy` too.
+- A company's offers of messages over 1 MiB take turns, 64 MiB at a time. When memory is short, requests with large outlines also wait their turn. Either gets `ERR busy` if that takes too long, or `ERR down` if the server hasn't the memory for it even when idle. A company's downloads share a third of the memory, and each counts for ten times its mailbox's largest outline.

@@ -18,7 +18,7 @@ The client offers each message as an *outline*, which has fingerprints in place 
     out/client --server 127.0.0.1:9000 pull ann --version 1 --out earlier.mbox
     out/client --server 127.0.0.1:9000 rename ann ann-left
 
-If a push is cut off, run it again, and it carries on. Run several at once to move several mailboxes.
+If a push is cut off, run it again, and it carries on. Run several at once to move several mailboxes. If that's more than the server can take, some say that they're waiting, and go on when it has room.
 
 TOKENS has a `company:token` pair for each company, with commas between them. Each may store 1 TiB, which `--quota BYTES` changes. **Connections aren't encrypted,** so use a tunnel across any network that you don't trust.
 
@@ -65,7 +65,7 @@ Messages are written to a *series*, which is a list that only grows, and a versi
 | Request | Reply |
 |-|-|
 | `LOGIN token`, which has to come first | `OK` |
-| `OPEN mailbox`, at most once | `OK`. The connection then keeps to the mailbox that has that name, or to the one that a write makes there if it's free. A push sends this along with its `LOGIN` |
+| `OPEN mailbox`, at most once | `OPENED id`. The connection then keeps to the mailbox that has that name, or to the one that a write makes there if it's free. A push sends this along with its `LOGIN`, and stops if it connects again and gets another `id` |
 | `OFFER mailbox number size series kept`, and then `kept` held numbers and an outline of that size | `CONFIRMED`, or `NEED count` and a line with each missing piece's fingerprint. Send those, and offer it again. The held messages come just before this one, and are confirmed first, as by `KEEP`. They stay so even if the outline is refused |
 | `PIECE fingerprint size`, and then the bytes | `STORED`, once they're on disk |
 | `KEEP mailbox number count series`, and then `count` held numbers | `OK`, once those held messages are confirmed as message `number` and the ones after it |
@@ -81,7 +81,7 @@ An old client leaves out `series` and `kept`, which are then 1 and 0. After an `
 
 Once a connection has opened a name, or found or made a mailbox under it, it never reaches another by that name. If a different connection renames a mailbox from or to it, requests with that name get `ERR renamed`, except that a read gets `ERR missing` while nothing has the name. Connect again to use the name afresh. A `RENAME` takes the names as they stand, and if it succeeds, its own connection can use both.
 
-Any request may get `ERR word` instead. src/refusal.stet explains the words that leave the connection open. It's closed after `denied`, `syntax`, `busy` and `down`, which means that the store failed and a write may or may not have happened. Every request is safe to repeat, though a `RENAME` that has happened is refused the second time.
+Any request may get `ERR word` instead. src/refusal.stet explains the words that leave the connection open. It's closed after `denied`, `syntax`, `busy` and `down`. `busy` means that the server is sound but has no room just now, so connect again and repeat the request. `down` means that the store failed and a write may or may not have happened, or that the server has too little memory for the request. Every request is safe to repeat, though a `RENAME` that has happened is refused the second time.
 
 An outline is a line with the message's fingerprint, and then a line for each of its parts. Each line ends with LF.
 
@@ -90,7 +90,7 @@ An outline is a line with the message's fingerprint, and then a line for each of
 
 SIZE and FINGERPRINT describe the part as it's written, and CONTENT is the fingerprint of its decoded bytes. To follow a recipe, the server encodes those with no wrapping or padding, as `base64`, `base64_url` or `quoted_printable` (share/recipe.stet has the exact forms). A RUN is `count,keep,drop,hex`. That many times, it copies `keep` bytes of the encoding, passes over `drop`, and writes the bytes in `hex`. So `52,76,0,0d0a 1,30,0,3d3d` is 52 lines of 76 characters, and then 30 more and `==`. If a recipe doesn't give FINGERPRINT, the server asks for FINGERPRINT itself, which is the literal text.
 
-A message may have 256 MiB and 32,768 parts, a part or a piece 1 MiB, an outline 8 MiB, and a mailbox's name 255 bytes. A request may have 4,096 held numbers. An offer needs 40 times its outline's size in memory, so a server with under 512 MB may always answer the largest with `ERR busy`.
+A message may have 256 MiB and 32,768 parts, a part or a piece 1 MiB, an outline 8 MiB, and a mailbox's name 255 bytes. A request may have 4,096 held numbers. An offer needs 40 times its outline's size in memory, so a server with under 512 MB may always answer the largest with `ERR down`.
 
 ## How we know that it works
 **Proved of the server:**

@@ -1,5 +1,6 @@
 // These tests run the real main on a simulated network, disk and clock.
 import codec
+import runtime
 import tasks
 import server/scenarios { power_loss, set_disk_fault, start, checkpoint, send_sigterm, write_bytes }
 import ./wire {
@@ -370,6 +371,14 @@ test "a piece that meets a full disk isn't counted as held" {
     set_disk_fault(:ok)
     log_in("b")
     expect offer("b", 1, outline_of(["tea"])) == need(["tea"])
+  })
+}
+
+test "a write that finds memory short is told that the server is busy, and not down" {
+  with_server(() => {
+    log_in("a")
+    runtime.simulate_memory_shortage(true)
+    expect send_piece("a", "tea") == "ERR busy\n"
   })
 }
 

@@ -122,7 +122,7 @@ test "a connection can open just one name, and keeps to that even if it's free" 
     for name in ["owner", "user"] { log_in(name) }
 
     fill("owner", "anne", [])
-    expect send("user", "OPEN ann\nVERSIONS\n") == "OK\nERR missing\n"
+    expect send("user", "OPEN ann\nVERSIONS\n") == "OPENED ann\nERR missing\n"
     expect send("owner", "RENAME anne ann\n") == "OK\n"
     expect send("user", "VERSIONS\nHELD ann\nEND ann 0\n") == "ERR renamed\n".repeat(3)
     expect offer("user", 1, outline_of([])) == "ERR renamed\n"

@@ -1,5 +1,6 @@
 // Handles one connection. A write gets its reply only once it's safely on disk, and a read sees
 // only what's on disk.
+import backoff
 import cores
 import error
 import net
@@ -8,6 +9,7 @@ import system
 import server/auth_throttle
 import server/config
 import server/listener
+import server/marks
 import server/rules
 import server/saved_state
 import server/slots
@@ -15,7 +17,7 @@ import server/store
 import /share/fingerprint
 import /share/limits { MailboxName, max_line_size }
 import /share/outline { Outline }
-import ./offers { Verdict }
+import ./offers { Verdict, Verified }
 import ./protocol { Request }
 import ./refusal { Refusal }
 import ./state {
@@ -28,8 +30,14 @@ const outline_growth = 40
 // The same for one that's only loaded from the store.
 const loading_growth = 10
 
-// How long a download may wait for its turn, which is less than the client waits for a reply.
+// How long a request may wait for its turn, which is less than the client waits for a reply.
 const turn_timeout = 90s
+
+// How much of a company's mail is reviewed at once, apart from small messages.
+const review_share = 64 << 20
+
+// The store gives up on a read after this long, even if nothing else is going on.
+const store_read_timeout = 60s
 
 const lines_per_send = 128
 
@@ -74,6 +82,7 @@ pub fn handle_connection(edit connection: listener.Connection, tokens: config.To
         Refusal(reason) => connection.send("ERR {reason.name}\n")
         listener.EndReason(reason) => fail reason
         error.Error(failure) => {
+          if failure.cause is :no_memory { fail listener.EndReason.full }
           Log.line("the store failed: {failure}")
           return connection.send("ERR down\n")
         }
@@ -160,7 +169,7 @@ fn respond(
   }
 
   // An offer is answered for the place that it named, and the outline that followed.
-  claim before answer_offer(mailbox, key, offered, _) {
+  claim before answer_offer(mailbox, key, offered, _, _) {
     request is :offer(place, _, _)
       and (mailbox.company, mailbox.name) == (company, place.mailbox)
       and key == (company, mailbox.id, place.series, place.number)
@@ -187,7 +196,7 @@ fn respond(
     :open(name) => {
       mailbox = open_to_write(edit opened, company, name)
       opened[name] = mailbox.id
-      connection.send("OK\n")
+      connection.send("OPENED {mailbox.id}\n")
     }
     :piece(name, size) => {
       piece = Piece(name, connection.read_exact(size))
@@ -195,13 +204,14 @@ fn respond(
       connection.send("STORED\n")
     }
     :offer(place, size, count) => {
+      deadline = Clock.monotonic() + turn_timeout
       kept = connection.read_exact(count * 8)
       text = connection.read_exact(size)
       mailbox = open_to_write(edit opened, company, place.mailbox)
       keep(edit connection, mailbox, place.series, place.number - count, kept, quota)
       key = mailbox.key(place.series, place.number)
       offered = parse_outline(edit connection, text, key)
-      answer = answer_offer(mailbox, key, offered, quota)
+      answer = answer_offer(mailbox, key, offered, quota, deadline)
       if answer == "CONFIRMED\n" { opened[mailbox.name] = mailbox.id }
       connection.send(answer)
     }
@@ -255,6 +265,34 @@ fn respond(
   }
 }
 
+// Reads what's saved now. When others have written much since a read began, the store ends it, so
+// that it can merge its files. That says nothing against the store, so the read starts again.
+fn read_saved<T: Copy + Owned, E: Copy>(
+  read: pure fn(State) -> T fails E | error.Error allowing marks.Rows,
+) -> T fails E | error.Error | listener.EndReason {
+  var retries = backoff.Backoff.new()
+  loop {
+    began = Clock.monotonic()
+    return store.read_state(database.state(), read) catch error.Error(failure) {
+      if failure.cause is not :slow or Clock.monotonic() - began >= store_read_timeout {
+        fail failure
+      }
+
+      if not retries.wait() { fail listener.EndReason.full }
+      continue
+    }
+  }
+}
+
+// A push waits for a busy server, so a request that wouldn't fit alone mustn't be told that it's
+// busy.
+fn reserve(edit connection: listener.Connection, bytes: Int) {
+  connection.reserve_memory(bytes) catch reason {
+    if reason is not :full or config.has_memory_for_growth(bytes) { fail reason }
+    fail error.other("the memory limit leaves no room for a request that needs {bytes >> 20} MB")
+  }
+}
+
 // There may be no such mailbox yet. It's for the write to check for a rename, in the same change.
 fn open_to_write(edit opened: Opened, company: Company, name: MailboxName) -> Handle {
   claim before State.id_of(_, owner, asked) { owner == company and asked == name }
@@ -263,7 +301,7 @@ fn open_to_write(edit opened: Opened, company: Company, name: MailboxName) -> Ha
   claim every used, id in old opened { opened.get(used) == id }
 
   if opened.get(name) is some(id) { return Handle { company, name, id } }
-  (id, exists) = store.read_state(database.state(), state => {
+  (id, exists) = read_saved(state => {
     current = state.id_of(company, name)
     (current, state.has_mailbox(company, current))
   })
@@ -285,7 +323,7 @@ fn open_to_read(edit opened: Opened, company: Company, name: MailboxName) -> (Ha
 
   claim every used, id in old opened { opened.get(used) == id }
 
-  (id, found) = store.read_state(database.state(), state => {
+  (id, found) = read_saved(state => {
     current = state.id_of(company, name)
     (current, state.mailbox(company, current))
   })
@@ -305,7 +343,7 @@ fn send_versions(
   found: Mailbox,
 ) {
   send_list(edit connection, "VERSIONS", found.newest.number, memory: 0, number => {
-    version = store.read_state(database.state(), state => state.version(company, id, number))
+    version = read_saved(state => state.version(company, id, number))
     "{number} {status_of(version)} {version.size.map(size => "{size}") else "?"} {version.series}"
   })
 }
@@ -316,14 +354,12 @@ fn send_version(
   id: MailboxId,
   number: Number,
 ) {
-  (version, found) = store.read_state(
-    database.state(),
-    state => (state.version(company, id, number), state.mailbox(company, id)),
-  )
+  (version, found) =
+    read_saved(state => (state.version(company, id, number), state.mailbox(company, id)))
 
   send_list(edit connection, "MESSAGES", version.count, memory_for_any(found), at => {
     key = (company, id, version.series, at)
-    store.read_state(database.state(), state => summary_of(state.message(key)))
+    read_saved(state => summary_of(state.message(key)))
   })
 }
 
@@ -334,7 +370,7 @@ fn send_held(
   found: Mailbox,
 ) {
   send_list(edit connection, "MESSAGES", found.outlines, memory_for_any(found), number => {
-    store.read_state(database.state(), state => summary_of(state.outline(company, id, number)))
+    read_saved(state => summary_of(state.outline(company, id, number)))
   })
 }
 
@@ -347,11 +383,11 @@ fn send_list(
   heading: Str,
   count: Int,
   memory: Int,
-  line_for: fn(Int) -> Text fails Refusal | error.Error,
+  line_for: fn(Int) -> Text fails Refusal | error.Error | listener.EndReason,
 ) {
   connection.send("{heading} {count}\n")
   for done in 0..count by lines_per_send {
-    connection.reserve_memory(memory)
+    reserve(edit connection, memory)
     var lines = ""
     for number in done + 1..=min(done + lines_per_send, count) { lines.add("{line_for(number)}\n") }
 
@@ -391,10 +427,10 @@ fn keep(
   outlines = protocol.parse_kept(kept) else fail Refusal.missing
 
   // They're measured first, since every other change would wait while this one loaded them.
-  found = store.read_state(database.state(), state => state.mailbox(company, id))
-  connection.reserve_memory(memory_for_any(found))
+  found = read_saved(state => state.mailbox(company, id))
+  reserve(edit connection, memory_for_any(found))
   measured = outlines.map(number => {
-    store.read_state(database.state(), state => (number, state.outline(company, id, number).size()))
+    read_saved(state => (number, state.outline(company, id, number).size()))
   })
 
   database.change(rules.no_caller(), (state, _) => {
@@ -405,21 +441,24 @@ fn keep(
 
 // Also reserves the memory for the offer's review, which loads any message that has its key.
 fn parse_outline(edit connection: listener.Connection, text: [u8], key: MessageKey) -> Outline {
-  to_load = store.read_state(
-    database.state(),
-    state => memory_to_load(key, state.mailbox(key.0, key.1)),
-  ) catch Refusal(_) {
+  to_load = read_saved(state => memory_to_load(key, state.mailbox(key.0, key.1))) catch Refusal(_) {
     0
   }
 
-  connection.reserve_memory(max(text.size * outline_growth, to_load))
+  reserve(edit connection, max(text.size * outline_growth, to_load))
 
   // The largest take a tenth of a second to parse, which other connections shouldn't wait for.
   parsed = cores.compute(() => outline.parse(text) else fail Refusal.outline)
-  parsed else fail listener.EndReason.aborted
+  parsed else fail listener.EndReason.full
 }
 
-fn answer_offer(mailbox: Handle, key: MessageKey, offered: Outline, quota: Size) -> Text {
+fn answer_offer(
+  mailbox: Handle,
+  key: MessageKey,
+  offered: Outline,
+  quota: Size,
+  deadline: MonotonicTime,
+) -> Text {
   // A confirmation follows either finding this message already saved under this number, or a save
   // that succeeded and left it there.
   claim if succeeds and result == "CONFIRMED\n" {
@@ -441,10 +480,10 @@ fn answer_offer(mailbox: Handle, key: MessageKey, offered: Outline, quota: Size)
   claim before State.id_of(_, owner, _) { owner == mailbox.company }
   claim before State.fail_if_renamed(_, checked) { checked == mailbox }
 
-  verdict = store.read_state(database.state(), state => {
+  verdict = in_turn(key.0, offered.size(), deadline, () => read_saved(state => {
     state.fail_if_renamed(mailbox)
     offers.review(state, key, offered)
-  })
+  }))
 
   match verdict {
     :needs(names) => {
@@ -453,15 +492,46 @@ fn answer_offer(mailbox: Handle, key: MessageKey, offered: Outline, quota: Size)
     }
     :complete(verified) => {
       prove verified.key == key
-      _ = database.change(rules.no_caller(), (state, _) => {
-        state.fail_if_renamed(mailbox)
-        state.confirm(verified, quota)
-      })
+      save(mailbox, verified, quota)
     }
     :already_confirmed => {}
   }
 
   "CONFIRMED\n"
+}
+
+fn save(mailbox: Handle, verified: Verified, quota: Size) {
+  claim if succeeds {
+    any saved_state.Database<State>.change<Receipt>(_, _) returned receipt {
+      receipt.key == verified.key and receipt.message == verified.outline.message
+    }
+  }
+
+  claim before State.confirm(state, saved, _) {
+    saved.key == verified.key and state.stored_id(mailbox.company, mailbox.name) == mailbox.id
+  }
+
+  claim before State.id_of(_, owner, _) { owner == mailbox.company }
+  claim before State.fail_if_renamed(_, checked) { checked == mailbox }
+
+  _ = database.change(rules.no_caller(), (state, _) => {
+    state.fail_if_renamed(mailbox)
+    state.confirm(verified, quota)
+  })
+}
+
+// A review reads all of its message from one state. If many large ones shared the core, each would
+// take so long that the store ended it, so they take turns.
+fn in_turn<T, E>(
+  company: Company,
+  size: Int,
+  deadline: MonotonicTime,
+  review: fn() -> T fails E | listener.EndReason,
+) -> T {
+  if size <= limits.max_piece_size { return review() }
+  timeout = deadline - Clock.monotonic()
+  slots.run_when_free_by_size("reviews:{company}", size, review_share, timeout, review)
+    else fail listener.EndReason.full
 }
 
 // A download keeps its outline for as long as the client takes, which a reservation doesn't cover.
@@ -472,7 +542,7 @@ fn download(edit connection: listener.Connection, key: MessageKey, found: Mailbo
   connection.flush()
   share = (runtime.read(:memory_limit) else system.no_limit) / 3
   slots.run_when_free_by_size(key.0, needed, share, turn_timeout, () => {
-    connection.reserve_memory(needed)
+    reserve(edit connection, needed)
     send_message(edit connection, key)
   }) else fail listener.EndReason.full
 }
@@ -496,12 +566,12 @@ fn send_message(edit connection: listener.Connection, key: MessageKey) {
     }
   }
 
-  message = store.read_state(database.state(), state => state.message(key))
+  message = read_saved(state => state.message(key))
   connection.send("MESSAGE {summary_of(message)}\n")
   for done, part in message.parts {
     invariant listener.Connection.send.calls.size == done + 1
 
-    bytes = store.read_state(database.state(), state => state.restore_part(key.0, part)) catch e {
+    bytes = read_saved(state => state.restore_part(key.0, part)) catch e {
       Log.line("the store failed: {e}")
       fail listener.EndReason.aborted
     }

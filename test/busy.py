@@ -6,7 +6,10 @@ The test runner starts this in an empty folder, and sets PROGRAM, BIN and PORT.
 import base64
 import filecmp
 import os
+import socket
+import struct
 import subprocess
+import time
 from contextlib import contextmanager
 from pathlib import Path
 
@@ -16,8 +19,8 @@ HEADER = b"From ann@example.com Mon Mar  1 09:00:00 2027\nContent-Transfer-Encod
 
 
 @contextmanager
-def server_with(memory):
-    command = [os.environ["PROGRAM"], "--listen", f"127.0.0.1:{PORT}", "--data", "data"]
+def server_with(memory, port=PORT, data="data"):
+    command = [os.environ["PROGRAM"], "--listen", f"127.0.0.1:{port}", "--data", data]
     environment = {**os.environ, "TOKENS": f"acme:{TOKEN}"}
     if memory:
         environment["STET_MEMORY"] = memory
@@ -30,8 +33,8 @@ def server_with(memory):
         server.wait()
 
 
-def start_client(*arguments):
-    command = [f"{os.environ['BIN']}/client", "--server", f"127.0.0.1:{PORT}", *arguments]
+def start_client(*arguments, port=PORT):
+    command = [f"{os.environ['BIN']}/client", "--server", f"127.0.0.1:{port}", *arguments]
     environment = {**os.environ, "TOKEN": TOKEN}
     return subprocess.Popen(command, env=environment, stdout=subprocess.DEVNULL, stderr=subprocess.PIPE)
 
@@ -54,8 +57,35 @@ def write_uneven(name, size):
     Path(name).write_bytes(HEADER + b"".join(lines))
 
 
+def reset_push_as_it_sends():
+    """Stands in for a server that says it's busy, and resets the connection before that's read."""
+    Path("plain").write_bytes(HEADER + base64.encodebytes(os.urandom(12_000_000)))
+    with socket.create_server(("127.0.0.1", PORT)) as listener:
+        listener.settimeout(30)
+        push = start_client("push", "ann", "plain")
+        try:
+            with listener.accept()[0] as first, first.makefile("rb") as requests:
+                first.sendall(b"OK\nOPENED ann\nERR missing\n")
+                offer = [requests.readline() for _ in range(4)][-1]
+                parts = requests.read(int(offer.split()[3])).splitlines()[2:]
+                first.sendall(b"NEED %d\n" % len(parts) + b"".join(part.split()[3] + b"\n" for part in parts))
+                assert requests.readline().startswith(b"PIECE")
+                first.sendall(b"STORED\nERR busy\n")
+                time.sleep(0.5)
+                first.setsockopt(socket.SOL_SOCKET, socket.SO_LINGER, struct.pack("ii", 1, 0))
+            with listener.accept()[0] as second:
+                assert second.recv(5, socket.MSG_WAITALL) == b"LOGIN"
+        finally:
+            push.kill()
+
+
 if __name__ == "__main__":
-    # This server has 32 connections, and the memory for one of these offers at a time.
+    reset_push_as_it_sends()
     write_uneven("uneven", 8_000_000)
-    with server_with("256M"):
-        push_at_once(["uneven"] * 48)
+
+    # The first server has 32 connections, and the memory for one of these offers at a time. The
+    # second could never take one, so waiting for it wouldn't help.
+    with server_with("256M"), server_with("100M", PORT + 1, "small"):
+        hopeless = start_client("push", "ann", "uneven", port=PORT + 1)
+        push_at_once(["uneven"] * 40)
+        assert b"try again later" in hopeless.communicate(timeout=90)[1] and hopeless.returncode == 1

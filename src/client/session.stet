@@ -1,8 +1,11 @@
 // The client's side of the protocol.
+import backoff
 import error
 import net
 import settings
 import sha256
+import system
+import tasks
 import server/listener
 import /share/fingerprint { Fingerprint }
 import /share/limits { MailboxName, max_line_size }
@@ -20,10 +23,17 @@ const pieces_in_flight = 64
 const gets_per_batch = 256
 const bytes_per_batch = 32 << 10
 
+// The longest that a push waits before it tries a busy server again.
+const max_pause = 5s
+
 pub unique type Session {
-  _socket: net.Conn,  // The connection closes when this is dropped.
+  server: settings.Peer,
+  token: settings.Secret,
+  own: MailboxName?,     // the mailbox that it's pushing to
+  own_id: Text? = none,  // what the server first said that the name leads to
+  _socket: net.Conn,     // The connection closes when this is dropped.
   connection: listener.Connection,
-  own: MailboxName?,  // the mailbox that it's pushing to
+  is_logged_in: Bool = false,
   last_sent: MonotonicTime,
   pub readonly bytes_sent: Int = 0,
 }
@@ -31,16 +41,81 @@ pub unique type Session {
 // A push gives its mailbox's name as `own`. The server then refuses that name after any rename
 // from or to it, even if it's free now.
 pub fn open(server: settings.Peer, token: settings.Secret, own: MailboxName?) -> Session {
+  (socket, connection) = connect(server)
+  var session = Session {
+    server,
+    token,
+    own,
+    _socket: socket,
+    connection,
+    last_sent: Clock.monotonic(),
+  }
+
+  session.patiently(_ => {})
+  session
+}
+
+fn connect(server: settings.Peer) -> (net.Conn, listener.Connection) {
   socket = net.connect(server.host, server.port)
   connection = listener.wrap_outgoing(socket.id(), patience)
-  var session = Session { _socket: socket, connection, own, last_sent: Clock.monotonic() }
-  session.connection.send("LOGIN {token.expose()}\n")
+  (socket, connection)
+}
+
+fn Session.log_in(edit self) {
+  @connection.send("LOGIN {@token.expose()}\n")
 
   // This doesn't wait for the first reply, which would leave time for a rename.
-  if own is some(mailbox) { session.send("OPEN {mailbox}") }
-  session.read_exactly("OK")
-  if own is not none { session.read_exactly("OK") }
-  session
+  if @own is some(mailbox) { @send("OPEN {mailbox}") }
+  @read_exactly("OK")
+  if @own is not none {
+    reply = @read_reply()
+    id = reply.strip_prefix("OPENED ") else fail bad_reply()
+    if @own_id is some(first) and first != id { fail renamed() }
+    @own_id = id
+  }
+
+  @is_logged_in = true
+}
+
+// A server that's too busy for a request closes the connection. A push then connects again and
+// repeats it, for as long as that takes.
+fn Session.patiently<T: Owned>(
+  edit self,
+  request: fn(edit Session) -> T fails error.Error | listener.EndReason,
+) -> T {
+  var pauses = backoff.Backoff.new(max_attempts: system.no_limit, max_delay: max_pause)
+  var has_waited = false
+  loop {
+    return ({
+      if not @is_logged_in { @log_in() }
+      request(edit self)
+    }) catch failure {
+      if @own is none { fail failure }
+      is_busy = match failure {
+        error.Error(refusal) => refusal.cause is :busy
+        listener.EndReason(_) => @has_unread_busy()
+      }
+
+      if not is_busy { fail failure }
+      if not has_waited {
+        Log.line("the server is busy, so this push is waiting to connect")
+      }
+
+      has_waited = true
+      if not pauses.wait() { fail failure }
+      (@_socket, @connection) = connect(@server)
+      @is_logged_in = false
+      continue
+    }
+  }
+}
+
+// A busy server doesn't wait for the rest of a long request, so sending that can fail before we've
+// read why.
+fn Session.has_unread_busy(self) -> Bool {
+  var unread = copy @connection.buffered()
+  _ = tasks.limit_waits(100ms, () => Net.read(@connection.socket, edit unread, 64 << 10))
+  unread.ends_with("ERR busy\n")
 }
 
 // Call this during long work, or the server will close the connection as idle.
@@ -58,6 +133,17 @@ pub fn Session.push(
   kept: [u64],
 ) {
   outlined = Outlined(message)
+  @patiently(session => session.offer(mailbox, series, number, outlined, kept))
+}
+
+fn Session.offer(
+  edit self,
+  mailbox: MailboxName,
+  series: Int,
+  number: Int,
+  outlined: Outlined,
+  kept: [u64],
+) {
   text = outlined.outline.text()
   var sent = Set<Fingerprint>()
   loop {
@@ -94,8 +180,7 @@ fn Session.read_needs(edit self) -> List<Fingerprint>? {
 
 // Has the server confirm held messages, by their outlines' numbers, from message `first` on.
 pub fn Session.keep(edit self, mailbox: MailboxName, series: Int, first: Int, kept: [u64]) {
-  @send("KEEP {mailbox} {first} {kept.size} {series}", bytes_of(kept))
-  @read_exactly("OK")
+  @ask_for_ok("KEEP {mailbox} {first} {kept.size} {series}", bytes_of(kept))
 }
 
 fn bytes_of(kept: [u64]) -> List<u8> {
@@ -112,8 +197,7 @@ pub fn Session.end_version(
   series: Int,
   count: Int,
 ) -> (Version, Version?) {
-  @send("END {mailbox} {count} {series}")
-  @read_exactly("OK")
+  @ask_for_ok("END {mailbox} {count} {series}")
   whole = @own_versions(mailbox).filter(version => version.is_whole)
   at = whole.find_where(version => version.series == series and version.count == count)
     else fail bad_reply()
@@ -121,8 +205,7 @@ pub fn Session.end_version(
 }
 
 pub fn Session.rename(edit self, from: MailboxName, to: MailboxName) {
-  @send("RENAME {from} {to}")
-  @read_exactly("OK")
+  @ask_for_ok("RENAME {from} {to}")
 }
 
 // The server doesn't know the size of a version that has mail from before there were versions.
@@ -130,6 +213,10 @@ pub data Version { number: Int, is_whole: Bool, count: Int, size: Int?, series: 
 
 // Returns them oldest first, and none at all if there's no such mailbox.
 pub fn Session.versions(edit self, mailbox: MailboxName) -> List<Version> {
+  @patiently(session => session.ask_for_versions(mailbox))
+}
+
+fn Session.ask_for_versions(edit self, mailbox: MailboxName) -> List<Version> {
   @send(if mailbox == @own { "VERSIONS" } else { "VERSIONS {mailbox}" })
   heading = @read_line()
   var versions = List<Version>()
@@ -160,22 +247,22 @@ pub fn Session.own_versions(edit self, mailbox: MailboxName) -> List<Version> {
 pub data Summary { size: Int, name: Fingerprint }
 
 pub fn Session.messages(edit self, mailbox: MailboxName, version: Version) -> List<Summary> {
-  @send("LIST {mailbox} {version.number}")
-  messages = @read_summaries()
+  messages = @patiently(session => session.ask_for_summaries("LIST {mailbox} {version.number}"))
   if messages.size < version.count { fail bad_reply() }
   messages
 }
 
 // Returns the number of an outline for each message that's in any of the mailbox's versions.
 pub fn Session.held(edit self, mailbox: MailboxName) -> Map<Fingerprint, u64> {
-  @send("HELD {mailbox}")
+  messages = @patiently(session => session.ask_for_summaries("HELD {mailbox}"))
   var numbers = Map<Fingerprint, u64>()
-  for i, message in @read_summaries() { numbers[message.name] = u64(i + 1) }
+  for i, message in messages { numbers[message.name] = u64(i + 1) }
 
   numbers
 }
 
-fn Session.read_summaries(edit self) -> List<Summary> {
+fn Session.ask_for_summaries(edit self, line: Str) -> List<Summary> {
+  @send(line)
   var summaries = List<Summary>()
   for _ in 0..count_after("MESSAGES ", @read_reply()) {
     reply = @read_reply()
@@ -237,6 +324,13 @@ fn Session.read_message<E>(
   }
 }
 
+fn Session.ask_for_ok(edit self, line: Str, payload: [u8] = []) {
+  @patiently(session => {
+    session.send(line, payload)
+    session.read_exactly("OK")
+  })
+}
+
 fn Session.send(edit self, line: Str, payload: [u8] = []) {
   request = concat([line, "\n", payload])
   @connection.send(request)
@@ -255,6 +349,7 @@ fn Session.read_reply(edit self) -> Text {
 }
 
 fn unless_refused(take reply: Text) -> Text {
+  if reply == "ERR busy" { fail busy() }
   if reply.strip_prefix("ERR ") is some(reason) { fail error.other(explanation_of(reason)) }
   reply
 }
@@ -273,6 +368,10 @@ pub fn missing() -> error.Error { error.other(explanation_of("missing")) }
 
 fn renamed() -> error.Error { error.other(explanation_of("renamed")) }
 
+fn busy() -> error.Error {
+  error.failed("the server can't do that now, so try again later", :busy, :peer)
+}
+
 fn bad_reply() -> error.Error {
   error.other("the server's reply doesn't follow the protocol")
 }
@@ -285,7 +384,7 @@ fn explanation_of(reason: Str) -> LogLine {
     "taken" => "that name is taken"
     "renamed" => "a mailbox was renamed meanwhile, so check the name before you run this again"
     "quota" => "your company has used up its quota"
-    "busy" | "down" => "the server can't do that now, so try again later"
+    "down" => "the server can't do that now, so try again later"
     else => "the server refused: {reason}"
   }
 }
