@@ -38,7 +38,7 @@ A version is *partial*, with just the file's first messages, until its push fini
 
 `pull` gives the newest version, or the one that `--version` names, and `--message` counts within that. A partial version needs `--partial` or `--message`. `versions` prints each one's number, state, messages and bytes, as in `2 whole 4999 760000000`.
 
-**Upgrading.** Start the new server on the old data, and each mailbox is version 1. Take a backup first, since the old server can't open the data afterward. The old client goes on working with a mailbox that has only grown, and is refused any other. The new client needs the new server.
+**Upgrading.** Start the new server on the old data, and each mailbox is version 1. Take a backup first, since the old server can't open the data afterward. The old client goes on working with a mailbox that has only grown, and is refused any other. Always upgrade the server first, since a new client's push needs it.
 
 ## Renaming
 `rename anne ann` prints `renamed anne to ann`. The mailbox keeps all of its versions, and `anne` is free for another. It fails and changes nothing if there's no `anne`, if `ann` is taken, or if the quota lacks room for the 1,000 bytes that it counts for. No mail is sent or moved, so it's as quick for any size. If the connection is lost, `versions` shows which name the mailbox has.
@@ -101,6 +101,7 @@ A message may have 256 MiB and 32,768 parts, a part or a piece 1 MiB, an outline
 - A rename is refused as `missing` just when the old name has no mailbox, and otherwise as `taken` just when the new one has. Apart from those, only the quota or a failure of the store can stop it. A refused rename changes nothing.
 - A rename that succeeds leaves that very mailbox under the new name, and none under the old. It changes no mail, and no other mailbox's name.
 - Every mailbox always has just one name. A message or an `END` is only saved to the mailbox that has the request's name at that moment.
+- Once a connection has opened a name, a message or an `END` by that name is only saved to the mailbox that it remembers there, and no request but its own `RENAME` changes that. Carrying that memory from one request to the next is only tested.
 - A download is from the mailbox that had the name when it began. If it finishes, it has sent each of the message's parts once, in order, and with the right fingerprint.
 - It never decides that it needs a piece that the company holds, or a part that it can already restore.
 - It doesn't accept a part with a wrong recipe until it holds the literal bytes. Once no other piece is missing, it decides that it needs those, or else refuses the offer.
@@ -111,6 +112,7 @@ A message may have 256 MiB and 32,768 parts, a part or a piece 1 MiB, an outline
 **Proved of the client:**
 - A message's outline has that message's fingerprint, and its parts cover all of it, in order. The client has each part's piece and its literal bytes, under the right fingerprints.
 - When it works out a recipe for base64 or quoted-printable, that gives back every byte of the text, whatever its wrapping, padding or stray characters.
+- A push only ends a version, or succeeds, once it has checked each message against its fingerprint a second time. If it succeeds, it has asked the server about its mailbox after that. That the check reads the file afresh, just before the `END`, is only tested.
 - It decides on `unchanged` just when the newest version is whole and has the same messages as the file. Otherwise it skips that version's messages if the file begins with them all, and else starts the next series from the top. Fetching the two lists of messages and acting on the decision are only tested.
 
 **Where the proofs stop:**
@@ -125,14 +127,14 @@ A message may have 256 MiB and 32,768 parts, a part or a piece 1 MiB, an outline
 - The server compares each part's fingerprint before it sends it, and the client compares each message's before it keeps the file.
 
 **Only tested:**
-- Splitting mbox files, and noticing that one changed during its push.
+- Splitting mbox files, and that reading one again notices any edit during its push. Edits that are made, undone and made again in step with every reading could still pass, if mail is delivered meanwhile or they don't change the file's times.
 - Finding a message's attachments, and that each way of writing one gives the same pieces. Skipping repeats depends on those.
 - Tokens, the amounts that count against a quota, and the text of requests, outlines and replies. That includes the pieces that a `NEED` lists, a download's header, and what `STATUS`, `VERSIONS`, `LIST` and `HELD` say. A generated test compares two companies' replies with a plain model of each.
 - That a good `PIECE`, `KEEP` or `END` is accepted, and that `STORED` or `OK` means that the request was carried out as it was sent. The code that saves held messages or ends a version is proved to do as it's told, but not to be told the request's numbers.
 - That a push's version equals its file, even when pushes overlap, and that a pull asks for just that version's messages. The same goes for `--replace`, the counts of added and removed, and what a catch-up costs. A generated test compares runs of pushes, some cut off, with a plain model of the rules.
-- That a push or a pull which meets a rename keeps to its own mailbox. The tests only cover a rename that comes after the client's first request about the mailbox. A download is proved to keep to the mailbox that its connection remembers, but not that the connection goes on remembering it.
+- That a push or a pull which meets a rename keeps to its own mailbox. The tests put a rename before each request after the login, and between two connections of one push. A download is proved to keep to the mailbox that its connection remembers, but not that the connection goes on remembering it.
 - What an old client gets.
-- The client's side of the conversation, such as resuming, and sending literal bytes when it's asked to.
-- Surviving crashes, in a rename too, power losses, a full disk, and many requests when memory is short.
+- The client's side of the conversation, such as resuming, waiting for a busy server, asking ahead in a pull, and sending literal bytes when it's asked to.
+- Surviving crashes, in a rename too, power losses, a full disk, many requests when memory is short, and many pushes at once.
 
-On one machine, a new message of 256 MiB was pushed in 4.5 s, and to another mailbox in 2.4 s with 175 KB sent. The server used under 50 MB for that, and the client 520 MB. One connection moves about 1,000 small messages a second. Each new message takes two round trips, so use several over a long link. A mailbox of 100,000 messages that had lost its first was caught up in 1.4 s, with 800 KB sent, and one of that size was renamed in 10 ms. A push receives about 70 bytes for each message that the mailbox holds, and as much for each in its newest version.
+On one machine, a new message of 256 MiB was pushed in 4.5 s, and to another mailbox in 2.4 s with 175 KB sent. The server used under 50 MB for that, and the client 520 MB. One connection moves about 1,000 small messages a second. Each new message takes two round trips, so use several over a long link. A pull asks ahead, and restored 5,000 small messages in 0.6 s over a 40 ms round trip, and 100,000 in 9 s. An unchanged file of 2 GB took 2.8 s to push, since it's checked by a second reading. A mailbox of 100,000 messages that had lost its first was caught up in 1.4 s, with 800 KB sent, and one of that size was renamed in 10 ms. A push receives about 70 bytes for each message that the mailbox holds, and as much for each in its newest version.
