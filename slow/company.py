@@ -1,7 +1,7 @@
 #!/usr/bin/env python3
 """Moves a company's mailboxes all at once, five times over, since an overload comes and goes.
 
-This takes about 20 minutes and 30 GB of disk. Run it in an empty folder, with PROGRAM as the
+This takes about 12 minutes and 30 GB of disk. Run it in an empty folder, with PROGRAM as the
 server, BIN as the client's folder, and PORT as a free port.
 """
 import base64
