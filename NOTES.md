@@ -1,8 +1,5 @@
 # Notes
 
-## Open questions
-- Should a push wait for a server that has no connection free? It does, by rule 12, and says so. But it hasn't connected until it gets one, so rule 10 doesn't cover a rename during that first wait, and the push goes to whichever mailbox has the name by then. The other choice is to fail at once, as the other commands do.
-
 ## Rules that must always hold
 1. The message that I download is the one that I sent, byte for byte, with its line endings and padding.
 2. My message is confirmed only once everything that it relies on is stored, so a crash can't lose it afterward.

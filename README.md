@@ -43,7 +43,9 @@ A version is *partial*, with just the file's first messages, until its push fini
 ## Renaming
 `rename anne ann` prints `renamed anne to ann`. The mailbox keeps all of its versions, and `anne` is free for another. It fails and changes nothing if there's no `anne`, if `ann` is taken, or if the quota lacks room for the 1,000 bytes that it counts for. No mail is sent or moved, so it's as quick for any size. If the connection is lost, `versions` shows which name the mailbox has.
 
-A push or a pull of that mailbox that's still running fails, so run it again with the new name. So does a push that was going to make a mailbox under the new name. Earlier clients use a renamed mailbox like any other, but an earlier server won't start on data that has had a rename.
+A push or a pull of that mailbox that's under way fails, so run it again with the new name. So does a push that was going to make a mailbox under the new name. **A push that's still waiting for its first connection doesn't notice a rename.** It goes on waiting, and then uses whichever mailbox has the name, or makes one if the name is free.
+
+Earlier clients use a renamed mailbox like any other, but an earlier server won't start on data that has had a rename.
 
 ## Copies that are sent again
 These are restored exactly, but are sent although the attachment is held.
