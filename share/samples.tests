@@ -23,9 +23,9 @@ pub fn base64_lines(content: [u8], width: Int = 76, ending: Str = "\r\n") -> Lis
 }
 
 // A message with a short note, and then an attachment whose text is `body`.
-pub fn mail_with(body: [u8], encoding: Str = "base64", subject: Str = "Slides") -> List<u8> {
+pub fn mail_with(body: [u8], encoding: Str = "base64") -> List<u8> {
   concat([
-    "Subject: {subject}\r\nContent-Type: multipart/mixed; boundary=cut\r\n\r\n",
+    "Subject: Slides\r\nContent-Type: multipart/mixed; boundary=cut\r\n\r\n",
     "--cut\r\n\r\nHere they are.\r\n",
     "--cut\r\nContent-Type: application/pdf; name=a.pdf\r\nContent-Transfer-Encoding: {encoding}\r\n\r\n",
     body,

@@ -1,21 +1,6 @@
-// Runs the real client against the real server for a test, on two simulated machines.
+// Runs the real client for a test, on a simulated machine of its own.
 import server/scenarios { CommandResult, host }
-import ./main as server
-import ./client/main as client
-
-pub const token = "acme-0123456789abcdef"
-pub const rival_token = "rival-0123456789abcdef"
-
-pub fn with_server(scenario: fn()) {
-  settings: [Str] = [
-    "TOKENS=acme:{token},rival:{rival_token}",
-    "--listen",
-    "0.0.0.0:8090",
-    "--data",
-    "data",
-  ]
-  scenarios.run(server.main, settings: settings, other_programs: _ => client.main(), scenario)
-}
+import ./setup { token }
 
 pub fn run_client(arguments: Str, as_token: Str = token) -> CommandResult {
   host("desk").run_command("TOKEN={as_token} --server server:8090 {arguments}", program: "client")

@@ -3,9 +3,10 @@ import codec
 import runtime
 import tasks
 import server/scenarios { power_loss, set_disk_fault, start, checkpoint, send_sigterm, write_bytes }
+import ./setup { server_settings, token, with_server }
 import ./wire {
-  download_of, keep, list_of, log_in, name_of, need, offer, offer_to, outline_of, send, send_piece,
-  store_pieces, with_server,
+  download_of, fill, keep, list_of, log_in, name_of, need, offer, offer_to, outline_of, send,
+  send_piece, store_pieces,
 }
 
 with scenarios
@@ -13,7 +14,7 @@ with scenarios
 test "nothing is done without a token" {
   with_server(() => {
     line = each("LOGIN wrong", "LOGIN ", "PIECE {name_of("a")} 1")
-    reply = write_bytes("stranger", "{line}\nLOGIN acme-0123456789abcdef\n", 1s)
+    reply = write_bytes("stranger", "{line}\nLOGIN {token}\n", 1s)
     expect reply.bytes() == "ERR denied\n" and reply.is_closed()
   })
 }
@@ -184,20 +185,10 @@ test "the messages of a version are listed, and so are all that the mailbox hold
   })
 }
 
-// Ann's first version is tea and toast, which are her outlines 1 and 2.
-fn push_first_version(connection: Str) {
-  log_in(connection)
-  store_pieces(connection, ["tea", "toast"])
-  for i, message in ["tea", "toast"] {
-    expect offer_to(connection, 1, i + 1, message) == "CONFIRMED\n"
-  }
-
-  expect send(connection, "END ann 2\n") == "OK\n"
-}
-
 test "held messages are kept in any order, all or none, and it's safe to repeat that" {
   with_server(() => {
-    push_first_version("a")
+    log_in("a")
+    fill("a", "ann", ["tea", "toast"])
     expect keep("a", 2, 1, [1, each(0, 3, u64.max_value())]) == "ERR missing\n"
     expect keep("a", 2, 2, [1]) == "ERR gap\n"
     expect send("a", "VERSIONS ann\n") == "VERSIONS 1\n1 WHOLE 2 8 1\n"
@@ -212,7 +203,8 @@ test "held messages are kept in any order, all or none, and it's safe to repeat 
 
 test "an offer can keep the messages before it, and is refused if they are" {
   with_server(() => {
-    push_first_version("a")
+    log_in("a")
+    fill("a", "ann", ["tea", "toast"])
     expect offer_to("a", 2, 2, "jam", kept: [2]) == need(["jam"])
     store_pieces("a", ["jam"])
     expect offer_to("a", 2, 2, "jam", kept: [1]) == "ERR conflict\n"
@@ -226,7 +218,8 @@ test "a later version counts for 512 bytes of quota, and a kept message for 100"
   first = 4 * 512 + 8 + outline_of(["tea"]).size + outline_of(["toast"]).size
   room = each(711, 712)
   with_server(quota: first + room, () => {
-    push_first_version("a")
+    log_in("a")
+    fill("a", "ann", ["tea", "toast"])
     expect keep("a", 2, 1, [2, 1]) == if room == 712 { "OK\n" } else { "ERR quota\n" }
     expect send("a", "END ann 2 2\n") == if room == 712 { "OK\n" } else { "ERR conflict\n" }
   })
@@ -400,8 +393,8 @@ fn main_with_slow_reads() -> u8 {
 }
 
 test "a request whose reads keep being ended is told that the server is busy, and not down" {
-  settings: [Str] = ["TOKENS=acme:acme-0123456789abcdef", "--listen=127.0.0.1:8090", "--data=data"]
-  scenarios.run(main_with_slow_reads, settings: settings, () => {
+  settings = server_settings()
+  scenarios.run(main_with_slow_reads, settings: settings.map(setting => setting[..]), () => {
     log_in("a")
     reply = match each(0..3) {
       0 => offer("a", 1, outline_of([]))

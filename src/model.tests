@@ -3,9 +3,8 @@
 // fails this test, even if it's only a count, an order or a refusal.
 import codec
 import server/scenarios { close, power_loss, start }
-import ./wire {
-  download_of, keep, list_of, log_in, name_of, need, offer, send, send_piece, with_server,
-}
+import ./setup { with_server }
+import ./wire { download_of, keep, list_of, log_in, name_of, need, offer, send, send_piece }
 
 with scenarios
 

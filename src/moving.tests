@@ -4,7 +4,8 @@ import tasks
 import server/scenarios { host, kill, listen_at, set_disk_fault, start, wait, write_bytes }
 import /share/fingerprint
 import /share/samples { base64_lines, in_mbox, mail_with, noise }
-import ./desk { bytes_sent, pull, push, run_client, token, with_server }
+import ./desk { bytes_sent, pull, push, run_client }
+import ./setup { token, with_server }
 import ./client/main as client
 
 with scenarios

@@ -1,22 +1,12 @@
 // These tests rename mailboxes at the protocol.
 import tasks
 import server/scenarios { power_loss, start }
+import ./setup { with_server }
 import ./wire {
-  download_of, keep, list_of, log_in, need, offer, offer_to, outline_of, send, store_pieces,
-  with_server,
+  download_of, fill, keep, list_of, log_in, need, offer, offer_to, outline_of, send, store_pieces,
 }
 
 with scenarios
-
-// Makes a whole mailbox of these messages.
-fn fill(connection: Str, mailbox: Str, messages: [Str]) {
-  store_pieces(connection, messages)
-  for i, message in messages {
-    expect offer(connection, i + 1, outline_of([message]), mailbox) == "CONFIRMED\n"
-  }
-
-  expect send(connection, "END {mailbox} {messages.size}\n") == "OK\n"
-}
 
 test "every request finds a renamed mailbox under its new name, and the old name is free" {
   with_server(() => {

@@ -8,7 +8,8 @@ import server/scenarios {
 }
 import /share/fingerprint
 import /share/samples { base64_lines, in_mbox, mail_with, noise }
-import ./desk { bytes_sent, pull, push, rival_token, run_client, token, with_server }
+import ./desk { bytes_sent, pull, push, run_client }
+import ./setup { rival_token, server_arguments, token, with_server }
 
 with scenarios
 
@@ -246,7 +247,7 @@ test "at the quota, an unchanged file still succeeds, and a changed one leaves t
   with_server(() => {
     expect push("ann", mailbox_of("AB")).exit_code == 0
     kill()
-    start(["--listen=0.0.0.0:8090", "--data=data", "--quota=1"])
+    start(server_arguments(quota: 1))
     expect change_of(push("ann", mailbox_of("AB"))) == "version 1: unchanged"
     expect push("ann", mailbox_of(each("A", "BA", "ABC"))).stderr.contains("quota")
     expect pull("ann") == mailbox_of("AB")

@@ -1,17 +1,7 @@
-// Starts the real server for a test, and speaks its protocol.
+// Speaks the server's protocol for a test.
 import server/scenarios { write_bytes }
 import /share/fingerprint
-import ./main as server
-
-pub fn with_server(quota: Size = 1 << 40, scenario: fn()) {
-  settings: List<Text> = [
-    "TOKENS=acme:acme-0123456789abcdef,rival:rival-0123456789abcdef",
-    "--listen=127.0.0.1:8090",
-    "--data=data",
-    "--quota={quota}",
-  ]
-  scenarios.run(server.main, settings: settings.map(setting => setting[..]), scenario)
-}
+import ./setup { token_of }
 
 // Sends bytes on the named connection, which stays open, and returns the reply, if there is one.
 pub fn send(connection: Str, request: [u8]) -> Text {
@@ -19,7 +9,7 @@ pub fn send(connection: Str, request: [u8]) -> Text {
 }
 
 pub fn log_in(connection: Str, company: Str = "acme") {
-  expect send(connection, "LOGIN {company}-0123456789abcdef\n") == "OK\n"
+  expect send(connection, "LOGIN {token_of(company)}\n") == "OK\n"
 }
 
 pub fn name_of(content: [u8]) -> Text { fingerprint.to_hex(fingerprint.of(content)) }
@@ -66,6 +56,16 @@ pub fn list_of(messages: [Str]) -> Text {
 
 pub fn store_pieces(connection: Str, contents: [Str]) {
   for content in contents { expect send_piece(connection, content) == "STORED\n" }
+}
+
+// Makes a whole mailbox of these messages, which get the held numbers from 1 on.
+pub fn fill(connection: Str, mailbox: Str, messages: [Str]) {
+  store_pieces(connection, messages)
+  for i, message in messages {
+    expect offer(connection, i + 1, outline_of([message]), mailbox) == "CONFIRMED\n"
+  }
+
+  expect send(connection, "END {mailbox} {messages.size}\n") == "OK\n"
 }
 
 pub fn download_of(message: Str) -> Text { "MESSAGE {message.size} {name_of(message)}\n{message}" }
