@@ -5,6 +5,7 @@ import server/scenarios { host, kill, listen_at, set_disk_fault, start, wait, wr
 import /share/fingerprint
 import /share/samples { base64_lines, in_mbox, mail_with, noise }
 import ./desk { bytes_sent, pull, push, run_client }
+import ./relay { relay }
 import ./setup { token, with_server }
 import ./client/main as client
 
@@ -117,21 +118,10 @@ test "the client sends literally just the attachment whose recipe doesn't reprod
     next_part = "\r\n--cut\r\nContent-Transfer-Encoding: base64\r\n\r\n"
     file = mail_with(concat([spoiled, next_part, sound]))
     host("desk").write_file("ann.eml", file)
-    listen_at("client", 9000)
-    command = "TOKEN={token} --server server:9000 push ann ann.eml"
-    pushing = host("desk").start_command(command, program: "client")
-
-    var sent = List<u8>(), reply = List<u8>()
-    loop {
-      request = write_bytes("client", reply, 1s).bytes()
-      if request.is_empty() { break }
-      sent.extend(request)
-      reply = write_bytes("server", request.replace(",0,0d0a", ",0,0a0d"), 1s).bytes()
-    }
-
-    expect pushing.wait_for_exit(1s) == 0
-    expect sent.contains(spoiled)
-    expect sent.contains(photo) and not sent.contains(sound)
+    relayed = relay("push ann ann.eml", (_, sent) => :alter(sent.replace(",0,0d0a", ",0,0a0d")))
+    expect relayed.ended.exit_code == 0
+    expect relayed.sent.contains(spoiled)
+    expect relayed.sent.contains(photo) and not relayed.sent.contains(sound)
     expect pull("ann") == file
   })
 }

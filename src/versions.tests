@@ -9,6 +9,7 @@ import server/scenarios {
 import /share/fingerprint
 import /share/samples { base64_lines, in_mbox, mail_with, noise }
 import ./desk { bytes_sent, pull, push, run_client }
+import ./relay { cut_push, relay, watch }
 import ./setup { rival_token, server_arguments, token, with_server }
 
 with scenarios
@@ -82,47 +83,11 @@ test "each version is listed, and can be pulled by its number" {
   })
 }
 
-// Stands between the two programs, and cuts the link at the first request that `cuts` picks.
-// Returns the number of round trips and how it ended. The scene has to listen for "client" first.
-// `gets_per_trip` holds back the rest of the GETs that were sent together.
-fn relay(
-  arguments: Str,
-  cuts: fn(Int, [u8]) -> Bool,
-  gets_per_trip: Size? = none,
-) -> (Int, CommandResult) {
-  command = "TOKEN={token} --server server:9000 {arguments}"
-  running = host("desk").start_command(command, program: "client")
-  var reply = List<u8>(), waiting = List<u8>(), trips = 0
-  loop {
-    var request = waiting + write_bytes("client", reply, 1s).bytes()
-    waiting.clear()
-    if gets_per_trip is some(most) and request.starts_with("GET") {
-      size = request.split('\n').list().first_items(most).sum(line => line.size + 1)
-      waiting = request.split_off(min(size, request.size))
-    }
-
-    if request.is_empty() or cuts(trips, request) { break }
-    reply = write_bytes("server", request, 1s).bytes()
-    trips += 1
-  }
-
-  close("client")
-  close("server")
-  exit_code = running.wait_for_exit(1s) else panic("the client didn't exit")
-  (trips, CommandResult { exit_code, stdout: running.stdout(), stderr: running.stderr() })
-}
-
-fn relay_push(mailbox: Str, file: [u8], cuts: fn(Int, [u8]) -> Bool, options: Str = "") -> Int {
-  host("desk").write_file("relayed", file)
-  relay("push {mailbox} relayed {options}", cuts).0
-}
-
 test "a push that was cut off is carried on, or else overtaken" {
   with_server(() => {
-    listen_at("client", 9000)
     expect push("bo", mailbox_of("AB")).exit_code == 0
     last = fingerprint.to_hex(fingerprint.of(mailbox_of("D")))
-    _ = relay_push("bo", mailbox_of("ACD"), (_, request) => request.contains(last))
+    cut_push("bo", mailbox_of("ACD"), (_, request) => request.contains(last))
     expect versions("bo") == "1 whole 2 2000\n2 partial 2 2000\n"
     refused = run_client("pull bo --out out")
     expect refused.exit_code == 1 and refused.stderr.contains("version 1")
@@ -154,23 +119,14 @@ test "a message that's marked as read doesn't send its attachment again" {
 
 test "held messages among new ones cost no round trip and few bytes, even with the longest name" {
   with_server(() => {
-    listen_at("client", 9000)
     (sparse, mixed) = ("s".repeat(255), "m".repeat(255))
     host("desk").write_file("old", mailbox_of("ABCDEFGHIJ"))
     for name in [sparse, mixed] { expect run_client("push {name} old").exit_code == 0 }
 
-    var sent = [0, 0]
-    few = relay_push(sparse, mailbox_of("Bklmnopqr"), (_, request) => {
-      sent[0] += request.size
-      false
-    })
-
-    many = relay_push(mixed, mailbox_of("BsCtDuEvFwGxHyIz"), (_, request) => {
-      sent[1] += request.size
-      false
-    })
-
-    expect many == few and sent[1] <= sent[0] + 7 * 100
+    host("desk").write_file("sparse", mailbox_of("Bklmnopqr"))
+    host("desk").write_file("mixed", mailbox_of("BsCtDuEvFwGxHyIz"))
+    (few, many) = (watch("push {sparse} sparse"), watch("push {mixed} mixed"))
+    expect many.trips == few.trips and many.sent.size <= few.sent.size + 7 * 100
     expect pull(mixed) == mailbox_of("BsCtDuEvFwGxHyIz")
   })
 }
@@ -178,11 +134,10 @@ test "held messages among new ones cost no round trip and few bytes, even with t
 // This makes the most requests, since it lists both the partial version and the last whole one.
 test "a push with the longest name costs at most 2,000 bytes besides its held messages" {
   with_server(() => {
-    listen_at("client", 9000)
     name = "n".repeat(255)
     host("desk").write_file("old", mailbox_of("AB"))
     expect run_client("push {name} old").exit_code == 0
-    _ = relay_push(name, mailbox_of("BA"), (_, request) => request.starts_with("END"))
+    cut_push(name, mailbox_of("BA"), (_, request) => request.starts_with("END"))
 
     host("desk").write_file("new", mailbox_of("A"))
     pushed = run_client("push {name} new")
@@ -194,7 +149,6 @@ test "no command takes a round trip for each message that the mailbox holds" {
   set_time_limit(120s)
   (name, count) = (each("ann", "n".repeat(255)), each(20, 600))
   with_server(() => {
-    listen_at("client", 9000)
     for (path, letters) in [("seed", "AB"), ("first", "AB".repeat(count / 2))] {
       host("desk").write_file(path, mailbox_of(letters))
       expect run_client("push {name} {path}").exit_code == 0
@@ -210,8 +164,8 @@ test "no command takes a round trip for each message that the mailbox holds" {
       "rename {name} bo",
     ]
     for command in commands {
-      (trips, ended) = relay(command, (_, _) => false)
-      expect ended.exit_code == 0 and trips <= 10 + count / 100
+      watched = watch(command)
+      expect watched.ended.exit_code == 0 and watched.trips <= 10 + count / 100
     }
 
     for (pulled, pushed) in [("newest", "next"), ("earlier", "first")] {
@@ -222,7 +176,6 @@ test "no command takes a round trip for each message that the mailbox holds" {
 
 test "a pull over a link asks for just the messages that were wanted" {
   with_server(() => {
-    listen_at("client", 9000)
     for letters in ["AB", "ABCD"] { expect push("ed", mailbox_of(letters)).exit_code == 0 }
 
     for (options, letters) in [
@@ -230,13 +183,9 @@ test "a pull over a link asks for just the messages that were wanted" {
       ("--message 3", "C"),
       ("--version 1 --message 3", ""),
     ] {
-      var asked = 0
-      (_, ended) = relay("pull ed --out out {options}", (_, request) => {
-        asked += request.utf8_lossy().count("GET")
-        false
-      })
-
-      expect asked == letters.size and ended.exit_code == if letters == "" { 1 } else { 0 }
+      pulled = watch("pull ed --out out {options}")
+      expect pulled.sent.utf8_lossy().count("GET") == letters.size
+      expect pulled.ended.exit_code == if letters == "" { 1 } else { 0 }
       expect host("desk").read_file_bytes("out")
         == mailbox_of(if letters == "" { "C" } else { letters })
     }
@@ -412,11 +361,10 @@ test "a rename from a missing name, to a taken one or with a bad one changes not
 
 test "a push that was cut off is carried on under the new name, and the old one can be given away" {
   with_server(() => {
-    listen_at("client", 9000)
     expect push("bo", mailbox_of("AB")).exit_code == 0
       and push("anne", mailbox_of("E")).exit_code == 0
     last = fingerprint.to_hex(fingerprint.of(mailbox_of("D")))
-    _ = relay_push("bo", mailbox_of("ACD"), (_, request) => request.contains(last))
+    cut_push("bo", mailbox_of("ACD"), (_, request) => request.contains(last))
     rename("bo", "bo-left")
     expect versions("bo-left") == "1 whole 2 2000\n2 partial 2 2000\n"
     expect change_of(push("bo-left", mailbox_of("ACD"))) == "version 2: 2 added, 1 removed"
@@ -429,20 +377,19 @@ test "a push that was cut off is carried on under the new name, and the old one 
 // Runs a command on `bo`, which is A B and is renamed after this many round trips. The first two
 // log in and look at it. Its name may then go to a mailbox whose messages are numbered alike.
 fn interrupt_with_rename(arguments: Str, trip: Int) {
-  listen_at("client", 9000)
   expect push("bo", mailbox_of("AB")).exit_code == 0
   expect push("cy", mailbox_of("CD")).exit_code == 0
   is_name_reused = each(true, false)
-  (trips_made, ended) = relay(arguments, gets_per_trip: 1, cuts: (trips, _) => {
+  relayed = relay(arguments, gets_per_trip: 1, choose: (trips, _) => {
     if trips == trip {
       rename("bo", "bo-left")
       if is_name_reused { rename("cy", "bo") }
     }
 
-    false
+    :pass
   })
 
-  expect trips_made > trip and ended.exit_code == 1
+  expect relayed.trips > trip and relayed.ended.exit_code == 1
   expect versions("bo") == if is_name_reused { "1 whole 2 2000\n" } else { "" }
   expect pull(if is_name_reused { "bo" } else { "cy" }) == mailbox_of("CD")
 }
@@ -456,24 +403,23 @@ test "a pull whose mailbox is renamed fails, and never gives a mix of two" {
 
 test "a pull that meets a rename or a crash halfway leaves an existing file as it was" {
   with_server(() => {
-    listen_at("client", 9000)
     for letters in ["AB", "AB".repeat(300)] {
       expect push("di", mailbox_of(letters)).exit_code == 0
     }
 
     host("desk").write_file("out", "old")
-    (_, ended) = relay("pull di --out out", gets_per_trip: 300, cuts: (trips, _) => {
-      if trips != 3 { return false }
+    relayed = relay("pull di --out out", gets_per_trip: 300, choose: (trips, _) => {
+      if trips != 3 { return :pass }
       if each(true, false) {
         rename("di", "diana")
-        return false
+        return :pass
       }
 
       kill()
-      true
+      :cut
     })
 
-    expect ended.exit_code == 1 and host("desk").read_file("out") == "old"
+    expect relayed.ended.exit_code == 1 and host("desk").read_file("out") == "old"
   })
 }
 
@@ -550,24 +496,23 @@ test "once a push has connected, any rename from or to its name stops it" {
   )
   (file, trip) = (each(Mail.empty, Mail.kept, Mail.grown), each(1..=8))
   with_server(() => {
-    listen_at("client", 9000)
     for (name, mail) in [("bo", mine), ("cy", theirs)] {
       if mail is some(held) { expect push(name, mailbox_of(held.letters)).exit_code == 0 }
     }
 
     expected = versions("cy")
     host("desk").write_file("file", mailbox_of(file.letters))
-    (trips_made, ended) = relay("push bo file --replace", (trips, _) => {
+    relayed = relay("push bo file --replace", (trips, _) => {
       if trips == trip {
         if versions("bo") != "" { rename("bo", "bo-left") }
         if theirs is not none { rename("cy", "bo") }
       }
 
-      false
+      :pass
     })
 
-    if trips_made <= trip { return }  // It was over by then.
-    expect ended.exit_code == 1 and ended.stderr.contains("check the name")
+    if relayed.trips <= trip { return }  // It was over by then.
+    expect relayed.ended.exit_code == 1 and relayed.ended.stderr.contains("check the name")
     expect versions("bo") == expected
   })
 }
@@ -589,32 +534,16 @@ test "another company can't rename my mailbox, and can use its name" {
 
 // ## A busy server
 
-// Stands between the two programs, and ends the connection with `ERR busy` at each request that
-// `is_busy` picks, before or after the server has done it. Then it takes the client's next one.
-fn relay_busy(arguments: Str, is_busy: fn(Int) -> Bool) -> CommandResult {
-  listen_at("client", 9000)
-  command = "TOKEN={token} --server server:9000 {arguments}"
-  running = host("desk").start_command(command, program: "client")
+// Tells the client that the server is busy at each round trip that `is_busy` picks, before or after
+// the server has done its requests.
+fn run_while_busy(arguments: Str, is_busy: fn(Int) -> Bool) -> CommandResult {
   is_done_anyway = each(false, true)
-  var reply = List<u8>(), trips = 0
-  loop {
-    request = write_bytes("client", reply, 1m).bytes()
-    if request.is_empty() { break }
-    turns_away = is_busy(trips)
-    reply = write_bytes("server", if turns_away and not is_done_anyway { [] } else { request }, 1s)
-      .bytes()
-    if turns_away {
-      _ = write_bytes("client", "ERR busy\n", 10ms)
-      for name in ["client", "server"] { close(name) }
+  relayed = relay(arguments, (trips, _) => {
+    if is_busy(trips) { return :turn_away(is_done_anyway) }
+    :pass
+  })
 
-      reply.clear()
-    }
-
-    trips += 1
-  }
-
-  exit_code = running.wait_for_exit(1s) else panic("the client didn't exit")
-  CommandResult { exit_code, stdout: running.stdout(), stderr: running.stderr() }
+  relayed.ended
 }
 
 test "wherever and however often the server is busy, a push ends as it would have" {
@@ -624,7 +553,8 @@ test "wherever and however often the server is busy, a push ends as it would hav
   with_server(() => {
     expect push("ann", mailbox_of("AB")).exit_code == 0
     host("desk").write_file("file", mailbox_of(letters))
-    expect change_of(relay_busy("push ann file", trip => first <= trip < first + times)) == change
+    expect change_of(run_while_busy("push ann file", trip => first <= trip < first + times))
+      == change
     expect pull("ann") == mailbox_of(letters)
   })
 }
@@ -635,7 +565,7 @@ test "a push that waits for a busy server still stops if its mailbox is renamed"
   with_server(() => {
     expect push("bo", mailbox_of("AB")).exit_code == 0 and push("cy", []).exit_code == 0
     host("desk").write_file("file", mailbox_of("BCA"))
-    ended = relay_busy("push bo file", trip => {
+    ended = run_while_busy("push bo file", trip => {
       if trip != moment { return false }
       rename("bo", "bo-left")
       if is_name_reused { rename("cy", "bo") }
@@ -655,7 +585,7 @@ test "a push fails if the store has, and no other command waits for a busy serve
       push("ann", mailbox_of("ABC"))
     } else {
       moment = each(0, 1)
-      relay_busy(
+      run_while_busy(
         each("pull ann --out out", "versions ann", "rename ann bo"),
         trip => trip == moment,
       )
@@ -725,7 +655,6 @@ test "any run of pushes, whole or cut off, makes the versions that the rules giv
 ) {
   set_time_limit(120s)
   with_server(() => {
-    listen_at("client", 9000)
     var model = List<Modeled>()
     for attempt in attempts {
       file = attempt.file.map(letter => "{Char(letter)}").join("")
@@ -733,7 +662,7 @@ test "any run of pushes, whole or cut off, makes the versions that the rules giv
       if not attempt.replace and is_mistyped(model, file) {
         expect push("ann", mailbox_of(file)).stderr.contains("--replace")
       } else if attempt.cut_after is some(last) {
-        _ = relay_push("ann", mailbox_of(file), (trips, _) => trips == last, options)
+        cut_push("ann", mailbox_of(file), (trips, _) => trips == last, options)
         listed = versions("ann")
         model = copy outcomes_of_cut(model, file)
             .first_where(outcome => listing_of(outcome) == listed)
