@@ -37,3 +37,9 @@ pub fn mail_with(body: [u8], encoding: Str = "base64") -> List<u8> {
 pub fn in_mbox(message: [u8]) -> List<u8> {
   concat(["From ann@example.com Mon Mar  1 09:00:00 2027\n", message, "\n"])
 }
+
+// A message of 1,000 bytes for each letter.
+pub fn mailbox_of(letters: Str) -> List<u8> {
+  bodies = letters.char_list().map(letter => "{letter}".repeat(940))
+  bodies.map(body => in_mbox("Subject: x\n\n{body}\n")).join([])
+}

@@ -24,3 +24,24 @@ pub fn bytes_sent(pushed: CommandResult) -> Int {
   expect pushed.exit_code == 0
   pushed.stdout.words().get(4)?.replace(",", "").to_int() else panic("no count of bytes")
 }
+
+// Returns the line that says what changed.
+pub fn change_of(pushed: CommandResult) -> Text {
+  expect pushed.exit_code == 0
+  [_, line] = pushed.stdout.lines() else panic("a push prints two lines")
+  line
+}
+
+pub fn versions(mailbox: Str) -> Text { run_client("versions {mailbox}").stdout }
+
+pub fn rename(from: Str, to: Str) {
+  renamed = run_client("rename {from} {to}")
+  expect renamed.exit_code == 0 and renamed.stdout == "renamed {from} to {to}\n"
+}
+
+// Runs a command that has to fail.
+pub fn error_of(arguments: Str, as_token: Str = token) -> Text {
+  failed = run_client(arguments, as_token)
+  expect failed.exit_code == 1 and failed.stdout == ""
+  failed.stderr
+}

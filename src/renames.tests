@@ -1,12 +1,18 @@
-// These tests rename mailboxes at the protocol.
+// These tests rename mailboxes, first at the protocol and then with the real client.
 import tasks
-import server/scenarios { power_loss, start }
-import ./setup { with_server }
+import server/scenarios { host, kill, power_loss, start, wait }
+import /share/fingerprint
+import /share/samples { mailbox_of }
+import ./desk { bytes_sent, change_of, error_of, pull, push, rename, run_client, versions }
+import ./relay { cut_push, relay }
+import ./setup { rival_token, token, with_server }
 import ./wire {
   download_of, fill, keep, list_of, log_in, need, offer, offer_to, outline_of, send, store_pieces,
 }
 
 with scenarios
+
+// ## At the protocol
 
 test "every request finds a renamed mailbox under its new name, and the old name is free" {
   with_server(() => {
@@ -217,5 +223,215 @@ test "after any run of renames, each name has the mailbox that was last given it
         expect send("a", "HELD {name.name}\n") == expected
       }
     }
+  })
+}
+
+// ## With the client
+
+test "a renamed mailbox keeps its versions through a crash, and pushes go on from them" {
+  with_server(() => {
+    for letters in ["ABC", "ACD"] { expect push("anne", mailbox_of(letters)).exit_code == 0 }
+
+    rename("anne", "ann")
+    kill()
+    start([])
+    expect versions("ann") == "1 whole 3 3000\n2 whole 3 3000\n"
+    expect pull("ann", "--version 1") == mailbox_of("ABC") and pull("ann") == mailbox_of("ACD")
+    expect error_of("versions anne") == error_of("versions nobody")
+    expect error_of("pull anne --out out") == error_of("pull nobody --out out")
+
+    expect change_of(push("ann", mailbox_of("ACD"))) == "version 2: unchanged"
+    returned = push("ann", mailbox_of("ACDB"))
+    expect change_of(returned) == "version 3: 1 added, 0 removed" and bytes_sent(returned) <= 2_400
+    expect change_of(push("anne", mailbox_of("E"))) == "version 1: 1 added, 0 removed"
+    expect pull("ann") == mailbox_of("ACDB")
+  })
+}
+
+test "a rename from a missing name, to a taken one or with a bad one changes nothing" {
+  with_server(() => {
+    expect push("ann", mailbox_of("AB")).exit_code == 0 and push("anne", []).exit_code == 0
+    for name in ["anne", "ann"] { expect error_of("rename ann {name}").contains("taken") }
+
+    expect error_of("rename nobody ann") == error_of("versions nobody")
+    for bad in ["\"a b\"", "\"\"", "x".repeat(256)] {
+      expect run_client("rename ann {bad}").exit_code == 2
+      expect run_client("rename {bad} bo").exit_code == 2
+    }
+
+    expect versions("ann") == "1 whole 2 2000\n" and versions("anne") == "1 whole 0 0\n"
+  })
+}
+
+test "a push that was cut off is carried on under the new name, and the old one can be given away" {
+  with_server(() => {
+    expect push("bo", mailbox_of("AB")).exit_code == 0
+      and push("anne", mailbox_of("E")).exit_code == 0
+    last = fingerprint.to_hex(fingerprint.of(mailbox_of("D")))
+    cut_push("bo", mailbox_of("ACD"), (_, request) => request.contains(last))
+    rename("bo", "bo-left")
+    expect versions("bo-left") == "1 whole 2 2000\n2 partial 2 2000\n"
+    expect change_of(push("bo-left", mailbox_of("ACD"))) == "version 2: 2 added, 1 removed"
+
+    rename("anne", "bo")
+    expect versions("bo") == "1 whole 1 1000\n" and pull("bo") == mailbox_of("E")
+  })
+}
+
+// Runs a command on `bo`, which is A B and is renamed after this many round trips. The first two
+// log in and look at it. Its name may then go to a mailbox whose messages are numbered alike.
+fn interrupt_with_rename(arguments: Str, trip: Int) {
+  expect push("bo", mailbox_of("AB")).exit_code == 0
+  expect push("cy", mailbox_of("CD")).exit_code == 0
+  is_name_reused = each(true, false)
+  relayed = relay(arguments, gets_per_trip: 1, choose: (trips, _) => {
+    if trips == trip {
+      rename("bo", "bo-left")
+      if is_name_reused { rename("cy", "bo") }
+    }
+
+    :pass
+  })
+
+  expect relayed.trips > trip and relayed.ended.exit_code == 1
+  expect versions("bo") == if is_name_reused { "1 whole 2 2000\n" } else { "" }
+  expect pull(if is_name_reused { "bo" } else { "cy" }) == mailbox_of("CD")
+}
+
+test "a pull whose mailbox is renamed fails, and never gives a mix of two" {
+  with_server(() => {
+    interrupt_with_rename("pull bo --out out", each(2, 3))
+    expect host("desk").read_file_bytes("out") is none and pull("bo-left") == mailbox_of("AB")
+  })
+}
+
+test "a pull that meets a rename or a crash halfway leaves an existing file as it was" {
+  with_server(() => {
+    for letters in ["AB", "AB".repeat(300)] {
+      expect push("di", mailbox_of(letters)).exit_code == 0
+    }
+
+    host("desk").write_file("out", "old")
+    relayed = relay("pull di --out out", gets_per_trip: 300, choose: (trips, _) => {
+      if trips != 3 { return :pass }
+      if each(true, false) {
+        rename("di", "diana")
+        return :pass
+      }
+
+      kill()
+      :cut
+    })
+
+    expect relayed.ended.exit_code == 1 and host("desk").read_file("out") == "old"
+  })
+}
+
+test "a push whose mailbox is renamed fails, adds to no other, and is finished under the new name" {
+  set_time_limit(120s)
+  with_server(() => {
+    (letters, last_trip) = each(("ABE", 8), ("BEA", 9))
+    file = mailbox_of(letters)
+    host("desk").write_file("file", file)
+
+    interrupt_with_rename("push bo file", each(2..=last_trip))
+    expect push("bo-left", file).exit_code == 0
+    expect versions("bo-left") == "1 whole 2 2000\n2 whole 3 3000\n" and pull("bo-left") == file
+  })
+}
+
+// Holds the push at its file, which is called "file", while another machine renames mailboxes.
+fn push_across_renames(arguments: Str, renames: [Str]) {
+  host("desk").set_disk_fault(:stalled("file"))
+  command = "TOKEN={token} --server server:8090"
+  running = host("desk").start_command("{command} push {arguments}", program: "client")
+  wait(1s)
+  for names in renames {
+    expect host("office").run_command("{command} rename {names}", program: "client").exit_code == 0
+  }
+
+  host("desk").set_disk_fault(:ok)
+  expect running.wait_for_exit(10s) == 1 and running.stderr().contains("check the name")
+}
+
+test "a push that's reading its file doesn't go on with the mailbox that takes its name" {
+  with_server(() => {
+    (theirs, options) = each(("E", "--replace"), ("", ""))
+    expect push("bo", mailbox_of("BCD")).exit_code == 0
+    expect push("new-bo", mailbox_of(theirs)).exit_code == 0
+    host("desk").write_file("file", mailbox_of("BCDA"))
+
+    push_across_renames("bo file {options}", ["bo bo-left", "new-bo bo"])
+    expect versions("bo") == "1 whole {theirs.size} {theirs.size * 1_000}\n"
+    expect versions("bo-left") == "1 whole 3 3000\n"
+    expect change_of(push("bo-left", mailbox_of("BCDA"))) == "version 2: 1 added, 0 removed"
+  })
+}
+
+test "a push that's reading its file doesn't make a second mailbox, or join one at a free name" {
+  with_server(() => {
+    expect push("bo", mailbox_of("BCD")).exit_code == 0
+    host("desk").write_file("file", mailbox_of("BCDA"))
+    push_across_renames("bo file", ["bo bo-left"])
+    expect error_of("versions bo") == error_of("versions nobody")
+    expect change_of(push("bo", mailbox_of("E"))) == "version 1: 1 added, 0 removed"
+
+    expect push("new-cy", mailbox_of("E")).exit_code == 0
+    push_across_renames("cy file --replace", ["new-cy cy"])
+    expect versions("cy") == "1 whole 1 1000\n"
+  })
+}
+
+table Mail | letters: Str {
+  empty    | ""
+  kept     | "AB"
+  grown    | "ABE"
+  other    | "CD"
+}
+
+// The server only knows a push by its requests, so a rename before each of them stands for one at
+// any moment after the first reply. `mine` leaves the name `bo`, and `theirs` takes it.
+test "once a push has connected, any rename from or to its name stops it" {
+  set_time_limit(120s)
+  (mine, theirs): (Mail?, Mail?) = each(
+    (:kept, none),
+    (:kept, each(Mail.empty, Mail.kept, Mail.other)),
+    (none, each(Mail.empty, Mail.kept)),
+  )
+  (file, trip) = (each(Mail.empty, Mail.kept, Mail.grown), each(1..=8))
+  with_server(() => {
+    for (name, mail) in [("bo", mine), ("cy", theirs)] {
+      if mail is some(held) { expect push(name, mailbox_of(held.letters)).exit_code == 0 }
+    }
+
+    expected = versions("cy")
+    host("desk").write_file("file", mailbox_of(file.letters))
+    relayed = relay("push bo file --replace", (trips, _) => {
+      if trips == trip {
+        if versions("bo") != "" { rename("bo", "bo-left") }
+        if theirs is not none { rename("cy", "bo") }
+      }
+
+      :pass
+    })
+
+    if relayed.trips <= trip { return }  // It was over by then.
+    expect relayed.ended.exit_code == 1 and relayed.ended.stderr.contains("check the name")
+    expect versions("bo") == expected
+  })
+}
+
+test "another company can't rename my mailbox, and can use its name" {
+  with_server(() => {
+    expect push("ann", mailbox_of("ACDB")).exit_code == 0
+    expect error_of("rename ann x", rival_token) == error_of("rename nobody x", rival_token)
+
+    host("desk").write_file("mine", mailbox_of("B"))
+    for command in ["push mine mine", "rename mine ann", "pull ann --out theirs"] {
+      expect run_client(command, rival_token).exit_code == 0
+    }
+
+    expect host("desk").read_file_bytes("theirs") == mailbox_of("B")
+    expect pull("ann") == mailbox_of("ACDB")
   })
 }
