@@ -164,3 +164,14 @@ def check_versions(mailbox, versions):
     for number, (_, labels) in enumerate(versions, 1):
         run_client("pull", mailbox, "--version", str(number), "--partial", "--out", "out")
         assert Path("out").read_bytes() == mailbox_of(labels), (mailbox, number)
+
+
+def push_large_mailbox(mailbox):
+    """Makes a version of 100 messages and one of 100,000, and returns the labels of each.
+
+    Most of those are copies of held messages, since 100,000 new ones take minutes to push.
+    """
+    few, many = numbered(100), numbered(100) * 1_000
+    push(mailbox, mailbox_of(few))
+    assert push(mailbox, mailbox_of(many)).change == "version 2: 99900 added, 0 removed"
+    return few, many
