@@ -2,8 +2,9 @@
 import file_details
 import io
 import sim
-import server/scenarios { host }
-import /share/samples { in_mbox }
+import system
+import server/scenarios { host, wait }
+import /share/samples { in_mbox, mailbox_of }
 import ./desk { change_of, pull, push, run_client, versions }
 import ./setup { with_server }
 
@@ -24,11 +25,14 @@ fn edit_unseen(path: Path, contents: [u8]) {
   })
 }
 
+// This file operation of a push comes after it reads the first of three messages, and before the
+// last.
+const midway = 11
+
 test "an edit that keeps the size and the time fails a push that's halfway through its reading" {
   with_server(() => {
     expect push("m", flagged(["0000", "0000", "0000"])).exit_code == 0
     edited = flagged(["0001", "0000", "0001"])
-    midway = 11  // This file operation comes after the first message is read, and before the last.
     (pushed, _) = sim.pause_at_file_operation(
       midway,
       5s,
@@ -62,5 +66,34 @@ test "whenever its file is edited, a push fails or gives a state that the file h
     } else {
       expect pushed.stderr.contains("the file changed") and versions("m").count("whole") == 1
     }
+  })
+}
+
+type Mishap = deleted | replaced | touched
+
+test "a file that's deleted, replaced or touched once during its push gives the version that it was" {
+  set_time_limit(120s)
+  (mishap, moment) = (each(Mishap.all), each(2..=midway + 5))
+  with_server(() => {
+    desk = host("desk")
+    desk.write_file("file", mailbox_of("ABC"))
+    desk.write_file("other", mailbox_of("DE"))
+    wait(1s)
+    (pushed, happened) = sim.pause_at_file_operation(
+      moment,
+      5s,
+      () => run_client("push m file"),
+      _ => desk.run_function(() => match mishap {
+        :deleted => io.remove("file")
+        :replaced => io.rename("other", "file")
+        :touched => {
+          now = system.FileTime.of(Clock.now())
+          file_details.set_times("file", now, now)
+        }
+      }),
+    )
+
+    expect happened is not none and change_of(pushed) == "version 1: 3 added, 0 removed"
+    expect pull("m") == mailbox_of("ABC")
   })
 }

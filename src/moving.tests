@@ -3,10 +3,10 @@ import sim
 import tasks
 import server/scenarios { host, kill, listen_at, set_disk_fault, start, wait, write_bytes }
 import /share/fingerprint
-import /share/samples { base64_lines, in_mbox, mail_with, noise }
-import ./desk { bytes_sent, pull, push, run_client }
-import ./relay { relay }
-import ./setup { token, with_server }
+import /share/samples { base64_lines, in_mbox, mail_with, mailbox_of, noise }
+import ./desk { bytes_sent, change_of, error_of, pull, push, run_client }
+import ./relay { relay, watch }
+import ./setup { rival_token, server_arguments, token, with_server }
 import ./client/main as client
 
 with scenarios
@@ -126,6 +126,43 @@ test "the client sends literally just the attachment whose recipe doesn't reprod
   })
 }
 
+test "names that differ in any way are different mailboxes, and the client counts what it moves" {
+  mailboxes: [(Str, Str, Str, Str)] = [
+    ("ann", "ABC", "3 messages", "3,000"),
+    ("Ann", "D", "1 message", "1,000"),
+    ("é/x", "E", "1 message", "1,000"),
+    ("nil", "", "0 messages", "0"),
+  ]
+  with_server(() => {
+    for (name, letters, messages, size) in mailboxes {
+      host("desk").write_file("file", mailbox_of(letters))
+      pushed = watch("push {name} file")
+      sent = (pushed.sent.size - "LOGIN {token}\n".size).with_commas()
+      expect pushed.ended.exit_code == 0
+      expect pushed.ended.stdout.lines()[0] == "{messages} confirmed: sent {sent} bytes for {size}"
+    }
+
+    for (name, letters, messages, _) in mailboxes {
+      expect run_client("pull {name} --out out").stdout == "{messages} restored\n"
+      expect host("desk").read_file_bytes("out") == mailbox_of(letters)
+    }
+
+    expect run_client("pull ann --out out --message 2").stdout == "1 message restored\n"
+  })
+}
+
+test "a body line that reads like a separator splits its message, unless it's quoted" {
+  with_server(() => {
+    line = "From 10:00 on 3 March 2027 we are closed.\n"
+    (bare, quoted) =
+      (in_mbox("Subject: x\n\nHi,\n\n{line}"), in_mbox("Subject: x\n\nHi,\n\n>{line}"))
+    expect change_of(push("bare", bare)) == "version 1: 2 added, 0 removed"
+    expect pull("bare", "--message 2") == concat([line, "\n"])
+    expect change_of(push("quoted", quoted)) == "version 1: 1 added, 0 removed"
+    expect pull("bare") == bare and pull("quoted") == quoted
+  })
+}
+
 test "one message can be pulled by its number" {
   with_server(() => {
     expect push("ann", mailbox_with(noise(900))).exit_code == 0
@@ -159,6 +196,24 @@ test "a broken push resumes from its stored pieces, and isn't taken for a whole 
 
     expect 10_000 < bytes_sent(push("ann", file)) < 300_000
     expect pull("ann") == file
+  })
+}
+
+test "a push that meets the quota leaves its pieces counted, and carries on from them later" {
+  set_time_limit(120s)
+  with_server(quota: 1_000_000, () => {
+    large = in_mbox(mail_with(base64_lines(noise(2_000_000))))
+    host("desk").write_file("large", large)
+    expect error_of("push ann large").contains("quota")
+    expect error_of("versions ann") == error_of("versions nobody")
+
+    host("desk").write_file("small", in_mbox(mail_with(base64_lines(noise(100_000, seed: 2)))))
+    expect error_of("push bo small").contains("quota")
+    expect run_client("push bo small", rival_token).exit_code == 0
+
+    kill()
+    start(server_arguments())
+    expect bytes_sent(push("ann", large)) < 1_100_000 and pull("ann") == large
   })
 }
 

@@ -84,6 +84,16 @@ test "a push that was cut off is carried on, or else overtaken" {
   })
 }
 
+test "a half-delivered message is stored cut short, and the next push mends it" {
+  with_server(() => {
+    half = mailbox_of("AB")[..1_500]
+    expect change_of(push("h", half)) == "version 1: 2 added, 0 removed"
+    expect change_of(push("h", mailbox_of("AB"))) == "version 2: 1 added, 1 removed"
+    expect versions("h") == "1 whole 2 1500\n2 whole 2 2000\n"
+    expect pull("h", "--version 1") == half
+  })
+}
+
 test "a message that's marked as read doesn't send its attachment again" {
   set_time_limit(120s)
   with_server(() => {

@@ -27,16 +27,19 @@ Pushed = namedtuple("Pushed", "change sent")
 
 # The server
 
+def start_server(memory=None, port=PORT, data="data", tokens=f"acme:{TOKEN}", stderr=None):
+    command = [os.environ["PROGRAM"], "--listen", f"127.0.0.1:{port}", "--data", data]
+    environment = {**os.environ, "TOKENS": tokens, "STET_MEMORY": memory}
+    environment = {name: value for name, value in environment.items() if value is not None}
+    return subprocess.Popen(command, env=environment, text=True, stdout=subprocess.PIPE, stderr=stderr)
+
+
 @contextmanager
 def running_server(memory=None, port=PORT, data="data"):
     """Waits until the server listens, and kills it at the end, as a crash would."""
-    command = [os.environ["PROGRAM"], "--listen", f"127.0.0.1:{port}", "--data", data]
-    environment = {**os.environ, "TOKENS": f"acme:{TOKEN}"}
-    if memory:
-        environment["STET_MEMORY"] = memory
-    server = subprocess.Popen(command, env=environment, stdout=subprocess.PIPE)
+    server = start_server(memory, port, data)
     try:
-        assert server.stdout.readline().startswith(b"listening")
+        assert server.stdout.readline().startswith("listening")
         yield server
     finally:
         server.kill()
@@ -99,13 +102,13 @@ def start_client(*arguments, port=PORT):
     return subprocess.Popen(command, env={**os.environ, "TOKEN": TOKEN}, text=True, **pipes)
 
 
-def finish(client, exit_code=0, timeout=None, input=None):
-    """Waits for the client, which has to exit with that code. Returns its output and its errors."""
+def finish(process, exit_code=0, timeout=None, input=None):
+    """Waits for a program, which has to exit with that code. Returns its output and its errors."""
     try:
-        output, errors = client.communicate(input, timeout)
+        output, errors = process.communicate(input, timeout)
     finally:
-        client.kill()
-    assert client.returncode == exit_code, (client.args, errors)
+        process.kill()
+    assert process.returncode == exit_code, (process.args, errors)
     return output, errors
 
 
