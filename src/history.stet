@@ -25,12 +25,15 @@ pub spec fn State.stored_mailbox(self, company: Company, id: MailboxId) -> Mailb
 }
 
 pub spec fn State.stored_link(self, key: MessageKey) -> Number? {
-  if key.2 == 1 and key.3 <= @stored_mailbox(key.0, key.1).unlinked { return key.3 }
-  @links.row(key)?.outline
+  if key.series == 1 and key.number <= @stored_mailbox(key.company, key.id).unlinked {
+    return key.number
+  }
+
+  @links.row((key.company, key.id, key.series, key.number))?.outline
 }
 
 pub spec fn State.stored_message(self, key: MessageKey) -> Outline? {
-  @outlines.row((key.0, key.1, try @stored_link(key)))
+  @outlines.row((key.company, key.id, try @stored_link(key)))
 }
 
 pub spec fn State.stored_version(
@@ -46,24 +49,24 @@ pub spec fn State.stored_version(
 
 // It would follow the newest version's last message, or begin the next series.
 pub spec fn State.is_next(self, key: MessageKey) -> Bool {
-  newest = @stored_mailbox(key.0, key.1).newest
+  newest = @stored_mailbox(key.company, key.id).newest
   @stored_message(key) is none
-    and ((key.2 == newest.series and key.3 == newest.count + 1)
-      or (key.2 == newest.series + 1 and key.3 == 1))
+    and ((key.series == newest.series and key.number == newest.count + 1)
+      or (key.series == newest.series + 1 and key.number == 1))
 }
 
 // The messages from `first` on have these outlines, in order.
 pub spec fn State.has_kept(self, first: MessageKey, kept: [(Number, Int)]) -> Bool {
   every key: MessageKey {
-    if (key.0, key.1, key.2) == (first.0, first.1, first.2)
-        and kept.get(key.3 - first.3) is some((outline, _)) {
+    if (key.company, key.id, key.series) == (first.company, first.id, first.series)
+        and kept.get(key.number - first.number) is some((outline, _)) {
       @stored_link(key) == outline
     }
   }
 }
 
 pub spec fn State.is_overtaken(self, key: MessageKey) -> Bool {
-  key.2 < @stored_mailbox(key.0, key.1).newest.series
+  key.series < @stored_mailbox(key.company, key.id).newest.series
 }
 
 // ## The tables agree
@@ -78,31 +81,30 @@ pub spec fn State.is_valid(self) -> Bool {
 
 // No two names lead to one mailbox, or would once it was made.
 spec fn State.names_are_apart(self) -> Bool {
-  every key: (Company, MailboxName) {
-    every other: MailboxName {
-      if other != key.1 { @stored_id(key.0, other) != @stored_id(key.0, key.1) }
-    }
+  every company: Company, name: MailboxName, other: MailboxName {
+    if other != name { @stored_id(company, other) != @stored_id(company, name) }
   }
 }
 
 // Whatever the catalog lists is stored, with that size and fingerprint.
 spec fn State.entries_have_content(self) -> Bool {
-  every key: (Company, Fingerprint) {
-    if @catalog.row(key) is some(entry) {
+  every company: Company, name: Fingerprint {
+    if @catalog.row((company, name)) is some(entry) {
       @contents.row(entry.place) is some(content)
         and content.bytes.size == entry.size
-        and fingerprint.names(key.1, content.bytes)
+        and fingerprint.names(name, content.bytes)
     }
   }
 }
 
 spec fn State.links_have_outlines(self) -> Bool {
-  outlines_are_counted = every key: (Company, MailboxId, Number) {
-    (@outlines.row(key) is not none) == (key.2 <= @stored_mailbox(key.0, key.1).outlines)
+  outlines_are_counted = every company: Company, id: MailboxId, outline: Number {
+    (@outlines.row((company, id, outline)) is not none)
+      == (outline <= @stored_mailbox(company, id).outlines)
   }
 
   links_are_in_range = every key: MessageKey {
-    if @stored_link(key) is some(number) { number <= @stored_mailbox(key.0, key.1).outlines }
+    if @stored_link(key) is some(number) { number <= @stored_mailbox(key.company, key.id).outlines }
   }
 
   outlines_are_counted and links_are_in_range
@@ -111,14 +113,15 @@ spec fn State.links_have_outlines(self) -> Bool {
 // A client pulls messages 1 to the count, so one that no version counted would be as good as lost.
 spec fn State.counts_are_right(self) -> Bool {
   newest_is_right = every key: MessageKey {
-    newest = @stored_mailbox(key.0, key.1).newest
-    if key.2 >= newest.series { (@stored_link(key) is not none) == newest.has(key) }
+    newest = @stored_mailbox(key.company, key.id).newest
+    if key.series >= newest.series { (@stored_link(key) is not none) == newest.has(key) }
   }
 
   none_is_left_out = every key: MessageKey {
-    if @stored_link(key) is not none and key.2 < @stored_mailbox(key.0, key.1).newest.series {
+    if @stored_link(key) is not none
+        and key.series < @stored_mailbox(key.company, key.id).newest.series {
       any number: Number {
-        @earlier_versions.row((key.0, key.1, number)) is some(version) and version.has(key)
+        @earlier_versions.row((key.company, key.id, number)) is some(version) and version.has(key)
       }
     }
   }
@@ -137,14 +140,15 @@ spec fn State.versions_are_full(self) -> Bool {
     }
   }
 
-  none_is_skipped = every key: (Company, MailboxId, Number) {
-    (@earlier_versions.row(key) is not none)
-      == (key.2 < @stored_mailbox(key.0, key.1).newest.number)
+  none_is_skipped = every company: Company, id: MailboxId, version: Number {
+    (@earlier_versions.row((company, id, version)) is not none)
+      == (version < @stored_mailbox(company, id).newest.number)
   }
 
   have_their_messages = every key: MessageKey {
     every number: Number {
-      if @earlier_versions.row((key.0, key.1, number)) is some(version) and version.has(key) {
+      if @earlier_versions.row((key.company, key.id, number)) is some(version)
+          and version.has(key) {
         @stored_link(key) is not none
       }
     }
@@ -153,7 +157,9 @@ spec fn State.versions_are_full(self) -> Bool {
   numbers_are_right and none_is_skipped and have_their_messages
 }
 
-pub spec fn Version.has(self, key: MessageKey) -> Bool { key.2 == @series and key.3 <= @count }
+pub spec fn Version.has(self, key: MessageKey) -> Bool {
+  key.series == @series and key.number <= @count
+}
 
 pub proof fn new_state_is_valid() { claim State {}.is_valid() }
 
@@ -174,27 +180,29 @@ pub spec fn State.follows(self, earlier: State) -> Bool {
     if earlier.outlines.row(key) is some(message) { @outlines.row(key) == message }
   }
 
-  keeps_links = every key: MessageKey {
+  keeps_links = every key: LinkKey {
     if earlier.links.row(key) is some(link) { @links.row(key) == link }
   }
 
-  keeps_versions = every key: (Company, MailboxId, Number) {
-    if earlier.stored_version(key.0, key.1, key.2) is some(was) {
-      @stored_version(key.0, key.1, key.2) is some(now)
+  keeps_versions = every company: Company, id: MailboxId, version: Number {
+    if earlier.stored_version(company, id, version) is some(was) {
+      @stored_version(company, id, version) is some(now)
         and now.series == was.series
         and now.count >= was.count
         and (now == was
-          or (not was.is_whole and key.2 == earlier.stored_mailbox(key.0, key.1).newest.number))
+          or (not was.is_whole and version == earlier.stored_mailbox(company, id).newest.number))
     }
   }
 
-  keeps_mailboxes = every key: (Company, MailboxId) {
-    (was, now) = (earlier.stored_mailbox(key.0, key.1), @stored_mailbox(key.0, key.1))
+  keeps_mailboxes = every company: Company, id: MailboxId {
+    (was, now) = (earlier.stored_mailbox(company, id), @stored_mailbox(company, id))
     now.newest.number >= was.newest.number and now.unlinked == was.unlinked
   }
 
-  keeps_a_name = every key: (Company, MailboxName) {
-    any name: MailboxName { @stored_id(key.0, name) == earlier.stored_id(key.0, key.1) }
+  keeps_a_name = every company: Company, former: MailboxName {
+    any name: MailboxName {
+      @stored_id(company, name) == earlier.stored_id(company, former)
+    }
   }
 
   keeps_entries
@@ -222,11 +230,11 @@ pub proof fn messages_last(earlier: State, later: State, key: MessageKey) {
 // was. A whole version also gains none.
 pub proof fn versions_last(earlier: State, later: State, number: Number, key: MessageKey) {
   require earlier.is_valid(), later.follows(earlier)
-  require earlier.stored_version(key.0, key.1, number) is some(was) and was.has(key)
-  claim later.stored_version(key.0, key.1, number) is some(now) and now.has(key)
+  require earlier.stored_version(key.company, key.id, number) is some(was) and was.has(key)
+  claim later.stored_version(key.company, key.id, number) is some(now) and now.has(key)
   claim later.stored_message(key) is some(message) and earlier.stored_message(key) == message
-  claim if earlier.stored_version(key.0, key.1, number) is some(was) and was.is_whole {
-    later.stored_version(key.0, key.1, number) == was
+  claim if earlier.stored_version(key.company, key.id, number) is some(was) and was.is_whole {
+    later.stored_version(key.company, key.id, number) == was
   }
 }
 
@@ -288,18 +296,17 @@ pub spec fn State.agrees_with(self, other: State, company: Company) -> Bool {
     @mailboxes.row((company, id)) == other.mailboxes.row((company, id))
   }
 
-  same_versions = every key: (Company, MailboxId, Number) {
-    if key.0 == company {
-      @earlier_versions.row(key) == other.earlier_versions.row(key)
-    }
+  same_versions = every id: MailboxId, version: Number {
+    @earlier_versions.row((company, id, version))
+      == other.earlier_versions.row((company, id, version))
   }
 
-  same_messages = every key: MessageKey {
-    if key.0 == company { @links.row(key) == other.links.row(key) }
+  same_messages = every id: MailboxId, series: Number, number: Number {
+    @links.row((company, id, series, number)) == other.links.row((company, id, series, number))
   }
 
-  same_outlines = every key: (Company, MailboxId, Number) {
-    if key.0 == company { @outlines.row(key) == other.outlines.row(key) }
+  same_outlines = every id: MailboxId, outline: Number {
+    @outlines.row((company, id, outline)) == other.outlines.row((company, id, outline))
   }
 
   same_pieces

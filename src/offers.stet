@@ -15,7 +15,7 @@ pub type Verified {
   pub readonly outline: Outline,
   pub readonly reviewed: ProofOnly<State>,  // what was stored at the time
 }
-  claim @reviewed.restores_message(@key.0, @outline)
+  claim @reviewed.restores_message(@key.company, @outline)
 
 pub type Verdict = already_confirmed | needs(List<Fingerprint>) | complete(Verified)
 
@@ -42,7 +42,7 @@ pub fn review(state: State, key: MessageKey, offered: Outline) -> Verdict {
   }
 
   if not state.is_new_message(key, offered.message) { return :already_confirmed }
-  company = key.0
+  company = key.company
 
   // A part whose own bytes are held doesn't need its recipe. That's how one that was asked for
   // literally gets through the next time.
@@ -60,7 +60,7 @@ pub fn review(state: State, key: MessageKey, offered: Outline) -> Verdict {
 // Restores the whole message, as a download would, and asks for the literal bytes of each part that
 // its recipe doesn't reproduce.
 fn verify(state: State, key: MessageKey, outline: Outline) -> Verdict {
-  spec ruled = ruling.on_parts(state, key.0, outline.message, outline.parts)
+  spec ruled = ruling.on_parts(state, key.company, outline.message, outline.parts)
   claim if succeeds { result.is_as(ruled) }
   claim if fails reason { ruled == :refuses(reason) }
   claim if succeeds and result is :complete(verified) {
@@ -69,25 +69,25 @@ fn verify(state: State, key: MessageKey, outline: Outline) -> Verdict {
 
   var hash = sha256.Sha256.new(), irreproducible = List<Fingerprint>()
   for done, part in outline.parts {
-    spec failed = ruling.failed_parts(state, key.0, outline.parts[..done])
+    spec failed = ruling.failed_parts(state, key.company, outline.parts[..done])
 
     invariant irreproducible == failed.map(earlier => earlier.written)
     invariant every earlier in failed { earlier.recipe is not none }
     invariant if irreproducible.is_empty() {
-      text = state.text_of(key.0, outline.parts[..done])
+      text = state.text_of(key.company, outline.parts[..done])
       hash.has_input(text)
         and text.size <= done * limits.max_piece_size
-        and every earlier in outline.parts[..done] { state.restores(key.0, earlier) }
+        and every earlier in outline.parts[..done] { state.restores(key.company, earlier) }
     }
 
-    match state.restore_part(key.0, part) {
+    match state.restore_part(key.company, part) {
       some(bytes) => {
         spec before = hash
         hash.add(bytes)
         prove if irreproducible.is_empty() {
-          hash.has_input(state.text_of(key.0, outline.parts[..done]) + bytes)
+          hash.has_input(state.text_of(key.company, outline.parts[..done]) + bytes)
         } by {
-          hash.add_appends_input(before, state.text_of(key.0, outline.parts[..done]), bytes)
+          hash.add_appends_input(before, state.text_of(key.company, outline.parts[..done]), bytes)
         }
       }
       none if part.recipe is none => fail Refusal.mismatch
@@ -96,7 +96,7 @@ fn verify(state: State, key: MessageKey, outline: Outline) -> Verdict {
   }
 
   if not irreproducible.is_empty() { return :needs(without_repeats(irreproducible)) }
-  proof hash.digest_matches_spec(state.text_of(key.0, outline.parts))
+  proof hash.digest_matches_spec(state.text_of(key.company, outline.parts))
   if hash.digest() != outline.message { fail Refusal.mismatch }
   :complete(Verified { key, outline, reviewed: proof_only(state) })
 }

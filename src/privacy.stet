@@ -42,7 +42,7 @@ fn read_of(state: State, company: Company, request: Read) -> Outcome {
   match request {
     :review(id, series, number, offered) => match offers.review(
       state,
-      (company, id, series, number),
+      MessageKey { company, id, series, number },
       offered,
     ) {
       :already_confirmed => :done
@@ -57,7 +57,8 @@ fn read_of(state: State, company: Company, request: Read) -> Outcome {
     :exists(id) => :exists(state.has_mailbox(company, id))
     :mailbox(id) => :mailbox(state.mailbox(company, id))
     :version(id, number) => :version(state.version(company, id, number))
-    :message(id, series, number) => :message(state.message((company, id, series, number)))
+    :message(id, series, number) =>
+      :message(state.message(MessageKey { company, id, series, number }))
     :outline(id, number) => :message(state.outline(company, id, number))
     :part(part) => :bytes(state.restore_part(company, part))
   }
@@ -76,18 +77,18 @@ pub fn a_read_depends_on_no_other_company(
   claim if one.agrees_with(two, company) { result }
 
   proof if request is :review(id, series, number, offered) and one.agrees_with(two, company) {
-    same_ruling(one, two, (company, id, series, number), offered)
+    same_ruling(one, two, MessageKey { company, id, series, number }, offered)
   }
 
   outcome_of(one, company, request) == outcome_of(two, company, request)
 }
 
 proof fn same_ruling(one: State, two: State, key: MessageKey, offered: Outline) {
-  require one.agrees_with(two, key.0)
+  require one.agrees_with(two, key.company)
   claim ruling.on_offer(one, key, offered) == ruling.on_offer(two, key, offered)
 
-  parts = ruling.parts_to_use(one, key.0, offered.parts)
-  same_restoring(one, two, key.0, parts)
+  parts = ruling.parts_to_use(one, key.company, offered.parts)
+  same_restoring(one, two, key.company, parts)
 }
 
 proof fn same_restoring(one: State, two: State, company: Company, parts: [Part]) {
@@ -135,8 +136,8 @@ pub fn confirming_depends_on_no_other_company(
   verified: Verified,
   quota: Size,
 ) -> Bool fails nothing {
-  claim if are_alike(old one, old two, verified.key.0) {
-    result and one.agrees_with(two, verified.key.0)
+  claim if are_alike(old one, old two, verified.key.company) {
+    result and one.agrees_with(two, verified.key.company)
   }
 
   first = refusal_of(() => { _ = one.confirm(verified, quota) })
@@ -151,7 +152,7 @@ pub fn keeping_depends_on_no_other_company(
   size: Int,
   quota: Size,
 ) -> Bool fails nothing {
-  claim if are_alike(old one, old two, key.0) { result and one.agrees_with(two, key.0) }
+  claim if are_alike(old one, old two, key.company) { result and one.agrees_with(two, key.company) }
 
   first = refusal_of(() => one.keep(key, outline, size, quota))
   first == refusal_of(() => two.keep(key, outline, size, quota))

@@ -18,10 +18,10 @@ pub spec fn on_offer(state: State, key: MessageKey, offered: Outline) -> Ruling 
 
   if state.is_overtaken(key) { return :refuses(:conflict) }
   if not state.is_next(key) { return :refuses(:gap) }
-  parts = parts_to_use(state, key.0, offered.parts)
-  missing = missing_pieces(state, key.0, parts)
+  parts = parts_to_use(state, key.company, offered.parts)
+  missing = missing_pieces(state, key.company, parts)
   if missing.size > 0 { return :asks_for(missing) }
-  on_parts(state, key.0, offered.message, parts)
+  on_parts(state, key.company, offered.message, parts)
 }
 
 pub spec fn parts_to_use(state: State, company: Company, parts: [Part]) -> [Part] {
@@ -60,9 +60,9 @@ pub proof fn asks_only_for_what_it_lacks(
   name: Fingerprint,
 ) {
   require on_offer(state, key, offered) is :asks_for(wanted) and wanted.has(name)
-  claim not state.lists_piece(key.0, name)
+  claim not state.lists_piece(key.company, name)
   claim any part in offered.parts {
-    (name == part.piece() or name == part.written) and not state.restores(key.0, part)
+    (name == part.piece() or name == part.written) and not state.restores(key.company, part)
   }
 }
 
@@ -75,28 +75,28 @@ pub proof fn wrong_recipe_is_asked_for_literally(
   at: Size,
 ) {
   require at < offered.parts.size and offered.parts[at].recipe is not none
-  require not state.restores(key.0, offered.parts[at])
-  require not state.lists_piece(key.0, offered.parts[at].written)
+  require not state.restores(key.company, offered.parts[at])
+  require not state.lists_piece(key.company, offered.parts[at].written)
   claim on_offer(state, key, offered) is not :accepts(_)
   claim if on_offer(state, key, offered) is :asks_for(wanted) {
     wanted.has(offered.parts[at].written)
-      or any part in offered.parts { not state.lists_piece(key.0, part.piece()) }
+      or any part in offered.parts { not state.lists_piece(key.company, part.piece()) }
   }
 }
 
 // A mailbox's next message is accepted if the held pieces restore it. The last condition only fails
 // if two different texts have one fingerprint.
 pub proof fn sound_offer_is_accepted(state: State, key: MessageKey, offered: Outline) {
-  require state.is_valid(), state.is_next(key), state.restores_message(key.0, offered)
+  require state.is_valid(), state.is_next(key), state.restores_message(key.company, offered)
   require every part in offered.parts {
-    if state.stored_piece(key.0, part.written) is some(held) {
-      held == state.part_text(key.0, part)
+    if state.stored_piece(key.company, part.written) is some(held) {
+      held == state.part_text(key.company, part)
     }
   }
 
   claim on_offer(state, key, offered) is :accepts(_)
 
-  choice_changes_nothing(state, key.0, offered.parts)
+  choice_changes_nothing(state, key.company, offered.parts)
 }
 
 proof fn choice_changes_nothing(state: State, company: Company, parts: [Part]) {

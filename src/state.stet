@@ -31,8 +31,13 @@ pub type Number = Int where it >= 1
 
 // A series is a list of messages that only grows. A mailbox's versions share one for as long as
 // each begins with all of the last, and any other change starts the next.
-// A message's key ends with its series and its number there.
-pub type MessageKey = (Company, MailboxId, Number, Number)
+pub data MessageKey { company: Company, id: MailboxId, series: Number, number: Number }
+
+// A MessageKey as it's stored. The store would take a record for another kind of key, and so every
+// table keeps to tuples.
+type LinkKey = (Company, MailboxId, Number, Number)
+
+fn MessageKey.for_links(self) -> LinkKey { (@company, @id, @series, @number) }
 
 // A version is its series' first `count` messages, and is whole if its client has said that it ends
 // there. `size` is their bytes, or none if some were stored before sizes were added up.
@@ -97,7 +102,7 @@ pub type State {
   mailboxes: store.Table<(Company, MailboxId), Mailbox, store.OnDisk> = store.Table(),
   earlier_versions: store.Table<(Company, MailboxId, Number), Version, store.OnDisk> =
     store.Table(),
-  links: store.Table<MessageKey, Link, store.OnDisk> = store.Table(),
+  links: store.Table<LinkKey, Link, store.OnDisk> = store.Table(),
   outlines: store.Table<(Company, MailboxId, Number), Outline, store.OnDisk> = store.Table(),
   usage: store.Table<Company, Usage> = store.Table(),
 }
@@ -129,9 +134,9 @@ pub State is saved_state.Stored {
 
     tx.guard_rule("a whole version is never changed or removed", versions_are_fixed)
 
-    pieces_come_first = after.outlines.all_changes(before.outlines, (key, _, saved) => {
+    pieces_come_first = after.outlines.all_changes(before.outlines, ((company, _, _), _, saved) => {
       message = saved else return true
-      message.parts.all(part => after.catalog.has((key.0, part.piece())))
+      message.parts.all(part => after.catalog.has((company, part.piece())))
     })
 
     tx.guard_rule("a message is saved only if its company holds all its pieces", pieces_come_first)
@@ -221,13 +226,15 @@ pub fn State.outline(self, company: Company, id: MailboxId, number: Number) -> O
 
 fn State.find_message(self, key: MessageKey) -> Outline? {
   number = try @outline_number(key)
-  @outlines.get((key.0, key.1, number)) else panic("a link is only made to a saved outline")
+  @outlines.get((key.company, key.id, number)) else panic("a link is only made to a saved outline")
 }
 
 fn State.outline_number(self, key: MessageKey) -> Number? {
-  (company, id, series, number) = key
-  if series == 1 and number <= @mailbox_or_empty(company, id).unlinked { return number }
-  @links.get(key)?.outline
+  if key.series == 1 and key.number <= @mailbox_or_empty(key.company, key.id).unlinked {
+    return key.number
+  }
+
+  @links.get(key.for_links())?.outline
 }
 
 // Returns false if this very message is already confirmed, and fails unless it's that or the next.
@@ -250,10 +257,9 @@ pub fn State.is_new_message(self, key: MessageKey, message: Fingerprint) -> Bool
 }
 
 fn State.fail_unless_next(self, key: MessageKey) {
-  (company, id, series, number) = key
-  newest = @mailbox_or_empty(company, id).newest
-  if series < newest.series { fail Refusal.conflict }
-  if newest.open_count(series) != number - 1 { fail Refusal.gap }
+  newest = @mailbox_or_empty(key.company, key.id).newest
+  if key.series < newest.series { fail Refusal.conflict }
+  if newest.open_count(key.series) != key.number - 1 { fail Refusal.gap }
 }
 
 // Shows that a change left a message with this fingerprint under this key.
@@ -265,7 +271,7 @@ pub type Receipt {
   claim @saved_in.stored_message(@key)?.message == @message
 
 pub fn State.confirm(edit self, verified: Verified, quota: Size) -> Receipt {
-  claim if (old self).is_valid() { @differs_only_for(old self, verified.key.0) }
+  claim if (old self).is_valid() { @differs_only_for(old self, verified.key.company) }
   claim identical(@redirects, old @redirects)  // Only `rename` changes a name.
   claim if succeeds {
     result.key == verified.key
@@ -284,15 +290,15 @@ pub fn State.confirm(edit self, verified: Verified, quota: Size) -> Receipt {
   }
 
   claim if succeeds and (old self).stored_message(verified.key) is none {
-    @stored_mailbox(verified.key.0, verified.key.1).newest.has(verified.key)
+    @stored_mailbox(verified.key.company, verified.key.id).newest.has(verified.key)
   }
 
   // All that it relies on is stored, however many changes came between the review and this one.
   claim if succeeds and (old self).follows(verified.reviewed) {
-    @restores_message(verified.key.0, verified.outline)
+    @restores_message(verified.key.company, verified.outline)
   } by {
     // The prover finds this by itself, but it's the reason.
-    stays_restorable(verified.reviewed, self, verified.key.0, verified.outline)
+    stays_restorable(verified.reviewed, self, verified.key.company, verified.outline)
   }
 
   // Only a lack of room stops the mailbox's next message from being saved.
@@ -300,7 +306,7 @@ pub fn State.confirm(edit self, verified: Verified, quota: Size) -> Receipt {
 
   // Another client may have taken the number since the review.
   if @is_new_message(verified.key, verified.outline.message) {
-    (company, id, series, _) = verified.key
+    MessageKey { company, id, series, .. } = verified.key
     size = verified.outline.text().size
     @charge_row(company, size, quota)
     var mailbox = @open_version(company, id, series, quota)
@@ -316,17 +322,17 @@ pub fn State.confirm(edit self, verified: Verified, quota: Size) -> Receipt {
 // Confirms a message whose outline the mailbox already has, and whose size is `size`. Does nothing
 // if this key already has that outline.
 pub fn State.keep(edit self, key: MessageKey, outline: Number, size: Int, quota: Size) {
-  claim if (old self).is_valid() { @differs_only_for(old self, key.0) }
+  claim if (old self).is_valid() { @differs_only_for(old self, key.company) }
   claim if succeeds { @follows(old self) }
   claim if succeeds and (old self).is_valid() { @is_valid() }
   claim identical(@outlines, old @outlines)    // Only `confirm` saves an outline.
   claim identical(@redirects, old @redirects)  // Only `rename` changes a name.
   claim if succeeds { @stored_link(key) == outline }
   claim if succeeds and (old self).stored_link(key) is none {
-    @stored_mailbox(key.0, key.1).newest.has(key)
+    @stored_mailbox(key.company, key.id).newest.has(key)
   }
 
-  (company, id, series, _) = key
+  MessageKey { company, id, series, .. } = key
   if outline > @mailbox_or_empty(company, id).outlines { fail Refusal.missing }
   if @outline_number(key) is some(present) {
     if present != outline { fail Refusal.conflict }
@@ -342,20 +348,19 @@ pub fn State.keep(edit self, key: MessageKey, outline: Number, size: Int, quota:
 // Keeps each of these outlines, which come with their messages' sizes, from `first` on.
 pub fn State.keep_all(edit self, first: MessageKey, kept: [(Number, Int)], quota: Size) {
   claim if succeeds and (old self).is_valid() {
-    @is_valid() and @differs_only_for(old self, first.0)
+    @is_valid() and @differs_only_for(old self, first.company)
   }
 
   claim if succeeds { @follows(old self) }
   claim if succeeds { @has_kept(first, kept) }
-  claim before State.keep(_, key, _, _, _) { key.0 == first.0 }
+  claim before State.keep(_, key, _, _, _) { key.company == first.company }
   claim identical(@outlines, old @outlines)
     and identical(@catalog, old @catalog)
     and identical(@contents, old @contents)
     and identical(@redirects, old @redirects)
 
-  (company, id, series, start) = first
   for i, (outline, size) in kept {
-    @keep((company, id, series, start + i), outline, size, quota)
+    @keep(MessageKey { ..first, number: first.number + i }, outline, size, quota)
   }
 }
 
@@ -363,8 +368,8 @@ pub fn State.keep_all(edit self, first: MessageKey, kept: [(Number, Int)], quota
 fn State.append(edit self, key: MessageKey, take mailbox: Mailbox, outline: Number, size: Int) {
   mailbox.newest.count += 1
   mailbox.newest.size = mailbox.newest.size.map(bytes => bytes + size)
-  @links.insert(key, Link { outline })
-  @mailboxes.put((key.0, key.1), mailbox)
+  @links.insert(key.for_links(), Link { outline })
+  @mailboxes.put((key.company, key.id), mailbox)
 }
 
 // ## Mailboxes
@@ -393,7 +398,7 @@ pub fn State.id_of(self, company: Company, name: MailboxName) -> MailboxId {
 pub data Handle { company: Company, name: MailboxName, id: MailboxId }
 
 pub fn Handle.key(self, series: Number, number: Number) -> MessageKey {
-  (@company, @id, series, number)
+  MessageKey { company: @company, id: @id, series, number }
 }
 
 pub fn State.fail_if_renamed(self, mailbox: Handle) {

@@ -111,9 +111,9 @@ fn respond(
     owner == company and request is :piece(name, _) and piece.name == name
   }
 
-  claim before State.confirm(_, verified, _) { verified.key.0 == company }
-  claim before State.keep(_, key, _, _, _) { key.0 == company }
-  claim before State.keep_all(_, key, _, _) { key.0 == company }
+  claim before State.confirm(_, verified, _) { verified.key.company == company }
+  claim before State.keep(_, key, _, _, _) { key.company == company }
+  claim before State.keep_all(_, key, _, _) { key.company == company }
   claim before State.end_version(_, owner, _, _, _, _) { owner == company }
   claim before State.rename(_, owner, from, to, _) {
     owner == company and request == :rename(from, to)
@@ -124,19 +124,19 @@ fn respond(
   claim before State.has_mailbox(_, owner, _) { owner == company }
   claim before State.mailbox(_, owner, _) { owner == company }
   claim before State.version(_, owner, _, _) { owner == company }
-  claim before State.message(_, key) { key.0 == company }
+  claim before State.message(_, key) { key.company == company }
   claim before State.outline(_, owner, _, _) { owner == company }
   claim before State.restore_part(_, owner, _) { owner == company }
-  claim before offers.review(_, key, _) { key.0 == company }
+  claim before offers.review(_, key, _) { key.company == company }
 
   // A write goes to the mailbox that has the request's name at the moment of the change.
   claim before State.confirm(state, verified, _) {
-    request is :offer(place, _, _) and verified.key.1 == state.stored_id(company, place.mailbox)
+    request is :offer(place, _, _) and verified.key.id == state.stored_id(company, place.mailbox)
   }
 
   claim before State.keep_all(state, key, _, _) {
     request is :offer(place, _, _) | :keep(place, _)
-      and key.1 == state.stored_id(company, place.mailbox)
+      and key.id == state.stored_id(company, place.mailbox)
   }
 
   claim before State.end_version(state, _, id, _, _, _) {
@@ -149,7 +149,7 @@ fn respond(
   }
 
   claim before send_message(_, key) {
-    request is :get(place) and ((old opened).get(place.mailbox) else key.1) == key.1
+    request is :get(place) and ((old opened).get(place.mailbox) else key.id) == key.id
   }
 
   claim if succeeds and request is :get(place) { opened.has(place.mailbox) }
@@ -157,11 +157,11 @@ fn respond(
 
   // So a write by that name is never saved to any other mailbox.
   claim before State.confirm(_, verified, _) {
-    request is :offer(place, _, _) and may_mean(old opened, place.mailbox, verified.key.1)
+    request is :offer(place, _, _) and may_mean(old opened, place.mailbox, verified.key.id)
   }
 
   claim before State.keep_all(_, key, _, _) {
-    request is :offer(place, _, _) | :keep(place, _) and may_mean(old opened, place.mailbox, key.1)
+    request is :offer(place, _, _) | :keep(place, _) and may_mean(old opened, place.mailbox, key.id)
   }
 
   claim before State.end_version(_, _, id, _, _, _) {
@@ -172,13 +172,15 @@ fn respond(
   claim before answer_offer(mailbox, key, offered, _, _) {
     request is :offer(place, _, _)
       and (mailbox.company, mailbox.name) == (company, place.mailbox)
-      and key == (company, mailbox.id, place.series, place.number)
+      and key == MessageKey { company, id: mailbox.id, series: place.series, number: place.number }
       and last parse_outline returned offered
   }
 
   claim before send_message(_, key) {
     request is :get(place) and any open_to_read(_, _, name) returned found {
-      name == place.mailbox and key == (company, found.0.id, place.series, place.number)
+      name == place.mailbox
+        and key
+          == MessageKey { company, id: found.0.id, series: place.series, number: place.number }
     }
   }
 
@@ -358,7 +360,7 @@ fn send_version(
     read_saved(state => (state.version(company, id, number), state.mailbox(company, id)))
 
   send_list(edit connection, "MESSAGES", version.count, memory_for_any(found), at => {
-    key = (company, id, version.series, at)
+    key = MessageKey { company, id, series: version.series, number: at }
     read_saved(state => summary_of(state.message(key)))
   })
 }
@@ -397,8 +399,7 @@ fn send_list(
 
 // How much memory it may take to load the message under this key, if the mailbox has one.
 fn memory_to_load(key: MessageKey, found: Mailbox) -> Int {
-  (_, _, series, number) = key
-  is_new = (series, number) > (found.newest.series, found.newest.count)
+  is_new = (key.series, key.number) > (found.newest.series, found.newest.count)
   if is_new { 0 } else { memory_for_any(found) }
 }
 
@@ -414,12 +415,12 @@ fn keep(
   quota: Size,
 ) {
   claim before State.keep_all(state, key, _, _) {
-    key == mailbox.key(series, first) and state.stored_id(mailbox.company, mailbox.name) == key.1
+    key == mailbox.key(series, first) and state.stored_id(mailbox.company, mailbox.name) == key.id
   }
 
   claim before State.id_of(_, owner, _) { owner == mailbox.company }
   claim before State.fail_if_renamed(_, checked) { checked == mailbox }
-  claim before State.keep(_, key, _, _, _) { key.0 == mailbox.company }
+  claim before State.keep(_, key, _, _, _) { key.company == mailbox.company }
   claim if succeeds and not kept.is_empty() { saved_state.Database.change returned _ }
 
   if kept.is_empty() { return }
@@ -441,7 +442,9 @@ fn keep(
 
 // Also reserves the memory for the offer's review, which loads any message that has its key.
 fn parse_outline(edit connection: listener.Connection, text: [u8], key: MessageKey) -> Outline {
-  to_load = read_saved(state => memory_to_load(key, state.mailbox(key.0, key.1))) catch Refusal(_) {
+  to_load = read_saved(
+    state => memory_to_load(key, state.mailbox(key.company, key.id))
+  ) catch Refusal(_) {
     0
   }
 
@@ -480,7 +483,7 @@ fn answer_offer(
   claim before State.id_of(_, owner, _) { owner == mailbox.company }
   claim before State.fail_if_renamed(_, checked) { checked == mailbox }
 
-  verdict = in_turn(key.0, offered.size(), deadline, () => read_saved(state => {
+  verdict = in_turn(key.company, offered.size(), deadline, () => read_saved(state => {
     state.fail_if_renamed(mailbox)
     offers.review(state, key, offered)
   }))
@@ -541,7 +544,7 @@ fn download(edit connection: listener.Connection, key: MessageKey, found: Mailbo
   if needed <= limits.max_piece_size { return send_message(edit connection, key) }
   connection.flush()
   share = (runtime.read(:memory_limit) else system.no_limit) / 3
-  slots.run_when_free_by_size(key.0, needed, share, turn_timeout, () => {
+  slots.run_when_free_by_size(key.company, needed, share, turn_timeout, () => {
     reserve(edit connection, needed)
     send_message(edit connection, key)
   }) else fail listener.EndReason.full
@@ -571,7 +574,7 @@ fn send_message(edit connection: listener.Connection, key: MessageKey) {
   for done, part in message.parts {
     invariant listener.Connection.send.calls.size == done + 1
 
-    bytes = read_saved(state => state.restore_part(key.0, part)) catch e {
+    bytes = read_saved(state => state.restore_part(key.company, part)) catch e {
       Log.line("the store failed: {e}")
       fail listener.EndReason.aborted
     }
