@@ -14,7 +14,7 @@ import ./state { Company, Handle, Mailbox, MailboxId, MessageKey, Number, Piece,
 
 // ## Reads
 
-// These are all that talk.stet makes. Add a case for each new one.
+// These are all that `talk.respond` makes. Add a case for each new one.
 pub type Read =
   | review(MailboxId, Number, Number, Outline)
   | id(MailboxName)
