@@ -7,12 +7,19 @@ import /share/fingerprint
 import /share/limits
 import ./capacity { memory_to_load, read_saved, reserve, server_is_busy, turn_timeout }
 import ./lists { summary_of }
-import ./state { Mailbox, MessageKey, State }
+import ./opened { Found }
+import ./state { MessageKey, Number, State }
 
 // A download keeps its outline for as long as the client takes, which a reservation doesn't cover.
 // So a company's downloads of large outlines also take turns at a third of the memory.
-pub fn download(edit connection: listener.Connection, key: MessageKey, found: Mailbox) {
-  needed = memory_to_load(key, found)
+pub fn download(
+  edit connection: listener.Connection,
+  found: Found,
+  series: Number,
+  number: Number,
+) {
+  key = found.handle.key(series, number)
+  needed = memory_to_load(key, found.mailbox)
   if needed <= limits.max_piece_size { return send_message(edit connection, key) }
   connection.flush()
   share = (runtime.read(:memory_limit) else system.no_limit) / 3

@@ -3,7 +3,7 @@ import cores
 import server/listener
 import server/rules
 import server/saved_state
-import /share/fingerprint
+import /share/fingerprint { Fingerprint }
 import /share/outline { Outline }
 import ./capacity { in_turn, memory_for_any, memory_to_load, read_saved, reserve, server_is_busy }
 import ./offers { Verified }
@@ -64,44 +64,59 @@ pub fn parse_outline(edit connection: listener.Connection, text: [u8], key: Mess
   parsed else fail server_is_busy
 }
 
+pub type Answer = confirmed | needs(List<Fingerprint>)
+
+pub fn Answer.text(self) -> Text {
+  claim (result == "CONFIRMED\n") == (self is :confirmed)
+
+  match self {
+    :confirmed => "CONFIRMED\n"
+    :needs(names) => {
+      lines = names.map(name => "{fingerprint.to_hex(name)}\n")
+      "NEED {names.size}\n" + lines.join("")
+    }
+  }
+}
+
 pub fn answer_offer(
   mailbox: Handle,
-  key: MessageKey,
+  series: Number,
+  number: Number,
   offered: Outline,
   quota: Size,
   deadline: MonotonicTime,
-) -> Text {
+) -> Answer {
+  spec place = MessageKey { company: mailbox.company, id: mailbox.id, series, number }
+
   // A confirmation follows either finding this message already saved under this number, or a save
   // that succeeded and left it there.
-  claim if succeeds and result == "CONFIRMED\n" {
+  claim if succeeds and result is :confirmed {
     was_found = any offers.review(found_in, _, _) returned :already_confirmed {
-      found_in.stored_message(key)?.message == offered.message
+      found_in.stored_message(place)?.message == offered.message
     }
 
     was_saved = any saved_state.Database<State>.change<Receipt>(_, _) returned receipt {
-      receipt.key == key and receipt.message == offered.message
+      receipt.key == place and receipt.message == offered.message
     }
 
     was_found or was_saved
   }
 
   claim before State.confirm(state, verified, _) {
-    verified.key == key and state.stored_id(mailbox.company, mailbox.name) == mailbox.id
+    verified.key == place and state.stored_id(mailbox.company, mailbox.name) == mailbox.id
   }
 
   claim before State.id_of(_, owner, _) { owner == mailbox.company }
   claim before State.fail_if_renamed(_, checked) { checked == mailbox }
 
-  verdict = in_turn(key.company, offered.size(), deadline, () => read_saved(state => {
+  key = mailbox.key(series, number)
+  verdict = in_turn(mailbox.company, offered.size(), deadline, () => read_saved(state => {
     state.fail_if_renamed(mailbox)
     offers.review(state, key, offered)
   }))
 
   match verdict {
-    :needs(names) => {
-      lines = names.map(name => "{fingerprint.to_hex(name)}\n")
-      return "NEED {names.size}\n" + lines.join("")
-    }
+    :needs(names) => return :needs(names)
     :complete(verified) => {
       prove verified.key == key
       save(mailbox, verified, quota)
@@ -109,7 +124,7 @@ pub fn answer_offer(
     :already_confirmed => {}
   }
 
-  "CONFIRMED\n"
+  :confirmed
 }
 
 fn save(mailbox: Handle, verified: Verified, quota: Size) {
