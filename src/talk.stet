@@ -7,7 +7,7 @@ import server/config
 import server/listener
 import server/rules
 import server/saved_state
-import /share/limits { max_line_size }
+import /share/limits { MailboxName, max_line_size }
 import ./capacity { server_is_busy, turn_timeout }
 import ./downloads
 import ./lists
@@ -15,7 +15,7 @@ import ./offers
 import ./opened { Opened }
 import ./protocol { Request }
 import ./refusal { Refusal }
-import ./state { Company, MessageKey, Piece, State, database }
+import ./state { Company, MailboxId, Piece, State, database }
 import ./writes
 
 pub const options: listener.Options = listener.Options {
@@ -66,6 +66,17 @@ fn log_in(edit connection: listener.Connection, tokens: config.Tokens) -> Compan
   }
 }
 
+// The mailbox has this name now, and is the one that the name has meant on this connection.
+spec fn is_meant(
+  state: State,
+  opened: Opened,
+  company: Company,
+  name: MailboxName,
+  id: MailboxId,
+) -> Bool {
+  id == state.stored_id(company, name) and opened.may_mean(name, id)
+}
+
 fn respond(
   edit connection: listener.Connection,
   edit opened: Opened,
@@ -73,19 +84,36 @@ fn respond(
   quota: Size,
   request: Request,
 ) {
-  // The state is only ever asked about the caller's own company.
+  // Each write is to the caller's own data, and to the piece or the mailbox that the request means
+  // at the moment of the change.
   claim before State.add_piece(_, owner, piece, _) {
     owner == company and request is :piece(name, _) and piece.name == name
   }
 
-  claim before State.confirm(_, verified, _) { verified.key.company == company }
+  claim before State.confirm(state, verified, _) {
+    request is :offer(place, _, _)
+      and verified.key.company == company
+      and is_meant(state, old opened, company, place.mailbox, verified.key.id)
+  }
+
+  claim before State.keep_all(state, key, _, _) {
+    request is :offer(place, _, _) | :keep(place, _)
+      and key.company == company
+      and is_meant(state, old opened, company, place.mailbox, key.id)
+  }
+
   claim before State.keep(_, key, _, _, _) { key.company == company }
-  claim before State.keep_all(_, key, _, _) { key.company == company }
-  claim before State.end_version(_, owner, _, _, _, _) { owner == company }
+  claim before State.end_version(state, owner, id, _, _, _) {
+    request is :end(name, _, _)
+      and owner == company
+      and is_meant(state, old opened, company, name, id)
+  }
+
   claim before State.rename(_, owner, from, to, _) {
     owner == company and request == :rename(from, to)
   }
 
+  // Each read is of the caller's own data too.
   claim before State.id_of(_, owner, _) { owner == company }
   claim before State.fail_if_renamed(_, mailbox) { mailbox.company == company }
   claim before State.has_mailbox(_, owner, _) { owner == company }
@@ -96,45 +124,13 @@ fn respond(
   claim before State.restore_part(_, owner, _) { owner == company }
   claim before offers.review(_, key, _) { key.company == company }
 
-  // A write goes to the mailbox that has the request's name at the moment of the change.
-  claim before State.confirm(state, verified, _) {
-    request is :offer(place, _, _) and verified.key.id == state.stored_id(company, place.mailbox)
-  }
-
-  claim before State.keep_all(state, key, _, _) {
-    request is :offer(place, _, _) | :keep(place, _)
-      and key.id == state.stored_id(company, place.mailbox)
-  }
-
-  claim before State.end_version(state, _, id, _, _, _) {
-    request is :end(name, _, _) and id == state.stored_id(company, name)
-  }
-
   // A name goes on meaning the mailbox that it first did here, unless this is its rename.
   claim every name, id in old opened.ids {
     opened.ids.get(name) == id or (request is :rename(from, to) and (name == from or name == to))
   }
 
-  claim before downloads.send_message(_, key) {
-    request is :get(place) and (old opened).may_mean(place.mailbox, key.id)
-  }
-
   claim if succeeds and request is :get(place) { opened.ids.has(place.mailbox) }
   claim if succeeds and request is :open(name) { opened.ids.has(name) }
-
-  // So a write by that name is never saved to any other mailbox.
-  claim before State.confirm(_, verified, _) {
-    request is :offer(place, _, _) and (old opened).may_mean(place.mailbox, verified.key.id)
-  }
-
-  claim before State.keep_all(_, key, _, _) {
-    request is :offer(place, _, _) | :keep(place, _)
-      and (old opened).may_mean(place.mailbox, key.id)
-  }
-
-  claim before State.end_version(_, _, id, _, _, _) {
-    request is :end(name, _, _) and (old opened).may_mean(name, id)
-  }
 
   // An offer is answered for the place that it named, and the outline that followed.
   claim before writes.answer_offer(mailbox, series, number, offered, _, _) {
@@ -144,16 +140,13 @@ fn respond(
       and last writes.parse_outline returned offered
   }
 
+  // A download is from the place that it named, in the mailbox that the name means here.
   claim before downloads.send_message(_, key) {
     request is :get(place)
+      and (key.company, key.series, key.number) == (company, place.series, place.number)
+      and (old opened).may_mean(place.mailbox, key.id)
       and any Opened.to_read(_, _, name) returned found {
-        name == place.mailbox
-          and key == MessageKey {
-            company,
-            id: found.handle.id,
-            series: place.series,
-            number: place.number,
-          }
+        name == place.mailbox and key.id == found.handle.id
       }
   }
 
@@ -168,7 +161,10 @@ fn respond(
   }
 
   match request {
-    :open(name) => connection.send("OPENED {opened.open(company, name)}\n")
+    :open(name) => {
+      id = opened.open(company, name)
+      connection.send("OPENED {id}\n")
+    }
     :piece(name, size) => {
       piece = Piece(name, connection.read_exact(size))
       database.change(rules.no_caller(), (state, _) => state.add_piece(company, piece, quota))
@@ -193,11 +189,7 @@ fn respond(
     }
     :end(name, series, count) => {
       mailbox = opened.to_write(company, name)
-      database.change(rules.no_caller(), (state, _) => {
-        state.fail_if_renamed(mailbox)
-        state.end_version(company, mailbox.id, series, count, quota)
-      })
-
+      writes.end_version(mailbox, series, count, quota)
       opened.remember(mailbox)
       connection.send("OK\n")
     }

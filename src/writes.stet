@@ -1,6 +1,7 @@
 // Carries out the requests that write to a mailbox. Each returns only once its change is on disk.
 import cores
 import server/listener
+import server/marks
 import server/rules
 import server/saved_state
 import /share/fingerprint { Fingerprint }
@@ -13,6 +14,22 @@ import ./state { Handle, MessageKey, Number, Receipt, State, database }
 
 // How many times its own size an outline may take in memory, by the time that it's saved.
 const outline_growth = 40
+
+// Every write to a mailbox goes through this, so that no rename can come between its check and it.
+fn change_mailbox<T: Copy + Owned>(
+  mailbox: Handle,
+  write: pure fn(edit State) -> T fails Refusal allowing marks.Rows,
+) -> T {
+  database.change(rules.no_caller(), (state, _) => {
+    state.fail_if_renamed(mailbox)
+    write(edit state)
+  })
+}
+
+pub fn end_version(mailbox: Handle, series: Number, count: Size, quota: Size) {
+  Handle { company, id, .. } = mailbox
+  change_mailbox(mailbox, state => state.end_version(company, id, series, count, quota))
+}
 
 // Confirms the outlines with these numbers as the messages from `first` on, in one change.
 pub fn keep(
@@ -33,7 +50,7 @@ pub fn keep(
   claim if succeeds and not kept.is_empty() { saved_state.Database.change returned _ }
 
   if kept.is_empty() { return }
-  (company, id) = (mailbox.company, mailbox.id)
+  Handle { company, id, .. } = mailbox
   outlines = protocol.parse_kept(kept) else fail Refusal.missing
 
   // They're measured first, since every other change would wait while this one loaded them.
@@ -43,17 +60,13 @@ pub fn keep(
     read_saved(state => (number, state.outline(company, id, number).size()))
   })
 
-  database.change(rules.no_caller(), (state, _) => {
-    state.fail_if_renamed(mailbox)
-    state.keep_all(mailbox.key(series, first), measured, quota)
-  })
+  change_mailbox(mailbox, state => state.keep_all(mailbox.key(series, first), measured, quota))
 }
 
 // Also reserves the memory for the offer's review, which loads any message that has its key.
 pub fn parse_outline(edit connection: listener.Connection, text: [u8], key: MessageKey) -> Outline {
-  to_load = read_saved(
-    state => memory_to_load(key, state.mailbox(key.company, key.id))
-  ) catch Refusal(_) {
+  MessageKey { company, id, .. } = key
+  to_load = read_saved(state => memory_to_load(key, state.mailbox(company, id))) catch Refusal(_) {
     0
   }
 
@@ -127,6 +140,8 @@ pub fn answer_offer(
   :confirmed
 }
 
+// This is apart from `answer_offer` only for the proof. With the review in the same function, the
+// prover doesn't find that the check for a rename still holds at the save.
 fn save(mailbox: Handle, verified: Verified, quota: Size) {
   claim if succeeds {
     any saved_state.Database<State>.change<Receipt>(_, _) returned receipt {
@@ -141,8 +156,5 @@ fn save(mailbox: Handle, verified: Verified, quota: Size) {
   claim before State.id_of(_, owner, _) { owner == mailbox.company }
   claim before State.fail_if_renamed(_, checked) { checked == mailbox }
 
-  _ = database.change(rules.no_caller(), (state, _) => {
-    state.fail_if_renamed(mailbox)
-    state.confirm(verified, quota)
-  })
+  _ = change_mailbox(mailbox, state => state.confirm(verified, quota))
 }
