@@ -6,6 +6,7 @@ import settings
 import system
 import server/listener
 import /share/limits { MailboxName }
+import ./push_session
 import ./pushing
 import ./session { Session, Version }
 
@@ -47,21 +48,19 @@ fn main() {
 }
 
 fn run(options: Options, token: settings.Secret) {
-  own = if options.action is :push(mailbox, _, _) { some(mailbox) } else { none }
-  var server = session.open(options.server, token, own)
   match options.action {
-    :push(mailbox, file, how) => pushing.push(edit server, mailbox, file.path(), how.replace)
-    :pull(mailbox, wanted) => pull(edit server, mailbox, wanted)
-    :versions(mailbox) => list_versions(edit server, mailbox)
-    :rename(from, to) => {
-      server.rename(from, to)
-      Console.print("renamed {from} to {to}")
+    :push(mailbox, file, how) => {
+      var server = push_session.open(options.server, token, mailbox)
+      pushing.push(edit server, file.path(), how.replace)
     }
+    :pull(mailbox, wanted) => pull(session.open(options.server, token), mailbox, wanted)
+    :versions(mailbox) => list_versions(session.open(options.server, token), mailbox)
+    :rename(from, to) => rename(session.open(options.server, token), from, to)
   }
 }
 
 // The file is replaced only once every message has arrived intact.
-fn pull(edit server: Session, mailbox: MailboxName, wanted: Pull) {
+fn pull(take server: Session, mailbox: MailboxName, wanted: Pull) {
   version = version_to_pull(server.versions(mailbox), wanted)
 
   (first, last) = if wanted.message is some(number) { (number, number) } else { (1, version.count) }
@@ -73,7 +72,7 @@ fn pull(edit server: Session, mailbox: MailboxName, wanted: Pull) {
 }
 
 fn version_to_pull(versions: [Version], wanted: Pull) -> Version {
-  newest = versions.last() else fail session.missing()
+  newest = versions.last() else panic("a mailbox has at least one version")
   number = wanted.version else newest.number
   version = versions.first_where(each => each.number == number)
     else fail error.other("that mailbox has no version {number}")
@@ -89,9 +88,8 @@ fn version_to_pull(versions: [Version], wanted: Pull) -> Version {
   fail error.other("{advice} (the newest whole one is version {whole.number})")
 }
 
-fn list_versions(edit server: Session, mailbox: MailboxName) {
+fn list_versions(take server: Session, mailbox: MailboxName) {
   versions = server.versions(mailbox)
-  if versions.is_empty() { fail session.missing() }
 
   // The versions with no size are all of the first series, so the last has the others' messages.
   unmeasured = match versions.last_where(version => version.size is none) {
@@ -104,4 +102,9 @@ fn list_versions(edit server: Session, mailbox: MailboxName) {
     state = if version.is_whole { "whole" } else { "partial" }
     Console.print("{version.number} {state} {version.count} {size}")
   }
+}
+
+fn rename(take server: Session, from: MailboxName, to: MailboxName) {
+  server.rename(from, to)
+  Console.print("renamed {from} to {to}")
 }
