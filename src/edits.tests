@@ -29,6 +29,21 @@ fn edit_unseen(path: Path, contents: [u8]) {
 // last.
 const midway = 11
 
+test "halfway through its reading, a push has read its first message and not its last" {
+  (flags, exit_code) = each((["0001", "0000", "0000"], 1), (["0000", "0000", "0001"], 0))
+  with_server(() => {
+    host("desk").write_file("file", flagged(["0000", "0000", "0000"]))
+    (pushed, _) = sim.pause_at_file_operation(
+      midway,
+      5s,
+      () => run_client("push m file"),
+      _ => edit_unseen("file", flagged(flags)),
+    )
+
+    expect pushed.exit_code == exit_code
+  })
+}
+
 test "an edit that keeps the size and the time fails a push that's halfway through its reading" {
   with_server(() => {
     expect push("m", flagged(["0000", "0000", "0000"])).exit_code == 0

@@ -85,7 +85,8 @@ with running_server("1G"):
 
     # A pipe or a device has no size, and mustn't pass for an empty mailbox.
     for path in ["/dev/stdin", "/dev/zero"]:
-        error_of("push", "piped", path, input="Subject: x\n")
+        assert "is invalid" in error_of("push", "piped", path, input="Subject: x\n")
+    assert "it's a folder" in error_of("push", "piped", ".")
 
 with running_server("1G") as server:
     for name in names:

@@ -33,15 +33,17 @@ pub type MailboxFile { file: io.File, pub readonly messages: List<Message> }
 // This can take long, so it calls `meanwhile` after each message.
 pub fn scan<E>(path: Path, meanwhile: fn() fails E | io.Error | error.Error) -> MailboxFile {
   file = io.open(path)
+  fail_unless_regular(file)
   before_scan = stamp_of(file)
   var messages = List<Message>(), end: Size = 0
-  file.fail_if_changed(() => split(file, message => {
+  split(file, message => {
     messages.push(Message { start: end, size: message.size, name: fingerprint.of(message) })
     end += message.size
     meanwhile()
-  })) catch io.Error { reason: :changed, .. } {}
+  })
 
-  // A push checks the file as it ends. Checking now too saves it from storing a partial version.
+  // A new stamp may only mean a delivery, so it takes another reading to tell. A push does one as
+  // it ends, and doing one now too saves it from storing a partial version.
   scanned = MailboxFile { file, messages }
   if stamp_of(scanned.file) != before_scan {
     if end < before_scan.size { fail changed() }
@@ -49,6 +51,15 @@ pub fn scan<E>(path: Path, meanwhile: fn() fails E | io.Error | error.Error) -> 
   }
 
   scanned
+}
+
+// A pipe or a device has no size, and would pass for an empty mailbox.
+fn fail_unless_regular(file: io.File) {
+  match file.stat().kind {
+    :file => {}
+    :folder => fail file.error(:is_folder)
+    else => fail file.error(:invalid)
+  }
 }
 
 pub fn MailboxFile.bytes_of(self, message: Message) -> List<u8> {
