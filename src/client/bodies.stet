@@ -8,7 +8,7 @@ pub data Body { start: Size, end: Size, form: Form }
 // Returns them in the message's order.
 pub fn find(message: [u8]) -> List<Body> {
   (start, end) = mail_within(message)
-  mail = without_quoted_encodings(with_separators_as_fields(message[start..end]))
+  mail = copy_for_parser(message[start..end])
 
   // Malformed MIME can only hide attachments, which are then sent literally, so its problems don't
   // matter here.
@@ -27,39 +27,44 @@ fn mail_within(message: [u8]) -> (Size, Size) {
   (message.size - mail.size, message.size - blank_line)
 }
 
-// A message, even an attached one, may begin with a separator line from each mailbox that it's been
-// in, quoted or not. Those would hide its header from the parser, so this copy has a colon after
-// each `From`. Every byte keeps its position.
-fn with_separators_as_fields(mail: [u8]) -> List<u8> {
-  var fields = copy mail, at = 0
-  while at < mail.size {
-    at = mail.skip(at, ">")
-    if mail[at..].starts_with("From ") { fields[at + "From".size] = ':' }
-    at += mail[at..].find_or_end('\n') + 1
-  }
-
-  fields
-}
-
-// The parser doesn't know an encoding's name in double quotes, so those become spaces. It has to
-// see the name itself, since it doesn't look inside a forwarded message whose encoding is unknown.
-fn without_quoted_encodings(take mail: List<u8>) -> List<u8> {
-  field = "Content-Transfer-Encoding"
-  var at = 0, is_in_field = false
-  while at < mail.size {
-    end = at + mail[at..].find_or_end('\n')
-    is_in_field = (is_in_field and mail[at] is ' ' | '\t')
-      or mail[at..end].first_items(field.size).equals_no_case_ascii(field)
-    if is_in_field {
-      for edit byte in mail[at..end] {
-        if byte == '"' { byte = ' ' }
-      }
+// Returns a copy without the oddities that would hide attachments from the parser. Every byte keeps
+// its position, so what the parser finds in the copy is at the same place in the mail.
+fn copy_for_parser(mail: [u8]) -> List<u8> {
+  var readable = copy mail, start = 0, is_in_encoding = false
+  while start < mail.size {
+    end = start + mail[start..].find_or_end('\n')
+    line = mail[start..end]
+    is_in_encoding = begins_encoding_field(line) or (is_in_encoding and mail[start] is ' ' | '\t')
+    if is_in_encoding {
+      blank_quotes(edit readable[start..end])
+    } else {
+      turn_separator_into_field(edit readable[start..end])
     }
 
-    at = end + 1
+    start = end + 1
   }
 
-  mail
+  readable
+}
+
+fn begins_encoding_field(line: [u8]) -> Bool {
+  field = "Content-Transfer-Encoding"
+  line.first_items(field.size).equals_no_case_ascii(field)
+}
+
+// The parser doesn't know an encoding's name in double quotes. It has to see the name itself, since
+// it doesn't look inside a forwarded message whose encoding is unknown.
+fn blank_quotes(edit line: [u8]) {
+  for edit byte in line {
+    if byte == '"' { byte = ' ' }
+  }
+}
+
+// A message, even an attached one, may begin with a separator line from each mailbox that it's been
+// in, quoted or not. Those would hide its header, unless a colon follows their `From`.
+fn turn_separator_into_field(edit line: [u8]) {
+  at = line.skip(0, ">")
+  if line[at..].starts_with("From ") { line[at + "From".size] = ':' }
 }
 
 // The part's positions count from `offset`.
