@@ -1,26 +1,61 @@
 # Mail without repeated attachments
 
-A TCP server that receives whole mailboxes, skips the attachments that it already holds, and restores every original byte. It comes with a client for mbox files.
+This program moves a company's mailboxes to a server, and gives them back exactly as they were. The same slide deck can turn up in thousands of messages, written a little differently in each. Once the server has that attachment, it doesn't have to be sent or stored again. There is a server, which speaks its own protocol over TCP, and a command-line client for mbox files.
 
-The client offers each message as an *outline*, which has fingerprints in place of content. Attachments are decoded and cut into pieces of 192 KiB, so they have the same fingerprints in base64 of any line length, in quoted-printable or unencoded. The server asks for the pieces that it lacks, and keeps a *recipe* for how each copy was written.
+The client decodes each attachment and cuts it into *pieces* of 192 KiB. It names each piece by its SHA-256, which is its *fingerprint*. An attachment then has the same fingerprints in base64 of any line length, in quoted-printable or unencoded. The client offers each message as an *outline*, which has fingerprints in place of content, and the server asks for just the pieces that it lacks. The server also keeps a *recipe* for how each copy was written, so that it can restore every byte. It *confirms* a message only when all that the message needs is on disk.
 
-## Running it
-`stet release` builds out/main, which is the server, and out/client.
+## Moving a mailbox and getting it back
+Run `stet release` first. It takes a few minutes, and builds the server as out/main and the client as out/client. Then run these commands in a shell, from the project's top folder.
 
-    export TOKEN=$(openssl rand -hex 16)
-    TOKENS=acme:$TOKEN out/main --listen 127.0.0.1:9000 --data data &
+```sh
+# Work in an empty folder, with a mailbox of two messages.
+bin=$PWD/out
+cd "$(mktemp -d)"
+printf 'From bo@example.com Mon Mar  1 09:00:00 2027\nSubject: Hello\n\nWelcome!\n\n' > ann.mbox
+printf 'From cy@example.com Mon Mar  1 10:00:00 2027\nSubject: Lunch\n\nAt noon?\n\n' >> ann.mbox
 
-    out/client --server 127.0.0.1:9000 push ann ann.mbox
-    out/client --server 127.0.0.1:9000 pull ann --out restored.mbox
-    out/client --server 127.0.0.1:9000 pull ann --message 1 --out first.mbox
-    cmp ann.mbox restored.mbox
-    out/client --server 127.0.0.1:9000 versions ann
-    out/client --server 127.0.0.1:9000 pull ann --version 1 --out earlier.mbox
-    out/client --server 127.0.0.1:9000 rename ann ann-left
+# Start a server for a company called acme, and wait until it listens.
+export TOKEN=$(openssl rand -hex 16)
+TOKENS=acme:$TOKEN "$bin/main" --listen 127.0.0.1:9000 --data data > server.log &
+server=$!
+while kill -0 $server && ! grep -qs listening server.log; do sleep 0.1; done
 
-If a push is cut off, run it again, and it carries on. Run several at once to move several mailboxes. If that's more than the server can take, some say that they're waiting, and go on when it has room.
+# Move the mailbox, get it back, and compare the two files.
+"$bin/client" --server 127.0.0.1:9000 push ann ann.mbox
+"$bin/client" --server 127.0.0.1:9000 pull ann --out restored.mbox
+cmp ann.mbox restored.mbox && echo "The files are the same."
 
-TOKENS has a `company:token` pair for each company, with commas between them. Each may store 1 TiB, which `--quota BYTES` changes. **Connections aren't encrypted,** so use a tunnel across any network that you don't trust.
+# Get one message, list the versions, get one of those, and rename the mailbox.
+"$bin/client" --server 127.0.0.1:9000 pull ann --message 1 --out first.mbox
+"$bin/client" --server 127.0.0.1:9000 versions ann
+"$bin/client" --server 127.0.0.1:9000 pull ann --version 1 --out earlier.mbox
+"$bin/client" --server 127.0.0.1:9000 rename ann ann-left
+
+# Stop the server. The mail stays in the folder called data.
+kill $server
+```
+
+Apart from the server's warnings, that prints the lines below. Such tiny messages cost more to describe than to send, so the savings only show with real attachments.
+
+```text
+2 messages confirmed: sent 941 bytes for 142
+version 1: 2 added, 0 removed
+2 messages restored
+The files are the same.
+1 message restored
+1 whole 2 142
+2 messages restored
+renamed ann to ann-left
+```
+
+If a push is cut off, run it again, and it carries on. To move several mailboxes, run several pushes at once. If that's more than the server can take, some say that they're waiting, and go on when it has room.
+
+The client reads its company's token from TOKEN. The server reads TOKENS, which has a `company:token` pair for each company, with commas between them. One token opens all of a company's mailboxes. Those share their attachments, and different companies share nothing. Each company may store 1 TiB, which the server's `--quota BYTES` changes. **Connections aren't encrypted,** so use a tunnel across any network that you don't trust.
+
+### The server's two warnings
+A new server prints two warnings. Neither stops it, and you can ignore both while you try it out.
+- **"the data folder has no store"** means that it found no mail in the `--data` folder, and is starting with none. The `journal:` line after it says the same. That's right the first time, but later it would mean a wrong path or a disk that isn't mounted. So after the first start, set `DATA_THERE=1`, and the server will refuse to start without its data.
+- **"the server doesn't know of any backup outside this machine"** means that the data folder may be the only copy of the mail. The server makes no backups itself. You can make one by stopping it and copying that folder to another machine. The warning comes at every start, until `BACKUP_SENT` is set to `none`, or to the folder of receipts from the backup tool that the warning names.
 
 ## Which files are mailboxes
 A mailbox file begins with a separator line, after at most a byte order mark and blank lines. A separator line is `From ` and then one of these:
